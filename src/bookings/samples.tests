@@ -1,0 +1,25 @@
+// Values that the library's tests share.
+import ./span { Minute, Span }
+import ./terms { NoticeBand, Terms }
+
+pub const hour = 60
+pub const day = 24 * hour
+
+// An hour of the day on which the tests' meetings are held. It may be negative, or past 24.
+pub fn at(hour_of_day: Int) -> Minute { 100 * day + hour_of_day * hour }
+
+pub fn hours(from: Int, to: Int) -> Span { Span { start: at(from), end: at(to) } }
+
+// £60 an hour is £1 a minute, so a fee is easy to check.
+pub fn usual_terms() -> Terms {
+  Terms {
+    hourly_rate: 60,
+    notice: [
+      NoticeBand { under: 7 * day, percent: 100 },
+      NoticeBand { under: 14 * day, percent: 50 },
+    ],
+    minimum_call_out: 2 * hour,
+    travel: 10,
+    travel_notice: 3 * hour,
+  }
+}

@@ -1,0 +1,46 @@
+// What an interpreter charges.
+import ./span { Minutes }
+
+pub type Pounds = Decimal(2)
+
+// The upper limit keeps a fee for the whole calendar within an Int.
+pub type Price = Pounds where 0 <= it <= 100_000
+
+pub type Percent = Int where 0 <= it <= 100
+
+// With less notice than `under`, this share of the fee is still owed.
+pub data NoticeBand { under: Minutes, percent: Percent }
+
+pub data Terms {
+  hourly_rate: Price,
+  notice: List<NoticeBand>,  // in any order
+  minimum_call_out: Minutes = 0,
+  travel: Price = 0,           // for each session
+  travel_notice: Minutes = 0,  // With less notice than this, a wasted trip is still paid for.
+}
+
+// Returns the share of the fee that's owed for time that was released with this much notice.
+pub fn Terms.fee_percent(self, notice: Minutes) -> Percent {
+  claim every band in @notice {
+    if notice < band.under { band.percent <= result }
+  }
+
+  claim result == 0 or any band in @notice { notice < band.under and band.percent == result }
+
+  var percent: Percent = 0
+  for band in @notice {
+    if notice < band.under { percent = max(percent, band.percent) }
+  }
+
+  percent
+}
+
+pub proof fn more_notice_never_costs_more(terms: Terms, shorter: Minutes, longer: Minutes) {
+  require shorter <= longer
+  claim terms.fee_percent(longer) <= terms.fee_percent(shorter)
+}
+
+// Terms that charge less for shorter notice must have been mistyped, since a band would be ignored.
+pub fn Terms.has_conflicting_bands(self) -> Bool {
+  @notice.any(near => @notice.any(far => near.under <= far.under and near.percent < far.percent))
+}
