@@ -1,0 +1,88 @@
+// One interpreter's part in one session, and the time that's released when it changes.
+import ./span { Minute, Minutes, Span, last_minute }
+
+// `paid` is the work, and any time around it that makes up the minimum call-out.
+pub data CallOut { work: Span, paid: Span } where paid.contains(work)
+
+// Time that an interpreter was holding for a session, and no longer needs to.
+pub data Release { session: Text, span: Span, notice: Minutes }
+
+// The minimum runs on from the start of the work.
+pub fn CallOut.new(work: Span, minimum: Minutes) -> CallOut {
+  claim result.work == work and result.paid.minutes() == max(work.minutes(), minimum)
+
+  length = max(work.minutes(), minimum)
+  start = min(work.start, last_minute - length)  // It can't run off the end of the calendar.
+  CallOut { work, paid: Span { start, end: start + length } }
+}
+
+// Returns the call-out for the session's new times. Its minimum is made up from time that's already
+// held, where it can be. Otherwise a later start would add paid time to the end, on top of the fee
+// for the beginning, and a shorter session could cost more.
+pub fn CallOut.moved_to(self, work: Span, minimum: Minutes) -> CallOut {
+  claim result.work == work and result.paid.minutes() == max(work.minutes(), minimum)
+  claim if @work.contains(work) and minimum <= @paid.minutes() { @paid.contains(result.paid) }
+
+  fresh = CallOut.new(work, minimum)
+  length = fresh.paid.minutes()
+  earliest = max(work.end - length, 0)
+  start = (@paid.end - length).clamp(earliest, fresh.paid.start)
+  paid = Span { start, end: start + length }
+  if paid.overlaps(@paid) { CallOut { work, paid } } else { fresh }
+}
+
+// Whether the new call-out is the same visit as this one, and not a separate one or none at all.
+pub fn CallOut.goes_on_as(self, after: CallOut?) -> Bool {
+  after is some(next) and next.paid.overlaps(@paid)
+}
+
+// Whether a change that's made at `told` leaves alone the minutes that have already passed.
+pub fn keeps_the_past(before: Span, after: Span?, told: Minute) -> Bool {
+  claim if result {
+    every minute in 0..told {
+      before.has(minute) == (after is some(next) and next.has(minute))
+    }
+  }
+
+  next = after else return told <= before.start
+  if told <= before.start { return told <= next.start }
+  next.start == before.start and told <= min(before.end, next.end)
+}
+
+// Where the released stretch that holds this minute begins. Only new work can cut the old in two.
+spec fn stretch_start(before: Span, after: CallOut?, minute: Int) -> Int {
+  if after is some(next) and before.start < next.work.end <= minute {
+    next.work.end
+  } else {
+    before.start
+  }
+}
+
+// Returns what's released when the interpreter is told that this call-out is now `after`. If the
+// visit is called off, that's all of its paid time, so the fee is a share of the minimum call-out.
+pub fn CallOut.releases(self, session: Str, after: CallOut?, told: Minute) -> List<Release> {
+  require keeps_the_past(@work, after?.work, told)
+
+  // The time that's given up is released, and no other.
+  claim every minute: Int {
+    result.any(release => release.span.has(minute))
+      == if after is some(next) and next.paid.overlaps(@paid) {
+        @work.has(minute) and not next.work.has(minute)
+      } else {
+        @paid.has(minute)
+      }
+  }
+
+  // Each stretch has its own notice, which runs until the work in it would have begun.
+  claim every release in result {
+    release.session == session
+      and release.notice == stretch_start(@work, after, release.span.start) - told
+  }
+
+  if after is some(next) and @goes_on_as(after) {
+    return @work.without(next.work)
+      .map(span => Release { session, span, notice: span.start - told })
+  }
+
+  [Release { session, span: @paid, notice: @work.start - told }]
+}

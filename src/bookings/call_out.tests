@@ -1,0 +1,54 @@
+import ./samples { at, hour, hours }
+
+const minimum = 2 * hour
+
+fn booked(from: Int, to: Int) -> CallOut { CallOut.new(hours(from, to), minimum) }
+
+// Returns each released span with its notice in hours, for a change that's made at midnight.
+fn released(before: CallOut, work: Span?) -> List<(Span, Int)> {
+  after = work.map(span => before.moved_to(span, minimum))
+  before.releases("AGM", after, at(0)).map(release => (release.span, release.notice / hour))
+}
+
+test "a short session is made up to the minimum" {
+  expect booked(10, 11).paid == hours(10, 12)
+  expect booked(10, 13).paid == hours(10, 13)
+
+  last = Span { start: last_minute - 1, end: last_minute }
+  expect CallOut.new(last, minimum).paid == Span { start: last_minute - minimum, end: last_minute }
+}
+
+test "the minimum is made up from time that's already held" {
+  expect booked(10, 13).moved_to(hours(10, 11), minimum).paid == hours(10, 12)
+  expect booked(10, 13).moved_to(hours(12, 13), minimum).paid == hours(11, 13)
+  expect booked(10, 13).moved_to(hours(13, 14), minimum).paid == hours(12, 14)
+  expect booked(10, 13).moved_to(hours(14, 15), minimum).paid == hours(14, 16)
+}
+
+test "trimming both ends releases two stretches, each with its own notice" {
+  expect released(booked(9, 17), hours(11, 15)) == [(hours(9, 11), 9), (hours(15, 17), 15)]
+}
+
+test "a move releases only what isn't kept" {
+  expect released(booked(10, 13), hours(11, 14)) == [(hours(10, 11), 10)]
+  expect released(booked(10, 13), hours(9, 14)).is_empty()
+  expect released(booked(10, 11), hours(9, 10)) == [(hours(10, 11), 10)]
+}
+
+test "a visit that's called off releases the whole minimum call-out" {
+  expect released(booked(10, 11), each(none, some(hours(34, 35)))) == [(hours(10, 12), 10)]
+
+  late_start = booked(10, 13).moved_to(hours(12, 13), minimum)
+  expect released(late_start, none) == [(hours(11, 13), 12)]
+}
+
+test "minutes that have passed can't be changed" {
+  expect keeps_the_past(hours(10, 13), none, at(10))
+  expect keeps_the_past(hours(10, 13), hours(10, 11), at(11))
+  expect keeps_the_past(hours(10, 13), hours(10, 14), at(13))
+  expect not keeps_the_past(hours(10, 13), none, at(10) + 1)
+  expect not keeps_the_past(hours(10, 13), hours(10, 11), at(12))
+  expect not keeps_the_past(hours(10, 13), hours(12, 13), at(11))
+  expect not keeps_the_past(hours(10, 13), hours(8, 13), at(9))
+  expect not keeps_the_past(hours(10, 13), hours(10, 15), at(14))
+}
