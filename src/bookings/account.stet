@@ -1,0 +1,143 @@
+// All of one interpreter's dealings with the club, across its sessions.
+import ./call_out { CallOut, Release, keeps_the_past }
+import ./span { Minute, Span }
+import ./statement { Statement, Trip, adds_up, price }
+import ./terms { Terms }
+import ./timesheet { Entry, Use, is_in_order, resolve }
+
+pub type Account {
+  pub readonly terms: Terms,
+  pub readonly call_outs: Map<Text, CallOut> = Map(),  // by session
+  pub readonly releases: List<Release> = [],
+}
+  claim every _, call_out in @call_outs {
+    call_out.paid.minutes() == max(call_out.work.minutes(), @terms.minimum_call_out)
+  }
+
+pub fn Account.new(take terms: Terms) -> Account { Account { terms } }
+
+// Returns when the interpreter works in this session, if they do.
+pub fn Account.work(self, session: Str) -> Span? { @call_outs.get(session)?.work }
+
+pub fn Account.book(edit self, session: Str, work: Span) {
+  require not @call_outs.has(session)
+  claim @work(session) == work and @releases == old @releases
+  claim every other: Text { other == session or @work(other) == (old self).work(other) }
+
+  @call_outs[session] = CallOut.new(work, @terms.minimum_call_out)
+}
+
+// Gives the interpreter new times for a session that they're booked for, or none to call them off.
+pub fn Account.change(edit self, session: Str, work: Span?, told: Minute) {
+  require @work(session) is some(span) and keeps_the_past(span, work, told)
+  claim @work(session) == work
+  claim every other: Text { other == session or @work(other) == (old self).work(other) }
+
+  // Earlier releases stand as they were, with the notice that was given for them.
+  claim (old self).call_outs.get(session) is some(was)
+    and @releases == old @releases + was.releases(session, @call_outs.get(session), told)
+
+  before = @call_outs.get(session) else panic("the interpreter is booked for the session")
+  after = work.map(span => before.moved_to(span, @terms.minimum_call_out))
+  @releases.append(before.releases(session, after, told))
+  if after is some(next) { @call_outs[session] = next } else { _ = @call_outs.swap_remove(session) }
+}
+
+// Whether the account gives a reason to treat all of the entry's minutes as it says.
+pub spec fn Account.supports(self, entry: Entry) -> Bool {
+  match entry.use {
+    :worked => any _, call_out in @call_outs { call_out.work.contains(entry.span) }
+    :call_out => any _, call_out in @call_outs { call_out.paid.contains(entry.span) }
+    :filled(_) => false
+    :released(notice) => any release in @releases {
+      release.span.contains(entry.span) and release.notice == notice
+    }
+  }
+}
+
+// Whether an entry that's a cancellation fee is for empty minutes, at the shortest notice given.
+pub spec fn Account.is_fair_fee(self, entry: Entry) -> Bool {
+  :released(notice) = entry.use else return true
+  (every _, call_out in @call_outs { not call_out.paid.overlaps(entry.span) })
+    and every release in @releases {
+      if release.span.overlaps(entry.span) { notice <= release.notice }
+    }
+}
+
+// Whether every minute that's booked or was released has an entry, and booked ones are paid in
+// full.
+pub spec fn Account.is_all_in(self, entries: [Entry]) -> Bool {
+  (every _, call_out in @call_outs {
+    every minute in call_out.paid.start..call_out.paid.end {
+      any entry in entries { entry.span.has(minute) and entry.use is :worked | :call_out }
+    }
+  })
+    and every release in @releases {
+      every minute in release.span.start..release.span.end {
+        any entry in entries { entry.span.has(minute) }
+      }
+    }
+}
+
+// A minute counts as the use with the lowest rank. If it was released more than once, the shortest
+// notice counts, so booking it again and canceling can't shrink a fee.
+fn rank(use: Use) -> Int {
+  match use {
+    :worked => -3
+    :call_out => -2
+    :filled(_) => -1
+    :released(notice) => notice
+  }
+}
+
+// Returns every reason to put a minute on the timesheet, strongest first.
+fn Account.candidates(self) -> List<Entry> {
+  claim every entry in result { @supports(entry) }
+  claim every later in 0..result.size {
+    every earlier in 0..later { rank(result[earlier].use) <= rank(result[later].use) }
+  }
+
+  claim every _, call_out in @call_outs {
+    any entry in result { entry.span == call_out.paid and entry.use is :call_out }
+  }
+
+  claim every release in @releases {
+    any entry in result {
+      entry.span == release.span and entry.use == :released(release.notice)
+    }
+  }
+
+  var entries = List<Entry>()
+  for session, call_out in @call_outs {
+    entries.push(Entry { span: call_out.work, session, use: :worked })
+    entries.push(Entry { span: call_out.paid, session, use: :call_out })
+  }
+
+  for release in @releases {
+    Release { session, span, notice } = release
+    entries.push(Entry { span, session, use: :released(notice) })
+  }
+
+  entries.sort_by(entry => rank(entry.use))
+  entries
+}
+
+pub fn Account.timesheet(self) -> List<Entry> {
+  claim is_in_order(result) and @is_all_in(result)
+  claim every entry in result { @supports(entry) and @is_fair_fee(entry) }
+
+  resolve(@candidates())
+}
+
+fn Account.trips(self) -> List<Trip> {
+  @call_outs
+    .map((session, call_out) => Trip { session, due: call_out.work.start, is_wasted: false })
+    .sorted_by(trip => trip.due)
+}
+
+pub fn Account.statement(self) -> Statement {
+  claim result.lines.map(line => line.entry) == @timesheet()
+  claim adds_up(@terms, result)
+
+  price(@terms, @timesheet(), @trips())
+}

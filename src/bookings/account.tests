@@ -1,0 +1,58 @@
+import ./samples { at, day, hour, hours, usual_terms }
+
+const yesterday = at(-24)
+
+fn booked(from: Int, to: Int) -> Account {
+  var account = Account.new(usual_terms())
+  account.book("AGM", hours(from, to))
+  account
+}
+
+fn Account.uses_of_time(self) -> List<(Span, Use)> {
+  @statement().lines.map(line => (line.entry.span, line.entry.use))
+}
+
+test "a short session is paid as the minimum call-out, with travel" {
+  account = booked(10, 11)
+  expect account.uses_of_time() == [(hours(10, 11), :worked), (hours(11, 12), :call_out)]
+  expect account.statement().owed == 130
+}
+
+test "a minute in two call-outs is paid once" {
+  var account = booked(10, 11)
+  account.book("Class", hours(11, 12))
+  expect account.statement().owed == 3 * 60 + 2 * 10
+}
+
+test "the minimum call-out isn't also charged as canceled" {
+  var account = booked(10, 13)
+  account.change("AGM", hours(10, 11), yesterday)
+  expect account.uses_of_time()
+    == [(hours(10, 11), :worked), (hours(11, 12), :call_out), (hours(12, 13), :released(35 * hour))]
+}
+
+test "a session that's shortened and later canceled has a notice for each stretch" {
+  var account = booked(10, 16)
+  account.change("AGM", hours(10, 13), at(13) - 10 * day)
+  account.change("AGM", none, at(10) - day)
+  expect account.uses_of_time()
+    == [(hours(10, 13), :released(day)), (hours(13, 16), :released(10 * day))]
+  expect account.statement().owed == 180 + 90
+}
+
+test "released time that the club books again is paid as work alone" {
+  var account = booked(10, 16)
+  account.change("AGM", none, at(10) - day)
+  account.book("Class", hours(12, 14))
+  expect account.uses_of_time()
+    == [(hours(10, 12), :released(day)), (hours(12, 14), :worked), (hours(14, 16), :released(day))]
+}
+
+test "booking time again and canceling it neither doubles nor shrinks the fee" {
+  told = at(11) - 7 * day
+  var account = booked(10, 16)
+  account.change("AGM", none, told)
+  account.book("Class", hours(12, 16))
+  account.change("Class", none, told)
+  expect account.statement().owed == 360
+}
