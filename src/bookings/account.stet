@@ -9,6 +9,7 @@ pub type Account {
   pub readonly terms: Terms,
   pub readonly call_outs: Map<Text, CallOut> = Map(),  // by session
   pub readonly releases: List<Release> = [],
+  pub readonly other_work: List<Span> = [],  // for other clients
 }
   claim every _, call_out in @call_outs {
     call_out.paid.minutes() == max(call_out.work.minutes(), @terms.minimum_call_out)
@@ -43,12 +44,19 @@ pub fn Account.change(edit self, session: Str, work: Span?, told: Minute) {
   if after is some(next) { @call_outs[session] = next } else { _ = @call_outs.swap_remove(session) }
 }
 
+pub fn Account.add_other_work(edit self, job: Span) {
+  claim identical(self, Account { ..old self, other_work: @other_work })
+  claim @other_work == old @other_work + [job]
+
+  @other_work.push(job)
+}
+
 // Whether the account gives a reason to treat all of the entry's minutes as it says.
 pub spec fn Account.supports(self, entry: Entry) -> Bool {
   match entry.use {
     :worked => any _, call_out in @call_outs { call_out.work.contains(entry.span) }
     :call_out => any _, call_out in @call_outs { call_out.paid.contains(entry.span) }
-    :filled(_) => false
+    :filled => any job in @other_work { job.contains(entry.span) }
     :released(notice) => any release in @releases {
       release.span.contains(entry.span) and release.notice == notice
     }
@@ -59,6 +67,7 @@ pub spec fn Account.supports(self, entry: Entry) -> Bool {
 pub spec fn Account.is_fair_fee(self, entry: Entry) -> Bool {
   :released(notice) = entry.use else return true
   (every _, call_out in @call_outs { not call_out.paid.overlaps(entry.span) })
+    and (every job in @other_work { not job.overlaps(entry.span) })
     and every release in @releases {
       if release.span.overlaps(entry.span) { notice <= release.notice }
     }
@@ -85,8 +94,28 @@ fn rank(use: Use) -> Int {
   match use {
     :worked => -3
     :call_out => -2
-    :filled(_) => -1
+    :filled => -1
     :released(notice) => notice
+  }
+}
+
+// Returns the released time that other work fills.
+fn Account.filled_time(self) -> List<Entry> {
+  claim every entry in result { @supports(entry) }
+  claim @has_filled_time(result)
+
+  @releases.flat_map(release => @other_work.filter_map(job => {
+    Entry { span: try release.span.shared_with(job), session: release.session, use: :filled }
+  }))
+}
+
+spec fn Account.has_filled_time(self, entries: [Entry]) -> Bool {
+  every release in @releases {
+    every job in @other_work {
+      if release.span.shared_with(job) is some(both) {
+        any entry in entries { entry.span == both and entry.use is :filled }
+      }
+    }
   }
 }
 
@@ -107,7 +136,9 @@ fn Account.candidates(self) -> List<Entry> {
     }
   }
 
-  var entries = List<Entry>()
+  claim @has_filled_time(result)
+
+  var entries = @filled_time()
   for session, call_out in @call_outs {
     entries.push(Entry { span: call_out.work, session, use: :worked })
     entries.push(Entry { span: call_out.paid, session, use: :call_out })

@@ -56,3 +56,26 @@ test "booking time again and canceling it neither doubles nor shrinks the fee" {
   account.change("Class", none, told)
   expect account.statement().owed == 360
 }
+
+test "other work takes the fee off the minutes that it fills, and no more" {
+  var account = booked(10, 16)
+  account.change("AGM", none, at(10) - day)
+  account.add_other_work(hours(14, 20))
+  expect account.uses_of_time() == [(hours(10, 14), :released(day)), (hours(14, 16), :filled)]
+  expect account.statement().owed == 240
+}
+
+test "other work that's listed twice is taken off once" {
+  var account = booked(10, 16)
+  account.change("AGM", none, yesterday)
+  account.add_other_work(hours(11, 13))
+  account.add_other_work(hours(12, 14))
+  expect account.statement().owed == 180
+}
+
+test "other work doesn't reduce a minimum call-out" {
+  var account = booked(10, 13)
+  account.change("AGM", hours(10, 11), yesterday)
+  account.add_other_work(hours(11, 13))
+  expect account.statement().owed == 130
+}

@@ -6,7 +6,7 @@ fn worked(start: Int, end: Int) -> Entry {
 }
 
 test "each use of time has its own price, and each trip is added" {
-  uses: List<Use> = [:worked, :call_out, :filled(0), :released(10 * day), :released(14 * day)]
+  uses: List<Use> = [:worked, :call_out, :filled, :released(10 * day), :released(14 * day)]
   var entries = List<Entry>()
   for from, use in uses {
     entries.push(Entry { span: hours(from, from + 1), session: "AGM", use })

@@ -2,12 +2,11 @@
 // for it. A minute that was released from one session may be worked in another, for example.
 import ./span { Minute, Minutes, Span, last_minute }
 
-// The two cases for released time hold the notice that was given.
 pub type Use =
   | worked
   | call_out           // not worked, but paid to make up the minimum call-out
-  | filled(Minutes)    // released, and filled with work for somebody else
-  | released(Minutes)  // released, and left empty
+  | filled             // released, and filled with work for somebody else
+  | released(Minutes)  // released with this much notice, and left empty
 
 pub data Entry { span: Span, session: Text, use: Use }
 
