@@ -5,11 +5,14 @@ import ./statement { Statement, Trip, adds_up, price }
 import ./terms { Terms }
 import ./timesheet { Entry, Use, is_in_order, resolve }
 
+type WastedTrip { session: Text, call_out: CallOut }
+
 pub type Account {
   pub readonly terms: Terms,
   pub readonly call_outs: Map<Text, CallOut> = Map(),  // by session
   pub readonly releases: List<Release> = [],
   pub readonly other_work: List<Span> = [],  // for other clients
+  wasted_trips: List<WastedTrip> = [],
 }
   claim every _, call_out in @call_outs {
     call_out.paid.minutes() == max(call_out.work.minutes(), @terms.minimum_call_out)
@@ -25,7 +28,9 @@ pub fn Account.book(edit self, session: Str, work: Span) {
   claim @work(session) == work and @releases == old @releases
   claim every other: Text { other == session or @work(other) == (old self).work(other) }
 
-  @call_outs[session] = CallOut.new(work, @terms.minimum_call_out)
+  call_out = CallOut.new(work, @terms.minimum_call_out)
+  @call_outs[session] = call_out
+  @reuse_trips(call_out)
 }
 
 // Gives the interpreter new times for a session that they're booked for, or none to call them off.
@@ -41,7 +46,26 @@ pub fn Account.change(edit self, session: Str, work: Span?, told: Minute) {
   before = @call_outs.get(session) else panic("the interpreter is booked for the session")
   after = work.map(span => before.moved_to(span, @terms.minimum_call_out))
   @releases.append(before.releases(session, after, told))
-  if after is some(next) { @call_outs[session] = next } else { _ = @call_outs.swap_remove(session) }
+  if after is some(next) {
+    @call_outs[session] = next
+    @reuse_trips(next)
+  } else {
+    _ = @call_outs.swap_remove(session)
+  }
+
+  if @wastes_trip(before, told) { @wasted_trips.push(WastedTrip { session, call_out: before }) }
+}
+
+// A trip is wasted if it's too late to stay at home, and the club no longer has any use for the
+// interpreter at that time.
+fn Account.wastes_trip(self, call_out: CallOut, told: Minute) -> Bool {
+  call_out.work.start - told < @terms.travel_notice
+    and not @call_outs.any((_, kept) => kept.paid.overlaps(call_out.paid))
+}
+
+// A new call-out has its own travel, which takes the place of a trip that was wasted at that time.
+fn Account.reuse_trips(edit self, call_out: CallOut) {
+  @wasted_trips.retain(trip => not trip.call_out.paid.overlaps(call_out.paid))
 }
 
 pub fn Account.add_other_work(edit self, job: Span) {
@@ -161,9 +185,19 @@ pub fn Account.timesheet(self) -> List<Entry> {
 }
 
 fn Account.trips(self) -> List<Trip> {
-  @call_outs
-    .map((session, call_out) => Trip { session, due: call_out.work.start, is_wasted: false })
-    .sorted_by(trip => trip.due)
+  made = @call_outs.map((session, call_out) => Trip {
+    session,
+    due: call_out.work.start,
+    is_wasted: false,
+  })
+
+  wasted = @wasted_trips.map(trip => Trip {
+    session: trip.session,
+    due: trip.call_out.work.start,
+    is_wasted: true,
+  })
+
+  (made + wasted).sorted_by(trip => trip.due)
 }
 
 pub fn Account.statement(self) -> Statement {

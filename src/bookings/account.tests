@@ -79,3 +79,35 @@ test "other work doesn't reduce a minimum call-out" {
   account.add_other_work(hours(11, 13))
   expect account.statement().owed == 130
 }
+
+// Says of each trip that's paid for whether it was wasted.
+fn Account.waste(self) -> List<Bool> { @statement().trips.map(trip => trip.is_wasted) }
+
+test "travel is still owed if the interpreter is called off too late" {
+  var early = booked(10, 12), late = booked(10, 12)
+  early.change("AGM", none, at(7))
+  late.change("AGM", none, at(7) + 1)
+  expect early.waste().is_empty() and early.statement().owed == 120
+  expect late.waste() == [true] and late.statement().owed == 130
+}
+
+test "a late move wastes the trip only if it's to a separate time" {
+  var account = booked(10, 12)
+  account.change("AGM", hours(11, 13), at(9))
+  expect account.waste() == [false]
+  account.change("AGM", hours(34, 36), at(9))
+  expect account.waste() == [true, false]
+}
+
+test "a trip isn't wasted if the club uses it after all" {
+  var account = booked(10, 12)
+  account.change("AGM", none, at(9))
+  account.book("Class", hours(11, 13))
+  expect account.waste() == [false]
+}
+
+test "moving back and forth wastes one trip" {
+  var account = booked(10, 12)
+  for from in [34, 10, 34] { account.change("AGM", hours(from, from + 2), at(9)) }
+  expect account.waste() == [true, false]
+}
