@@ -1,0 +1,28 @@
+// The reasons for which the library refuses something. Each holds the names that it's about.
+pub type Problem =
+  | same_interpreter(Text)
+  | conflicting_bands(Text)
+  | unknown_interpreter(Text)
+  | same_session(Text)
+  | unknown_session(Text)
+  | too_few(session: Text, needed: Int)
+  | twice_in_team(session: Text, interpreter: Text)
+  | out_of_order(Text)
+  | in_the_past(Text)
+
+pub Problem is Shown {
+  fn text(self) -> Text {
+    match self {
+      :same_interpreter(name) => "there are two interpreters called {name}"
+      :conflicting_bands(name) => "{name}'s notice bands conflict: less notice can't cost less"
+      :unknown_interpreter(name) => "there's no interpreter called {name}"
+      :same_session(name) => "there are two sessions called {name}"
+      :unknown_session(name) => "no session called {name} is booked"
+      :too_few(session, needed) =>
+        "{session} needs {needed.with_noun("interpreter", "interpreters")}"
+      :twice_in_team(session, name) => "{name} is in the team for {session} twice"
+      :out_of_order(session) => "the changes to {session} aren't in the order that they were told"
+      :in_the_past(session) => "the change to {session} would alter time that has already passed"
+    }
+  }
+}

@@ -1,0 +1,66 @@
+// A meeting, and who interprets it.
+import ./call_out { keeps_the_past }
+import ./problem { Problem }
+import ./span { Minute, Minutes, Span }
+
+pub data Session {
+  span: Span,
+  team: List<Text>,       // The last is the first to be released.
+  last_told: Minute = 0,  // when the team last heard of a change
+}
+
+// `solo_limit` is the longest session that one interpreter may do alone.
+pub fn interpreters_needed(span: Span, solo_limit: Minutes) -> Int {
+  if span.minutes() > solo_limit { 2 } else { 1 }
+}
+
+// Whether there's somebody, and somebody else as well if the session is long.
+pub spec fn Session.is_staffed(self, solo_limit: Int) -> Bool {
+  @team.size >= 1
+    and (@span.end - @span.start <= solo_limit or (@team.size >= 2 and @team[0] != @team[1]))
+}
+
+pub fn Session.check_team(self, name: Str, solo_limit: Minutes) fails Problem {
+  claim succeeds == (@is_staffed(solo_limit) and has_no_repeats(@team))
+
+  for index, member in @team {
+    if @team[..index].has(member) { fail :twice_in_team(name, member) }
+  }
+
+  needed = interpreters_needed(@span, solo_limit)
+  if @team.size < needed { fail :too_few(name, needed) }
+}
+
+spec fn has_no_repeats(team: [Text]) -> Bool {
+  every later in 0..team.size {
+    every earlier in 0..later { team[earlier] != team[later] }
+  }
+}
+
+// Returns the team for new times, if the coordinator names none. The last interpreter is released
+// only if the session stops needing two, so a pair that was wanted for a short one stays.
+pub fn Session.team_for(self, span: Span, told: Minute, solo_limit: Minutes) -> List<Text> {
+  require not @team.is_empty()
+  claim result
+    == if told <= @span.start and span.minutes() <= solo_limit < @span.minutes() {
+      @team[..@team.size - 1]
+    } else {
+      @team[..]
+    }
+
+  needs_fewer = interpreters_needed(span, solo_limit) < interpreters_needed(@span, solo_limit)
+  has_begun = told > @span.start
+  copy @team[..if needs_fewer and not has_begun { @team.size - 1 } else { @team.size }]
+}
+
+// Checks that the session can become `after`, or be canceled if that's none. Once it has begun,
+// only its end can change.
+pub fn Session.check_timing(self, name: Str, after: Session?, told: Minute) fails Problem {
+  claim if succeeds { keeps_the_past(@span, after?.span, told) }
+
+  if told < @last_told { fail :out_of_order(name) }
+  if not keeps_the_past(@span, after?.span, told) { fail :in_the_past(name) }
+  if told > @span.start and after is some(next) and next.team.sorted() != @team.sorted() {
+    fail :in_the_past(name)
+  }
+}
