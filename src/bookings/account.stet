@@ -18,7 +18,11 @@ pub type Account {
     call_out.paid.minutes() == max(call_out.work.minutes(), @terms.minimum_call_out)
   }
 
-pub fn Account.new(take terms: Terms) -> Account { Account { terms } }
+pub fn Account.new(take terms: Terms) -> Account {
+  claim result.terms == old terms and result.call_outs.is_empty()
+
+  Account { terms }
+}
 
 // Returns when the interpreter works in this session, if they do.
 pub fn Account.work(self, session: Str) -> Span? { @call_outs.get(session)?.work }
@@ -177,9 +181,14 @@ fn Account.candidates(self) -> List<Entry> {
   entries
 }
 
-pub fn Account.timesheet(self) -> List<Entry> {
-  claim is_in_order(result) and @is_all_in(result)
-  claim every entry in result { @supports(entry) and @is_fair_fee(entry) }
+spec fn Account.is_timesheet(self, entries: [Entry]) -> Bool {
+  is_in_order(entries)
+    and @is_all_in(entries)
+    and every entry in entries { @supports(entry) and @is_fair_fee(entry) }
+}
+
+fn Account.timesheet(self) -> List<Entry> {
+  claim @is_timesheet(result)
 
   resolve(@candidates())
 }
@@ -200,9 +209,15 @@ fn Account.trips(self) -> List<Trip> {
   (made + wasted).sorted_by(trip => trip.due)
 }
 
-pub fn Account.statement(self) -> Statement {
-  claim result.lines.map(line => line.entry) == @timesheet()
-  claim adds_up(@terms, result)
+pub spec fn Account.is_settled_by(self, statement: Statement) -> Bool {
+  @is_timesheet(statement.lines.map(line => line.entry)) and adds_up(@terms, statement)
+}
 
-  price(@terms, @timesheet(), @trips())
+pub fn Account.statement(self) -> Statement {
+  claim @is_settled_by(result)
+
+  entries = @timesheet()
+  statement = price(@terms, entries, @trips())
+  prove statement.lines.map(line => line.entry) == entries
+  statement
 }

@@ -9,6 +9,7 @@ pub type Problem =
   | twice_in_team(session: Text, interpreter: Text)
   | out_of_order(Text)
   | in_the_past(Text)
+  | too_much
 
 pub Problem is Shown {
   fn text(self) -> Text {
@@ -23,6 +24,7 @@ pub Problem is Shown {
       :twice_in_team(session, name) => "{name} is in the team for {session} twice"
       :out_of_order(session) => "the changes to {session} aren't in the order that they were told"
       :in_the_past(session) => "the change to {session} would alter time that has already passed"
+      :too_much => "the total is too large to work out"
     }
   }
 }

@@ -1,4 +1,5 @@
 // Values that the library's tests share.
+import ./diary { Booking, Cancellation, Change, Diary, Event, Interpreter, OtherWork }
 import ./span { Minute, Span }
 import ./terms { NoticeBand, Terms }
 
@@ -22,4 +23,24 @@ pub fn usual_terms() -> Terms {
     travel: 10,
     travel_notice: 3 * hour,
   }
+}
+
+// Three interpreters on the usual terms. A session of over two hours needs two of them.
+pub fn club() -> Diary {
+  names: List<Text> = ["Ailsa", "Ben", "Cara"]
+  Diary.new(2 * hour, names.map(name => Interpreter { name, terms: usual_terms() }))
+}
+
+pub fn book(session: Str, span: Span, team: [Text]) -> Event {
+  :book(Booking { session, span, team })
+}
+
+pub fn change(session: Str, span: Span, told: Minute, team: List<Text>? = none) -> Event {
+  :change(Change { session, told, span, team })
+}
+
+pub fn cancel(session: Str, told: Minute) -> Event { :cancel(Cancellation { session, told }) }
+
+pub fn other_work(interpreter: Str, span: Span) -> Event {
+  :other_work(OtherWork { interpreter, span })
 }

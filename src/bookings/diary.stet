@@ -1,0 +1,174 @@
+// The club's bookings, and all that has happened to them. This is where a user of the library
+// starts: make a Diary, tell it what happened with `after`, and ask for its `bill`.
+import unicode
+import ./account { Account }
+import ./problem { Problem }
+import ./session { Session }
+import ./span { Minute, Minutes, Span }
+import ./statement { Statement }
+import ./terms { Pounds, Terms }
+
+pub data Interpreter { name: Text, terms: Terms }
+
+pub type Event = book(Booking) | change(Change) | cancel(Cancellation) | other_work(OtherWork)
+
+pub data Booking { session: Text, span: Span, team: List<Text> }
+
+// Moves, shortens or lengthens a session. With no team, the same people stay, apart from a second
+// interpreter who is no longer needed.
+pub data Change { session: Text, told: Minute, span: Span, team: List<Text>? = none }
+
+pub data Cancellation { session: Text, told: Minute }
+
+// Work for another client. More work for the club is just another Booking.
+pub data OtherWork { interpreter: Text, span: Span }
+
+pub data Payment { interpreter: Text, statement: Statement }
+
+// Every interpreter has a payment, in the order that they were listed, even if it's of nothing.
+pub data Bill { payments: List<Payment>, total: Pounds }
+
+pub type Diary {
+  pub readonly solo_limit: Minutes,
+  pub readonly sessions: Map<Text, Session>,
+  pub readonly accounts: Map<Text, Account>,
+}
+  // No session has fewer interpreters than its length requires.
+  claim every _, session in @sessions { session.is_staffed(@solo_limit) }
+  claim every _, session in @sessions {
+    every member in session.team { @accounts.has(member) }
+  }
+
+  // Each account has the times of just those sessions whose team its interpreter is in.
+  claim every interpreter, account in @accounts {
+    every name: Text {
+      account.work(name) == work_for(interpreter, @sessions.get(name))
+    }
+  }
+
+fn work_for(interpreter: Str, session: Session?) -> Span? {
+  if session is some(booked) and booked.team.has(interpreter) { booked.span } else { none }
+}
+
+// A session that's longer than `solo_limit` needs two interpreters.
+pub fn Diary.new(solo_limit: Minutes, interpreters: [Interpreter]) -> Diary fails Problem {
+  claim if succeeds {
+    result.solo_limit == solo_limit and result.sessions.is_empty()
+  }
+
+  var accounts = Map<Text, Account>(), keys = Set<Text>()
+  for interpreter in interpreters {
+    Interpreter { name, terms } = interpreter
+
+    // If one person could be listed as both "Ben" and "ben", they could pass for a pair.
+    if not keys.add(unicode.name_key(name)) { fail :same_interpreter(name) }
+    if terms.has_conflicting_bands() { fail :conflicting_bands(name) }
+    accounts[name] = Account.new(terms)
+  }
+
+  Diary { solo_limit, sessions: Map(), accounts }
+}
+
+// Returns the diary as it is after these events, in order. This one doesn't change.
+pub fn Diary.after(self, events: [Event]) -> Diary fails Problem {
+  claim if succeeds { result.solo_limit == @solo_limit }
+
+  var diary = self
+  for event in events { diary.record(event) }
+  diary
+}
+
+fn Diary.record(edit self, event: Event) fails Problem {
+  claim @solo_limit == old @solo_limit
+
+  match event {
+    :book(booking) => {
+      if @sessions.has(booking.session) { fail :same_session(booking.session) }
+      session = Session { span: booking.span, team: booking.team }
+      @check_team(booking.session, session)
+      @put(booking.session, session, told: 0)  // Nothing is released, so no notice is needed.
+    }
+    :change(change) => {
+      Change { session: name, told, span, team } = change
+      before = @sessions.get(name) else fail :unknown_session(name)
+      after = Session {
+        span,
+        team: team else before.team_for(span, told, @solo_limit),
+        last_told: told,
+      }
+
+      before.check_timing(name, after, told)
+      @check_team(name, after)
+      @put(name, after, told)
+    }
+    :cancel(cancellation) => {
+      Cancellation { session: name, told } = cancellation
+      before = @sessions.get(name) else fail :unknown_session(name)
+      before.check_timing(name, none, told)
+      @put(name, none, told)
+    }
+    :other_work(job) => {
+      edit account = @accounts.get(job.interpreter) else fail :unknown_interpreter(job.interpreter)
+      account.add_other_work(job.span)
+    }
+  }
+}
+
+fn Diary.check_team(self, name: Str, session: Session) fails Problem {
+  for member in session.team {
+    if not @accounts.has(member) { fail :unknown_interpreter(member) }
+  }
+
+  session.check_team(name, @solo_limit)
+}
+
+// Adds, replaces or removes a session, and tells each interpreter what that means for them.
+fn Diary.put(edit self, name: Str, session: Session?, told: Minute) {
+  proved require if session is some(next) {
+    next.is_staffed(@solo_limit) and every member in next.team { @accounts.has(member) }
+  }
+
+  claim @solo_limit == old @solo_limit
+
+  for interpreter, edit account in @accounts {
+    invariant every other, kept in @accounts {
+      every any_name: Text {
+        is_done = any_name == name and not _rest.has(other)
+        kept.work(any_name)
+          == work_for(other, if is_done { session } else { @sessions.get(any_name) })
+      }
+    }
+
+    work = work_for(interpreter, session)
+    if account.call_outs.has(name) {
+      account.change(name, work, told)
+    } else if work is some(span) {
+      account.book(name, span)
+    }
+  }
+
+  if session is some(next) { @sessions[name] = next } else { _ = @sessions.swap_remove(name) }
+}
+
+// Returns what each interpreter is owed if the sessions that are still booked go ahead.
+pub fn Diary.bill(self) -> Bill fails Problem {
+  claim if succeeds { @is_settled_by(result) }
+
+  var payments = List<Payment>(), total: Pounds = 0
+  for interpreter in @accounts.keys() {
+    statement = @accounts[interpreter].statement()
+    total = total.checked_add(statement.owed) else fail :too_much
+    payments.push(Payment { interpreter, statement })
+  }
+
+  Bill { payments, total }
+}
+
+pub spec fn Diary.is_settled_by(self, bill: Bill) -> Bool {
+  bill.payments.map(payment => payment.interpreter) == @accounts.keys()
+    and bill.total.units == bill.payments.sum(payment => payment.statement.owed.units)
+    and every payment in bill.payments {
+      @accounts.get(payment.interpreter) is some(account)
+        and account.is_settled_by(payment.statement)
+    }
+}

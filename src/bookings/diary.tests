@@ -1,0 +1,75 @@
+import ./samples { at, book, cancel, change, club, day, hours, other_work, usual_terms }
+import ./span { last_minute }
+import ./terms { NoticeBand }
+
+const yesterday = at(-24)
+
+// Ailsa and Ben are booked for four hours, at £250 each.
+fn agm() -> Diary { club().after([book("AGM", hours(10, 14), ["Ailsa", "Ben"])]) }
+
+// What Ailsa, Ben and Cara are owed.
+fn Diary.owed(self) -> List<Pounds> { @bill().payments.map(payment => payment.statement.owed) }
+
+test "a session that goes ahead is paid in full" {
+  expect agm().owed() == [250, 250, 0] and agm().bill().total == 500
+}
+
+test "a cancellation is charged by its notice" {
+  expect agm().after([cancel("AGM", yesterday)]).owed() == [240, 240, 0]
+  expect agm().after([cancel("AGM", at(10) - 7 * day)]).owed() == [120, 120, 0]
+  expect agm().after([cancel("AGM", at(10) - 14 * day)]).owed() == [0, 0, 0]
+}
+
+test "shortening releases the second interpreter, unless both are named" {
+  told = at(0) - 10 * day
+  expect agm().after([change("AGM", hours(10, 12), told)]).owed() == [190, 120, 0]
+  expect agm().after([change("AGM", hours(10, 12), told, ["Ben"])]).owed() == [120, 190, 0]
+  expect agm().after([change("AGM", hours(10, 12), told, ["Ailsa", "Ben"])]).owed() == [190, 190, 0]
+}
+
+test "a stand-in is paid, and so is the one that they replace" {
+  swapped = agm().after([change("AGM", hours(10, 14), yesterday, ["Ailsa", "Cara"])])
+  expect swapped.owed() == [250, 240, 250]
+}
+
+test "other work reduces only that interpreter's fee" {
+  diary = agm().after([cancel("AGM", yesterday), other_work("Ben", hours(9, 13))])
+  expect diary.owed() == [240, 60, 0]
+}
+
+test "no change leaves a long session with one interpreter" {
+  expect agm().after([change("AGM", hours(10, 13), yesterday, ["Ben"])]) fails :too_few("AGM", 2)
+  expect club().after([book("AGM", hours(10, 13), ["Ben"])]) fails :too_few("AGM", 2)
+
+  shortened = agm().after([change("AGM", hours(10, 12), yesterday)])
+  expect shortened.after([change("AGM", hours(10, 13), yesterday)]) fails :too_few("AGM", 2)
+}
+
+test "a meeting that ends early pays both interpreters for the rest" {
+  expect agm().after([change("AGM", hours(10, 11), at(11))]).owed() == [250, 250, 0]
+  expect agm().after([cancel("AGM", at(11))]) fails :in_the_past("AGM")
+}
+
+test "names have to be known, and not used twice" {
+  expect agm().after([book("AGM", hours(16, 17), ["Cara"])]) fails :same_session("AGM")
+  expect agm().after([book("Class", hours(16, 17), ["Dan"])]) fails :unknown_interpreter("Dan")
+  expect agm().after([other_work("Dan", hours(16, 17))]) fails :unknown_interpreter("Dan")
+  expect agm().after([change("Class", hours(16, 17), 0)]) fails :unknown_session("Class")
+  expect agm().after([cancel("AGM", 0), cancel("AGM", 0)]) fails :unknown_session("AGM")
+}
+
+test "the list of interpreters is checked" {
+  ben = Interpreter { name: "Ben", terms: usual_terms() }
+  expect Diary.new(0, [ben, Interpreter { ..ben, name: "ben " }]) fails :same_interpreter("ben ")
+
+  var mistyped = ben
+  mistyped.terms.notice.push(NoticeBand { under: day, percent: 10 })
+  expect Diary.new(0, [mistyped]) fails :conflicting_bands("Ben")
+}
+
+test "a total that's too large is refused" {
+  terms = Terms { hourly_rate: 100_000, notice: [], minimum_call_out: last_minute }
+  everyone = List.filled_by(13_200, number => Interpreter { name: "{number}", terms })
+  booking = book("AGM", hours(10, 11), everyone.map(interpreter => interpreter.name))
+  expect Diary.new(0, everyone).after([booking]).bill() fails :too_much
+}
