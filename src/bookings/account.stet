@@ -1,5 +1,6 @@
 // All of one interpreter's dealings with the club, across its sessions.
 import ./call_out { CallOut, Release, keeps_the_past }
+import ./problem { Problem }
 import ./span { Minute, Span }
 import ./statement { Statement, Trip, adds_up, price }
 import ./terms { Terms }
@@ -77,6 +78,33 @@ pub fn Account.add_other_work(edit self, job: Span) {
   claim @other_work == old @other_work + [job]
 
   @other_work.push(job)
+}
+
+// Whether the interpreter never has to be in two places at once. Only the work itself counts, and
+// not the rest of a minimum call-out.
+pub spec fn Account.has_no_clash(self) -> Bool {
+  every session, call_out in @call_outs {
+    (every job in @other_work { not job.overlaps(call_out.work) })
+      and every other_session, other in @call_outs {
+        other_session == session or not other.work.overlaps(call_out.work)
+      }
+  }
+}
+
+pub fn Account.check_clashes(self, interpreter: Str) fails Problem {
+  claim succeeds == @has_no_clash()
+
+  for session, call_out in @call_outs {
+    if @other_work.any(job => job.overlaps(call_out.work)) {
+      fail :busy_elsewhere(interpreter, session)
+    }
+
+    for other_session, other in @call_outs {
+      if other.work.overlaps(call_out.work) and other_session != session {
+        fail :double_booked(interpreter, session, other_session)
+      }
+    }
+  }
 }
 
 // Whether the account gives a reason to treat all of the entry's minutes as it says.

@@ -69,12 +69,17 @@ pub fn Diary.new(solo_limit: Minutes, interpreters: [Interpreter]) -> Diary fail
   Diary { solo_limit, sessions: Map(), accounts }
 }
 
-// Returns the diary as it is after these events, in order. This one doesn't change.
+// Returns the diary as it is after these events, in order. This one doesn't change. Clashes are
+// looked for only at the end, so that two sessions can swap places.
 pub fn Diary.after(self, events: [Event]) -> Diary fails Problem {
   claim if succeeds { result.solo_limit == @solo_limit }
+  claim if succeeds {
+    every _, account in result.accounts { account.has_no_clash() }
+  }
 
   var diary = self
   for event in events { diary.record(event) }
+  for interpreter, account in diary.accounts { account.check_clashes(interpreter) }
   diary
 }
 

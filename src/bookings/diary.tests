@@ -73,3 +73,25 @@ test "a total that's too large is refused" {
   booking = book("AGM", hours(10, 11), everyone.map(interpreter => interpreter.name))
   expect Diary.new(0, everyone).after([booking]).bill() fails :too_much
 }
+
+test "an interpreter can't be in two sessions at once" {
+  expect agm().after([book("Class", hours(13, 15), ["Ben"])]) fails :double_booked(
+    "Ben",
+    "AGM",
+    "Class",
+  )
+  expect agm().after([book("Class", hours(14, 16), ["Ben"])]).owed() == [250, 380, 0]
+}
+
+test "a session can't be moved back over other work" {
+  moved = agm().after([change("AGM", hours(34, 38), yesterday), other_work("Ben", hours(9, 11))])
+  expect moved.after([change("AGM", hours(10, 14), yesterday)]) fails :busy_elsewhere("Ben", "AGM")
+  expect agm().after([other_work("Ben", hours(9, 11))]) fails :busy_elsewhere("Ben", "AGM")
+}
+
+test "two sessions can swap places, at no cost" {
+  diary = agm().after([book("Class", hours(34, 38), ["Ailsa", "Ben"])])
+  swapped =
+    diary.after([change("AGM", hours(34, 38), at(9)), change("Class", hours(10, 14), at(9))])
+  expect swapped.owed() == diary.owed()
+}

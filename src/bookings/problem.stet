@@ -9,6 +9,8 @@ pub type Problem =
   | twice_in_team(session: Text, interpreter: Text)
   | out_of_order(Text)
   | in_the_past(Text)
+  | double_booked(interpreter: Text, session: Text, other_session: Text)
+  | busy_elsewhere(interpreter: Text, session: Text)
   | too_much
 
 pub Problem is Shown {
@@ -24,6 +26,8 @@ pub Problem is Shown {
       :twice_in_team(session, name) => "{name} is in the team for {session} twice"
       :out_of_order(session) => "the changes to {session} aren't in the order that they were told"
       :in_the_past(session) => "the change to {session} would alter time that has already passed"
+      :double_booked(name, session, other) => "{name} can't do both {session} and {other}"
+      :busy_elsewhere(name, session) => "{name} has other work during {session}"
       :too_much => "the total is too large to work out"
     }
   }
