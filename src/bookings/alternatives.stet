@@ -1,0 +1,43 @@
+// Prices changes that the club is only thinking about.
+import ./diary { Bill, Diary, Event }
+import ./problem { Problem }
+import ./terms { Pounds }
+
+pub data Alternative { name: Text, events: List<Event> }
+
+// `extra` is how much more the club would pay than it does now, so a saving is negative.
+pub type Outcome = priced(bill: Bill, extra: Pounds) | refused(Problem)
+
+pub data Quote { name: Text, outcome: Outcome }
+
+pub data Comparison { current: Bill, quotes: List<Quote> }
+
+// Prices the diary as it stands, and as it would be after each alternative by itself. One that's
+// refused doesn't stop the others from being priced.
+pub fn compare(diary: Diary, alternatives: [Alternative]) -> Comparison fails Problem {
+  claim if succeeds {
+    diary.is_settled_by(result.current) and result.quotes.size == alternatives.size
+  }
+
+  claim if succeeds {
+    every quote in result.quotes {
+      if quote.outcome is :priced(bill, extra) {
+        extra.units == bill.total.units - result.current.total.units
+      }
+    }
+  }
+
+  current = diary.bill()
+  var quotes = List<Quote>()
+  for alternative in alternatives {
+    outcome = try_out(diary, alternative.events, current.total)
+    quotes.push(Quote { name: alternative.name, outcome })
+  }
+
+  Comparison { current, quotes }
+}
+
+fn try_out(diary: Diary, events: [Event], current_total: Pounds) -> Outcome {
+  bill = diary.after(events).bill() catch problem { return :refused(problem) }
+  :priced(bill, bill.total - current_total)
+}
