@@ -1,0 +1,51 @@
+// Reads and shows times as they are on the club's clocks.
+import tzdata
+import zone { Zone }
+import ./bookings/span { Minute, Span }
+
+pub table Mistake | message: Str {
+  not_a_time      | "isn't a time such as 2027-03-09 18:30"
+  has_seconds     | "isn't a whole minute"
+  twice           | "happens twice as the clocks go back, so add +01:00 or +00:00"
+  skipped         | "is skipped as the clocks go forward"
+  out_of_range    | "isn't between 1970-01-01 and 9999-12-31"
+}
+
+pub data BadTime { text: Text, mistake: Mistake }
+
+pub BadTime is Shown {
+  fn text(self) -> Text { "\"{@text}\" {@mistake.message}" }
+}
+
+pub type Clocks { zone: Zone }
+
+pub fn Clocks.new() -> Clocks {
+  Clocks { zone: tzdata.load("Europe/London") else panic("the zone is built in") }
+}
+
+pub fn Clocks.read(self, text: Str) -> Minute fails BadTime {
+  // A bare date would be read as midnight, which would overstate the notice.
+  if not text.has(':') { fail BadTime { text, mistake: :not_a_time } }
+  parsed = zone.parse_iso8601(text) else fail BadTime { text, mistake: :not_a_time }
+  moment = match parsed.moment_in(@zone) {
+    :unique(moment) => moment
+    :ambiguous(_, _) => fail BadTime { text, mistake: :twice }
+    :skipped(_, _) => fail BadTime { text, mistake: :skipped }
+  }
+
+  if moment.round_down(1m) != moment { fail BadTime { text, mistake: :has_seconds } }
+  Minute.of(moment.seconds() / 60) else fail BadTime { text, mistake: :out_of_range }
+}
+
+pub fn Clocks.show(self, minute: Minute) -> Text { @format("%a %-d %b %Y %H:%M", minute) }
+
+// The date is given twice only if the span ends on another day.
+pub fn Clocks.show_span(self, span: Span) -> Text {
+  is_one_day = @format("%F", span.start) == @format("%F", span.end)
+  end = if is_one_day { @format("%H:%M", span.end) } else { @show(span.end) }
+  "{@show(span.start)} to {end}"
+}
+
+fn Clocks.format(self, pattern: Str, minute: Minute) -> Text {
+  @zone.format(pattern, Moment.from_seconds(minute * 60))
+}

@@ -1,0 +1,35 @@
+fn minute(text: Str) -> Minute { Clocks.new().read(text) }
+
+test "times are Glasgow's unless they have an offset" {
+  expect minute("2027-01-07 12:00") == minute("2027-01-07T12:00Z")
+  expect minute("2027-07-07 12:00") == minute("2027-07-07T11:00Z")
+}
+
+test "a change of the clocks makes a day shorter or longer" {
+  expect minute("2027-03-28 12:00") - minute("2027-03-27 12:00") == 23 * 60
+  expect minute("2027-10-31 12:00") - minute("2027-10-30 12:00") == 25 * 60
+  expect minute("2027-10-31 01:30+00:00") - minute("2027-10-31 01:30+01:00") == 60
+}
+
+test "a time that would have to be guessed is refused" {
+  expect minute("2027-10-31 01:30") fails BadTime { mistake: :twice, .. }
+  expect minute("2027-03-28 01:30") fails BadTime { mistake: :skipped, .. }
+  expect minute("2027-03-09 18:30:20") fails BadTime { mistake: :has_seconds, .. }
+  expect minute(each("", "2027-03-09", "2027-02-30 10:00", "18:30")) fails BadTime {
+    mistake: :not_a_time,
+    ..,
+  }
+
+  expect minute(each("1969-12-31 23:59Z", "9999-12-31 00:01")) fails BadTime {
+    mistake: :out_of_range,
+    ..,
+  }
+}
+
+test "a span shows a second date only if it needs one" {
+  start = minute("2027-07-09 22:30")
+  clocks = Clocks.new()
+  expect clocks.show_span(Span { start, end: start + 60 }) == "Fri 9 Jul 2027 22:30 to 23:30"
+  expect clocks.show_span(Span { start, end: start + 120 })
+    == "Fri 9 Jul 2027 22:30 to Sat 10 Jul 2027 00:30"
+}
