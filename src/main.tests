@@ -1,0 +1,51 @@
+// These tests run the real main on a simulated machine.
+import server/scenarios { CommandResult, run_command }
+
+const demo: [u8] = embed "../demo/club.json"
+const demo_report: [u8] = embed "../demo/club.txt"
+
+fn with_demo(scene: fn()) {
+  scenarios.run(main, autostart: false, files: [("club.json", demo.utf8_lossy())], scene)
+}
+
+// Runs the command on the demo's file, with one piece of it rewritten.
+fn run_edited(piece: Str, replacement: Str) -> CommandResult {
+  run_command("", input: demo.utf8_lossy().replace(piece, replacement))
+}
+
+fn refusal(message: Str) -> CommandResult {
+  CommandResult { exit_code: 1, stderr: "bookings: {message}\n" }
+}
+
+test "the demo is priced from a file or from standard input" with scenarios {
+  with_demo(() => {
+    expected = CommandResult { stdout: demo_report.utf8_lossy() }
+    expect run_command("club.json") == expected
+    expect run_command("-", input: demo.utf8_lossy()) == expected
+  })
+}
+
+test "a mistake in the file is explained, and nothing is priced" with scenarios {
+  with_demo(() => {
+    expect run_edited(`["Ailsa", "Ben"]`, `["Ailsa"]`) == refusal("AGM needs 2 interpreters")
+    expect run_edited("15:00", "13:00") == refusal("Ben has other work during AGM")
+    expect run_edited("2027-03-01 09:00", "March")
+      == refusal(`"March" isn't a time such as 2027-03-09 18:30`)
+    expect run_edited(`"percent": 50`, `"percent": 150`)
+      == refusal(`"interpreters[0].notice[1].percent": must be 0 to 100`)
+  })
+}
+
+test "a file that can't be read has its own exit code" with scenarios {
+  with_demo(() => {
+    expect run_command("missing")
+      == CommandResult { exit_code: 2, stderr: "bookings: \"missing\": no such file or folder\n" }
+  })
+}
+
+test "a name can't add a line to the report" with scenarios {
+  with_demo(() => {
+    forged = run_edited(each("Ben", "AGM", "Cancel"), `x\nCara is owed £9`).stdout
+    expect forged.lines().size == demo_report.utf8_lossy().lines().size
+  })
+}
