@@ -17,7 +17,14 @@ pub fn Span.minutes(self) -> Minutes { @end - @start }
 
 pub fn Span.has(self, minute: Int) -> Bool { @start <= minute < @end }
 
-pub fn Span.contains(self, other: Span) -> Bool { @start <= other.start and other.end <= @end }
+pub fn Span.contains(self, other: Span) -> Bool {
+  claim result == every minute: Int {
+    if other.has(minute) { @has(minute) }
+  }
+
+  prove other.has(other.start) and other.has(other.end - 1)
+  @start <= other.start and other.end <= @end
+}
 
 pub fn Span.overlaps(self, other: Span) -> Bool { @start < other.end and other.start < @end }
 
