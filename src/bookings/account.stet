@@ -244,8 +244,5 @@ pub spec fn Account.is_settled_by(self, statement: Statement) -> Bool {
 pub fn Account.statement(self) -> Statement {
   claim @is_settled_by(result)
 
-  entries = @timesheet()
-  statement = price(@terms, entries, @trips())
-  prove statement.lines.map(line => line.entry) == entries
-  statement
+  price(@terms, @timesheet(), @trips())
 }

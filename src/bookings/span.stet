@@ -22,7 +22,6 @@ pub fn Span.contains(self, other: Span) -> Bool {
     if other.has(minute) { @has(minute) }
   }
 
-  prove other.has(other.start) and other.has(other.end - 1)
   @start <= other.start and other.end <= @end
 }
 

@@ -40,7 +40,6 @@ pub fn resolve(candidates: [Entry]) -> List<Entry> {
 
   var entries = List<Entry>(), from: Minute = 0
   loop {
-    invariant is_in_order(entries)
     invariant every entry in entries { entry.span.end <= from and is_won(candidates, entry) }
     invariant every minute in 0..from {
       if covers(candidates, minute) { covers(entries, minute) }
