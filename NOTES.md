@@ -16,3 +16,33 @@ SPEC.md is a brief, so these were decided without the club. Each changes what so
 5. The club pays no fee for released time that's filled with other work.
 6. Canceling or shortening a session never costs more than going ahead with it.
 7. Nobody is booked to be in two places at once.
+
+## Other rules
+**Notice**
+- A stretch is an unbroken run of minutes that one change releases from one interpreter. Trimming both ends of a session makes two.
+- Notice of exactly a band's length is outside that band.
+- Terms under which less notice would cost less are refused as a mistake.
+- If a minute is released, booked again and released again, it's charged once, by the shorter notice.
+
+**Minimum call-outs**
+- A short session is paid as if it ran on to the minimum. After a change, the minimum is made up first from time that the session was already holding, even if that's before its new start.
+- If an interpreter is called off, or moved so far that the old and new call-outs don't overlap, the fee is on the whole old call-out, and not just its work.
+- Other work never reduces a minimum call-out, and may overlap the part that isn't worked.
+
+**Teams**
+- If a change names no team, and takes a session from needing two interpreters to needing one, the last in its team is released. To keep both, or release the other, name the team.
+- A change that makes a session too long for its team is refused. Nobody is called back automatically.
+- Two interpreters whose names differ only in case or in spaces at the ends are refused. Elsewhere, names have to match exactly.
+
+**Travel**
+- A trip that's called off with less than the interpreter's travel notice is paid in full, even if they find other work, unless the club has another call-out for them at that time.
+
+**Changes**
+- A change can't alter minutes that have passed. Once a session has begun, it keeps its team and only its end can move. Once it's over, it can't change.
+- One session's changes have to be listed in the order that they were told.
+- Clashes are looked for after a whole list of events, so two sessions can swap places.
+
+**Money and time**
+- Each interpreter's fees are added up exactly and rounded once, with half a penny going up. A line may be a penny from its own rounded price, so that the lines add up.
+- A rate or a fare can be up to £100,000, and times run from 1970 to 9999, which keeps the arithmetic exact.
+- A local time that's skipped or repeated when the clocks change is refused, unless it has an offset.

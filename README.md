@@ -1,3 +1,79 @@
 # Interpreter booking changes
 
-A library that prices canceled, shortened and moved sign language interpreter bookings, with a small command that drives it.
+A library that prices canceled, shortened and moved sign language interpreter bookings, and a small command that drives it. Given each interpreter's terms and what has happened to the bookings, it says what each is owed, and what each proposed alternative would cost. NOTES.md has the pricing rules, and the questions that the club should settle.
+
+## The command
+
+    stet build
+    tmp/main demo/club.json
+
+That prints [demo/club.txt](demo/club.txt), which has a statement for each interpreter, and then each alternative with the statements that it would change:
+
+    Finish at noon: £357.50, £90.80 less
+      Ailsa is owed £252.50
+        Sat 13 Mar 2027 10:00 to 12:00  AGM  working                  2h  100%  £96.00
+        Sat 13 Mar 2027 12:00 to 13:00  AGM  minimum call-out         1h  100%  £48.00
+        Sat 13 Mar 2027 13:00 to 14:00  AGM  released, 3d 3h notice   1h  100%  £48.00
+        Sat 13 Mar 2027 14:00 to 16:00  AGM  released, 12d 5h notice  2h   50%  £48.00
+        Sat 13 Mar 2027 10:00           AGM  travel                             £12.50
+
+With no file, it reads standard input. It exits with 1 for a mistake in the file, 2 if it can't read the file or its arguments, and 3 if it can't write. An alternative that isn't possible is reported with the reason, and isn't an error.
+
+Start your own file from [demo/club.json](demo/club.json). Fields in brackets may be left out.
+
+| Field | What it holds |
+|-|-|
+| `solo_limit_minutes` | A session that's longer than this needs two interpreters. |
+| `interpreters` | For each: `name`, `hourly_rate` in pounds, `notice`, [`minimum_call_out_minutes`], [`travel`] in pounds for each session, and [`travel_notice_hours`], under which a trip that's called off is still paid for. |
+| `notice` | Bands such as `{"under_hours": 168, "percent": 100}`: with less than a week's notice, the whole fee is owed. The shortest band that fits applies, and if none does there's no fee. |
+| `events` | What has happened, in order. Each has one of the types below. |
+| [`alternatives`] | For each: a `name`, and the further `events` that are proposed. |
+
+| An event's `type` | Its fields |
+|-|-|
+| `book` | `session`, a name that no other booked session has, `from`, `to` and `team` |
+| `change` | `session`, `told`, the new `from` and `to`, and [`team`] |
+| `cancel` | `session` and `told` |
+| `other_work` | `interpreter`, `from` and `to`, for work with another client |
+
+`told` is when the interpreters heard. Times such as `2027-03-13 10:00` are Glasgow's, unless they end in an offset.
+
+## The library
+It's in src/bookings/, and reads no file or clock. Start from diary.stet and alternatives.stet. Times are whole minutes since 1970 (UTC). In a file in src/:
+
+```stet
+import ./bookings/alternatives { Alternative, compare }
+import ./bookings/diary { Booking, Cancellation, Diary, Interpreter }
+import ./bookings/span { Span }
+import ./bookings/terms { NoticeBand, Terms }
+
+test "canceling a day ahead saves half" {
+  terms = Terms { hourly_rate: 48, notice: [NoticeBand { under: 7 * 24 * 60, percent: 50 }] }
+  span = Span { start: 30_000_000, end: 30_000_090 }
+  diary = Diary.new(solo_limit: 120, interpreters: [Interpreter { name: "Ailsa", terms }])
+    .after([:book(Booking { session: "Quiz", span, team: ["Ailsa"] })])
+
+  cancellation = Cancellation { session: "Quiz", told: span.start - 24 * 60 }
+  comparison = compare(diary, [Alternative { name: "Cancel", events: [:cancel(cancellation)] }])
+  expect comparison.current.payments[0].statement.owed == 72
+  expect comparison.quotes[0].outcome is :priced(_, extra) and extra == -36
+}
+```
+
+Ten years of daily meetings take about half a second. The time grows with the square of one interpreter's bookings, so a hundred years take a minute.
+
+## What's proved
+- No minute is on an interpreter's statement twice, and no cancellation fee is charged for a minute that they work for the club, that makes up a minimum call-out, or that's filled with their recorded other work.
+- No diary has a session with nobody, or a session over the limit without two different interpreters.
+- Every minute that an interpreter is booked for is paid at their full rate, as is the rest of their minimum call-out.
+- When an interpreter's part in a session changes, just the time that's given up is released, and each stretch is recorded with the notice from when they were told until its work would have begun. Every released minute that's left empty is charged at their terms for that notice, or for the shortest if it was released twice. More notice never means a higher percentage.
+- What each interpreter is owed is the exact sum for their time, to the nearest penny, and their fare for each trip that's listed. The total is the sum of those.
+- No events are accepted that leave an interpreter in two sessions at once, or in one during their recorded other work.
+
+## What's only tested
+The first three are checked against a separate hour-by-hour model, or on the histories that are generated for it.
+- That each event changes the session that it names as it should, that the right terms, times and other work reach each interpreter's account and stay there, and that valid events are accepted.
+- Which trips are paid for.
+- That canceling or shortening a session never costs more than going ahead.
+- That each alternative is priced from its own events.
+- Reading the file, Glasgow's clock changes and the printed report.
