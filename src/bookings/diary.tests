@@ -50,6 +50,23 @@ test "a meeting that ends early pays both interpreters for the rest" {
   expect agm().after([cancel("AGM", at(11))]) fails :in_the_past("AGM")
 }
 
+test "one session's changes have to be in the order that they were told" {
+  shortened = agm().after([change("AGM", hours(10, 13), yesterday)])
+  too_early = each(cancel("AGM", yesterday - 1), change("AGM", hours(10, 12), yesterday - 1))
+  expect shortened.after([too_early]) fails :out_of_order("AGM")
+  expect shortened.after([cancel("AGM", yesterday)]) succeeds
+
+  // It's the latest change that counts, and not the first.
+  twice = shortened.after([change("AGM", hours(10, 12), at(0))])
+  expect twice.after([cancel("AGM", at(0) - 1)]) fails :out_of_order("AGM")
+}
+
+test "changes to different sessions can be listed in any order" {
+  diary = agm().after([book("Class", hours(16, 18), ["Ailsa"])])
+  expect diary.after([cancel("AGM", at(0)), cancel("Class", yesterday)]).bill()
+    == diary.after([cancel("Class", yesterday), cancel("AGM", at(0))]).bill()
+}
+
 test "names have to be known, and not used twice" {
   expect agm().after([book("AGM", hours(16, 17), ["Cara"])]) fails :same_session("AGM")
   expect agm().after([book("Class", hours(16, 17), ["Dan"])]) fails :unknown_interpreter("Dan")

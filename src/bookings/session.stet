@@ -53,9 +53,20 @@ pub fn Session.team_for(self, span: Span, told: Minute, solo_limit: Minutes) -> 
   copy @team[..if needs_fewer and not has_begun { @team.size - 1 } else { @team.size }]
 }
 
-// Checks that the session can become `after`, or be canceled if that's none. Once it has begun,
-// only its end can change.
+// Whether the session can become `after`, or be canceled if that's none. Its changes have to come
+// in order. Once it has begun only its end can change, and once it's over nothing can.
+pub spec fn Session.can_become(self, after: Session?, told: Minute) -> Bool {
+  if told < @last_told { return false }
+  next = after else return told <= @span.start
+  if told <= @span.start { return told <= next.span.start }
+  next.span.start == @span.start
+    and told <= @span.end
+    and told <= next.span.end
+    and is_permutation(next.team, @team)
+}
+
 pub fn Session.check_timing(self, name: Str, after: Session?, told: Minute) fails Problem {
+  claim succeeds == @can_become(after, told)
   claim if succeeds { keeps_the_past(@span, after?.span, told) }
 
   if told < @last_told { fail :out_of_order(name) }
