@@ -7,6 +7,7 @@ SPEC.md is a brief, so these were decided without the club. Each changes what so
 2. **Does other work cancel the fee if it pays less?** It does here. A released minute that's filled costs the club nothing, whatever the other client pays.
 3. **Is notice counted in working days?** No. It's the time that really passes, weekends and holidays included, from when the interpreter is told until the released stretch would have begun.
 4. **Do two sessions in a row make one visit?** No. Each has its own travel and its own minimum call-out, though a minute that's in both call-outs is paid once.
+5. **Does a wasted trip's fare come back when the session that took its place shrinks?** Not here. Say that a 10:00 meeting is called off too late, a class is booked for 11:00 to 17:00 instead, and the class is then cut to start at 15:00. The interpreter may make two journeys, but a second fare could make the shorter class cost more, which rule 6 forbids. So rule 6 wins, as the last two lines under Travel say.
 
 ## Rules that must always hold
 1. The club never pays both a cancellation fee and a working fee for the same interpreter's minute. No minute is paid twice in any other way either.
@@ -35,7 +36,9 @@ SPEC.md is a brief, so these were decided without the club. Each changes what so
 - Two interpreters whose names differ only in case or in spaces at the ends are refused. Elsewhere, names have to match exactly.
 
 **Travel**
-- A trip that's called off with less than the interpreter's travel notice is paid in full, even if they find other work, unless the club has another call-out for them at that time.
+- A trip that's called off with less than the interpreter's travel notice is paid in full, even if they find other work, unless the club has another call-out for them at that time. If that one is then called off in good time, or moved off it, the trip is paid after all.
+- A call-out that's called off leaves one fare at most: its own if it's too late, and otherwise that of the first trip whose place it took.
+- A call-out that has taken a trip's place keeps it when it's shortened, even if their times no longer meet, until it's called off.
 
 **Changes**
 - A change can't alter minutes that have passed. Once a session has begun, it keeps its team and only its end can move. Once it's over, it can't change.

@@ -5,15 +5,14 @@ import ./span { Minute, Span }
 import ./statement { Statement, Trip, adds_up, price }
 import ./terms { Terms }
 import ./timesheet { Entry, Use, is_in_order, resolve }
-
-type WastedTrip { session: Text, call_out: CallOut }
+import ./travel { LateTrip }
 
 pub type Account {
   pub readonly terms: Terms,
   pub readonly call_outs: Map<Text, CallOut> = Map(),  // by session
   pub readonly releases: List<Release> = [],
   pub readonly other_work: List<Span> = [],  // for other clients
-  wasted_trips: List<WastedTrip> = [],
+  pub readonly late_trips: List<LateTrip> = [],
 }
   claim every _, call_out in @call_outs {
     call_out.paid.minutes() == max(call_out.work.minutes(), @terms.minimum_call_out)
@@ -33,9 +32,7 @@ pub fn Account.book(edit self, session: Str, work: Span) {
   claim @work(session) == work and @releases == old @releases
   claim every other: Text { other == session or @work(other) == (old self).work(other) }
 
-  call_out = CallOut.new(work, @terms.minimum_call_out)
-  @call_outs[session] = call_out
-  @reuse_trips(call_out)
+  @call_outs[session] = CallOut.new(work, @terms.minimum_call_out)
 }
 
 // Gives the interpreter new times for a session that they're booked for, or none to call them off.
@@ -51,26 +48,14 @@ pub fn Account.change(edit self, session: Str, work: Span?, told: Minute) {
   before = @call_outs.get(session) else panic("the interpreter is booked for the session")
   after = work.map(span => before.moved_to(span, @terms.minimum_call_out))
   @releases.append(before.releases(session, after, told))
-  if after is some(next) {
-    @call_outs[session] = next
-    @reuse_trips(next)
-  } else {
-    _ = @call_outs.swap_remove(session)
+  if after is some(next) { @call_outs[session] = next } else { _ = @call_outs.swap_remove(session) }
+
+  if not before.goes_on_as(after) {
+    is_late = before.work.start - told < @terms.travel_notice
+    travel.call_off(edit @late_trips, session, before, is_late)
+  } else if after is some(next) and before.work.contains(next.work) {
+    travel.shorten(edit @late_trips, session, before, next)
   }
-
-  if @wastes_trip(before, told) { @wasted_trips.push(WastedTrip { session, call_out: before }) }
-}
-
-// A trip is wasted if it's too late to stay at home, and the club no longer has any use for the
-// interpreter at that time.
-fn Account.wastes_trip(self, call_out: CallOut, told: Minute) -> Bool {
-  call_out.work.start - told < @terms.travel_notice
-    and not @call_outs.any((_, kept) => kept.paid.overlaps(call_out.paid))
-}
-
-// A new call-out has its own travel, which takes the place of a trip that was wasted at that time.
-fn Account.reuse_trips(edit self, call_out: CallOut) {
-  @wasted_trips.retain(trip => not trip.call_out.paid.overlaps(call_out.paid))
 }
 
 pub fn Account.add_other_work(edit self, job: Span) {
@@ -107,16 +92,25 @@ pub fn Account.check_clashes(self, interpreter: Str) fails Problem {
   }
 }
 
-// Whether the account gives a reason to treat all of the entry's minutes as it says.
+// Whether the session that the entry names gives a reason to treat all of its minutes as it says.
 pub spec fn Account.supports(self, entry: Entry) -> Bool {
   match entry.use {
-    :worked => any _, call_out in @call_outs { call_out.work.contains(entry.span) }
-    :call_out => any _, call_out in @call_outs { call_out.paid.contains(entry.span) }
-    :filled => any job in @other_work { job.contains(entry.span) }
+    :worked => @call_outs.get(entry.session) is some(own) and own.work.contains(entry.span)
+    :call_out => @call_outs.get(entry.session) is some(own) and own.paid.contains(entry.span)
+    :filled => (any job in @other_work { job.contains(entry.span) }) and any release in @releases {
+      release.session == entry.session and release.span.contains(entry.span)
+    }
     :released(notice) => any release in @releases {
-      release.span.contains(entry.span) and release.notice == notice
+      release.session == entry.session
+        and release.span.contains(entry.span)
+        and release.notice == notice
     }
   }
+}
+
+// Whether an entry that has a minute of work in it is listed as work.
+pub spec fn Account.shows_work(self, entry: Entry) -> Bool {
+  entry.use is :worked or every _, call_out in @call_outs { not call_out.work.overlaps(entry.span) }
 }
 
 // Whether an entry that's a cancellation fee is for empty minutes, at the shortest notice given.
@@ -183,6 +177,10 @@ fn Account.candidates(self) -> List<Entry> {
   }
 
   claim every _, call_out in @call_outs {
+    any entry in result { entry.span == call_out.work and entry.use is :worked }
+  }
+
+  claim every _, call_out in @call_outs {
     any entry in result { entry.span == call_out.paid and entry.use is :call_out }
   }
 
@@ -210,15 +208,20 @@ fn Account.candidates(self) -> List<Entry> {
 }
 
 spec fn Account.is_timesheet(self, entries: [Entry]) -> Bool {
-  is_in_order(entries)
-    and @is_all_in(entries)
-    and every entry in entries { @supports(entry) and @is_fair_fee(entry) }
+  is_in_order(entries) and @is_all_in(entries) and every entry in entries {
+    @supports(entry) and @shows_work(entry) and @is_fair_fee(entry)
+  }
 }
 
 fn Account.timesheet(self) -> List<Entry> {
   claim @is_timesheet(result)
 
   resolve(@candidates())
+}
+
+// A late trip is wasted unless a call-out has taken its place, since that has a fare of its own.
+fn Account.wastes(self, trip: LateTrip) -> Bool {
+  trip.stand_in is none and not @call_outs.any((_, call_out) => trip.is_during(call_out))
 }
 
 fn Account.trips(self) -> List<Trip> {
@@ -228,11 +231,9 @@ fn Account.trips(self) -> List<Trip> {
     is_wasted: false,
   })
 
-  wasted = @wasted_trips.map(trip => Trip {
-    session: trip.session,
-    due: trip.call_out.work.start,
-    is_wasted: true,
-  })
+  wasted = @late_trips
+    .filter(trip => @wastes(trip))
+    .map(trip => Trip { session: trip.session, due: trip.call_out.work.start, is_wasted: true })
 
   (made + wasted).sorted_by(trip => trip.due)
 }

@@ -18,6 +18,21 @@ test "a short session is paid as the minimum call-out, with travel" {
   expect account.statement().owed == 130
 }
 
+test "each line names the session that it's for" {
+  var account = booked(8, 10)
+  account.book("Class", hours(12, 13))
+  account.book("Quiz", hours(16, 19))
+  account.change("Quiz", none, yesterday)
+  account.add_other_work(hours(18, 20))
+  expect account.statement().lines.map(line => line.entry) == [
+    Entry { span: hours(8, 10), session: "AGM", use: :worked },
+    Entry { span: hours(12, 13), session: "Class", use: :worked },
+    Entry { span: hours(13, 14), session: "Class", use: :call_out },
+    Entry { span: hours(16, 18), session: "Quiz", use: :released(40 * hour) },
+    Entry { span: hours(18, 19), session: "Quiz", use: :filled },
+  ]
+}
+
 test "a minute in two call-outs is paid once" {
   var account = booked(10, 11)
   account.book("Class", hours(11, 12))
@@ -110,4 +125,54 @@ test "moving back and forth wastes one trip" {
   var account = booked(10, 12)
   for from in [34, 10, 34] { account.change("AGM", hours(from, from + 2), at(9)) }
   expect account.waste() == [true, false]
+}
+
+// The class is at 11, so at 7:30 it's too late to call off the AGM, but not the class.
+const half_past_seven = at(7) + 30
+const wasted_agm = Trip { session: "AGM", due: at(10), is_wasted: true }
+
+test "booking the time again and canceling it doesn't take away a wasted trip" {
+  var account = booked(10, 12)
+  account.change("AGM", none, half_past_seven)
+  account.book("Class", hours(11, 13))
+  account.change("Class", each(none, some(hours(12, 14)), some(hours(35, 37))), half_past_seven)
+  expect account.statement().trips.filter(trip => trip.is_wasted) == [wasted_agm]
+}
+
+test "a wasted trip doesn't depend on which of two cancellations is listed first" {
+  var account = booked(10, 11)
+  account.book("Class", hours(11, 12))
+  for session in each(["AGM", "Class"], ["Class", "AGM"]) {
+    account.change(session, none, half_past_seven)
+  }
+
+  expect account.statement().trips == [wasted_agm]
+}
+
+test "other work doesn't take away a wasted trip" {
+  var account = booked(10, 12)
+  account.change("AGM", none, half_past_seven)
+  account.add_other_work(hours(10, 12))
+  expect account.statement().trips == [wasted_agm] and account.statement().owed == 10
+}
+
+test "a session that's shortened still stands in for a trip, until it's called off" {
+  var account = booked(10, 12)
+  account.change("AGM", none, half_past_seven)
+  account.book("Class", hours(11, 17))
+  account.change("Class", hours(15, 17), half_past_seven)
+  expect account.statement().trips == [Trip { session: "Class", due: at(15), is_wasted: false }]
+  account.change("Class", none, half_past_seven)
+  expect account.statement().trips == [wasted_agm]
+}
+
+test "a session that took the place of two trips gives back one fare" {
+  var account = booked(10, 12)
+  account.book("Quiz", hours(14, 16))
+  account.change("AGM", none, half_past_seven)
+  account.change("Quiz", none, at(13))
+  expect account.waste() == [true, true]
+  account.book("Class", hours(11, 15))
+  account.change("Class", none, half_past_seven)
+  expect account.statement().trips == [wasted_agm]
 }

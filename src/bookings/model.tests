@@ -58,17 +58,22 @@ fn each_hour(from: Int, length: Int) -> List<Int> { List.filled_by(length, index
 
 data Plan { hours: List<Int>, team: List<Person> }
 
+// A trip that was called off too late.
+data Journey { person: Person, hours: List<Int>, stand_in: Meeting? = none }
+
+fn meet(some_hours: [Int], others: [Int]) -> Bool { some_hours.any(it => others.has(it)) }
+
 type Model {
   now: Int = first_told,
   plans: Map<Meeting, Plan> = Map(),
   held: Map<(Person, Meeting), List<Int>> = Map(),
   released: List<(Person, Int, Int)> = [],  // the hour, and its notice
-  wasted: List<(Person, List<Int>)> = [],
+  late: List<Journey> = [],
   elsewhere: List<(Person, Int)> = [],
 }
 
 fn Model.holds(self, person: Person, hours: [Int]) -> Bool {
-  @held.any((key, held) => key.0 == person and held.any(it => hours.has(it)))
+  @held.any((key, held) => key.0 == person and meet(held, hours))
 }
 
 fn Model.work(self, person: Person, meeting: Meeting) -> List<Int> {
@@ -97,18 +102,33 @@ fn Model.replan(edit self, meeting: Meeting, plan: Plan?) {
     work = @work(person, meeting)
     held = hours_to_hold(work, pay_scale(person).1, old_held)
     @held[(person, meeting)] = held
-    @wasted.retain(((who, hours)) => who != person or not hours.any(it => held.has(it)))
 
-    if old_held.any(it => held.has(it)) {
+    if meet(old_held, held) {
       lost = old_work.filter(it => not work.has(it))
       for lost_hour in lost {
         var first = lost_hour
         while lost.has(first - 1) { first -= 1 }
         @released.push((person, lost_hour, first - @now))
       }
+
+      is_shortened = work.all(it => old_work.has(it))
+      for edit trip in @late {
+        is_missed = meet(trip.hours, old_held) and not meet(trip.hours, held)
+        if trip.person == person and is_shortened and is_missed { trip.stand_in = meeting }
+      }
     } else if old_work.first() is some(due) {
       for lost_hour in old_held { @released.push((person, lost_hour, due - @now)) }
-      if due - @now < 5 and not @holds(person, old_held) { @wasted.push((person, old_held)) }
+
+      replaced = @late.filter(trip => {
+        trip.person == person and (meet(trip.hours, old_held) or trip.stand_in == meeting)
+      })
+
+      @late.retain(trip => not replaced.has(trip))
+      if due - @now < 5 {
+        @late.push(Journey { person, hours: old_held })
+      } else if replaced.first() is some(trip) {
+        @late.push(Journey { person, hours: trip.hours })
+      }
     }
   }
 }
@@ -146,7 +166,9 @@ fn Model.pence_owed(self, person: Person) -> Int {
     }
   }
 
-  trips = @plans.count((_, plan) => plan.team.has(person)) + @wasted.count(it => it.0 == person)
+  wasted =
+    @late.count(it => it.person == person and it.stand_in is none and not @holds(person, it.hours))
+  trips = @plans.count((_, plan) => plan.team.has(person)) + wasted
   pence + trips * fare * 100
 }
 
