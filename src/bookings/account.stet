@@ -18,6 +18,12 @@ pub type Account {
     call_out.paid.minutes() == max(call_out.work.minutes(), @terms.minimum_call_out)
   }
 
+  // No journey is on record twice, and whatever stands in for one is still booked, so has a fare.
+  claim travel.are_apart(@late_trips)
+  claim every trip in @late_trips {
+    if trip.stand_in is some(session) { @call_outs.has(session) }
+  }
+
 pub fn Account.new(take terms: Terms) -> Account {
   claim result.terms == old terms and result.call_outs.is_empty()
 
@@ -44,6 +50,16 @@ pub fn Account.change(edit self, session: Str, work: Span?, told: Minute) {
   // Earlier releases stand as they were, with the notice that was given for them.
   claim (old self).call_outs.get(session) is some(was)
     and @releases == old @releases + was.releases(session, @call_outs.get(session), told)
+
+  claim (old self).call_outs.get(session) is some(was)
+    and travel.follows_change(
+      old @late_trips,
+      @late_trips,
+      session,
+      was,
+      @call_outs.get(session),
+      was.work.start - told < @terms.travel_notice,
+    )
 
   before = @call_outs.get(session) else panic("the interpreter is booked for the session")
   after = work.map(span => before.moved_to(span, @terms.minimum_call_out))
@@ -221,10 +237,44 @@ fn Account.timesheet(self) -> List<Entry> {
 
 // A late trip is wasted unless a call-out has taken its place, since that has a fare of its own.
 fn Account.wastes(self, trip: LateTrip) -> Bool {
+  claim result == @owes_for(trip)
+
   trip.stand_in is none and not @call_outs.any((_, call_out) => trip.is_during(call_out))
 }
 
+// The travel rule: a trip that was called off too late is paid for, whatever other work there is,
+// unless the club has another call-out at that time, or has shortened one that was.
+pub spec fn Account.owes_for(self, late: LateTrip) -> Bool {
+  late.stand_in is none
+    and every _, call_out in @call_outs { not call_out.paid.overlaps(late.call_out.paid) }
+}
+
+// Whether the trip is one that's owed, under its own session and the time that its work was due.
+pub spec fn Account.supports_trip(self, trip: Trip) -> Bool {
+  if not trip.is_wasted { return @work(trip.session)?.start == trip.due }
+  any late in @late_trips {
+    @owes_for(late) and late.session == trip.session and late.call_out.work.start == trip.due
+  }
+}
+
+// Whether these are just the trips that are owed: one for each call-out, and each wasted one.
+pub spec fn Account.is_travel(self, trips: [Trip]) -> Bool {
+  trips.size == @call_outs.size + @late_trips.count(late => @owes_for(late))
+    and (every trip in trips { @supports_trip(trip) })
+    and (every session, call_out in @call_outs {
+      trips.has(Trip { session, due: call_out.work.start, is_wasted: false })
+    })
+    and every late in @late_trips {
+      if @owes_for(late) {
+        trips.has(Trip { session: late.session, due: late.call_out.work.start, is_wasted: true })
+      }
+    }
+}
+
 fn Account.trips(self) -> List<Trip> {
+  claim @is_travel(result)
+  claim every index in 1..result.size { result[index - 1].due <= result[index].due }
+
   made = @call_outs.map((session, call_out) => Trip {
     session,
     due: call_out.work.start,
@@ -239,11 +289,29 @@ fn Account.trips(self) -> List<Trip> {
 }
 
 pub spec fn Account.is_settled_by(self, statement: Statement) -> Bool {
-  @is_timesheet(statement.lines.map(line => line.entry)) and adds_up(@terms, statement)
+  @is_timesheet(statement.lines.map(line => line.entry))
+    and @is_travel(statement.trips)
+    and adds_up(@terms, statement)
 }
 
 pub fn Account.statement(self) -> Statement {
   claim @is_settled_by(result)
 
   price(@terms, @timesheet(), @trips())
+}
+
+// The harm: nobody who's been called off too late is left without a fare. Theirs is on the
+// statement, or else there's one for the session that took the trip's place.
+pub proof fn every_late_trip_has_a_fare(account: Account, statement: Statement) {
+  require account.is_settled_by(statement)
+  claim every late in account.late_trips {
+    any trip in statement.trips {
+      if trip.is_wasted {
+        trip.session == late.session and trip.due == late.call_out.work.start
+      } else {
+        account.call_outs.get(trip.session) is some(call_out)
+          and late.is_replaced_by(trip.session, call_out)
+      }
+    }
+  }
 }
