@@ -24,8 +24,16 @@ pub type Account {
     if trip.stand_in is some(session) { @call_outs.has(session) }
   }
 
+pub spec fn Account.is_new(self, terms: Terms) -> Bool {
+  @terms == terms
+    and @call_outs.is_empty()
+    and @releases.is_empty()
+    and @other_work.is_empty()
+    and @late_trips.is_empty()
+}
+
 pub fn Account.new(take terms: Terms) -> Account {
-  claim result.terms == old terms and result.call_outs.is_empty()
+  claim result.is_new(old terms)
 
   Account { terms }
 }
@@ -33,10 +41,39 @@ pub fn Account.new(take terms: Terms) -> Account {
 // Returns when the interpreter works in this session, if they do.
 pub fn Account.work(self, session: Str) -> Span? { @call_outs.get(session)?.work }
 
+// Whether this is what `before` becomes when the interpreter hears, at `told`, that their part in a
+// session is now `work`, or that they have none.
+pub spec fn Account.follows_news(
+  self,
+  before: Account,
+  session: Str,
+  work: Span?,
+  told: Minute,
+) -> Bool {
+  is_rest_kept = @terms == before.terms and @other_work == before.other_work and every other: Text {
+    other == session or @call_outs.get(other) == before.call_outs.get(other)
+  }
+
+  if not is_rest_kept { return false }
+
+  now = @call_outs.get(session)
+  minimum = before.terms.minimum_call_out
+  was = before.call_outs.get(session)
+    else return now == work.map(span => CallOut.new(span, minimum))
+      and @releases == before.releases
+      and @late_trips == before.late_trips
+
+  // Earlier releases stand as they were, with the notice that was given for them.
+  is_late = was.work.start - told < before.terms.travel_notice
+  now == work.map(span => was.moved_to(span, minimum))
+    and before.releases.is_prefix_of(@releases)
+    and was.gives_up(@releases[before.releases.size..], session, now, told)
+    and travel.follows_change(before.late_trips, @late_trips, session, was, now, is_late)
+}
+
 pub fn Account.book(edit self, session: Str, work: Span) {
   require not @call_outs.has(session)
-  claim @work(session) == work and @releases == old @releases
-  claim every other: Text { other == session or @work(other) == (old self).work(other) }
+  claim every told: Minute { @follows_news(old self, session, work, told) }
 
   @call_outs[session] = CallOut.new(work, @terms.minimum_call_out)
 }
@@ -44,22 +81,7 @@ pub fn Account.book(edit self, session: Str, work: Span) {
 // Gives the interpreter new times for a session that they're booked for, or none to call them off.
 pub fn Account.change(edit self, session: Str, work: Span?, told: Minute) {
   require @work(session) is some(span) and keeps_the_past(span, work, told)
-  claim @work(session) == work
-  claim every other: Text { other == session or @work(other) == (old self).work(other) }
-
-  // Earlier releases stand as they were, with the notice that was given for them.
-  claim (old self).call_outs.get(session) is some(was)
-    and @releases == old @releases + was.releases(session, @call_outs.get(session), told)
-
-  claim (old self).call_outs.get(session) is some(was)
-    and travel.follows_change(
-      old @late_trips,
-      @late_trips,
-      session,
-      was,
-      @call_outs.get(session),
-      was.work.start - told < @terms.travel_notice,
-    )
+  claim @follows_news(old self, session, work, told)
 
   before = @call_outs.get(session) else panic("the interpreter is booked for the session")
   after = work.map(span => before.moved_to(span, @terms.minimum_call_out))
@@ -74,9 +96,13 @@ pub fn Account.change(edit self, session: Str, work: Span?, told: Minute) {
   }
 }
 
+pub spec fn Account.follows_other_work(self, before: Account, job: Span) -> Bool {
+  identical(self, Account { ..before, other_work: @other_work })
+    and @other_work == before.other_work + [job]
+}
+
 pub fn Account.add_other_work(edit self, job: Span) {
-  claim identical(self, Account { ..old self, other_work: @other_work })
-  claim @other_work == old @other_work + [job]
+  claim @follows_other_work(old self, job)
 
   @other_work.push(job)
 }

@@ -10,6 +10,7 @@ pub data Release { session: Text, span: Span, notice: Minutes }
 // The minimum runs on from the start of the work.
 pub fn CallOut.new(work: Span, minimum: Minutes) -> CallOut {
   claim result.work == work and result.paid.minutes() == max(work.minutes(), minimum)
+  claim result.paid.start == work.start or result.paid.end == last_minute
 
   length = max(work.minutes(), minimum)
   start = min(work.start, last_minute - length)  // It can't run off the end of the calendar.
@@ -23,12 +24,25 @@ pub fn CallOut.moved_to(self, work: Span, minimum: Minutes) -> CallOut {
   claim result.work == work and result.paid.minutes() == max(work.minutes(), minimum)
   claim if @work.contains(work) and minimum <= @paid.minutes() { @paid.contains(result.paid) }
 
+  // No other place for the minimum reuses more of the time, and none that's as good is later.
+  claim every other: CallOut {
+    is_possible = other.work == work and other.paid.minutes() == result.paid.minutes()
+    if is_possible and minimum <= @paid.minutes() {
+      (@minutes_shared_with(other), other.paid.start)
+        <= (@minutes_shared_with(result), result.paid.start)
+    }
+  }
+
   fresh = CallOut.new(work, minimum)
   length = fresh.paid.minutes()
   earliest = max(work.end - length, 0)
   start = (@paid.end - length).clamp(earliest, fresh.paid.start)
   paid = Span { start, end: start + length }
   if paid.overlaps(@paid) { CallOut { work, paid } } else { fresh }
+}
+
+spec fn CallOut.minutes_shared_with(self, other: CallOut) -> Int {
+  max(0, min(@paid.end, other.paid.end) - max(@paid.start, other.paid.start))
 }
 
 // Whether the new call-out is the same visit as this one, and not a separate one or none at all.
@@ -58,14 +72,17 @@ spec fn stretch_start(before: Span, after: CallOut?, minute: Int) -> Int {
   }
 }
 
-// Returns what's released when the interpreter is told that this call-out is now `after`. If the
-// visit is called off, that's all of its paid time, so the fee is a share of the minimum call-out.
-pub fn CallOut.releases(self, session: Str, after: CallOut?, told: Minute) -> List<Release> {
-  require keeps_the_past(@work, after?.work, told)
-
+// Whether these are the releases for telling the interpreter that this call-out is now `after`.
+pub spec fn CallOut.gives_up(
+  self,
+  releases: [Release],
+  session: Str,
+  after: CallOut?,
+  told: Minute,
+) -> Bool {
   // The time that's given up is released, and no other.
-  claim every minute: Int {
-    result.any(release => release.span.has(minute))
+  has_the_time = every minute: Int {
+    releases.any(release => release.span.has(minute))
       == if after is some(next) and next.paid.overlaps(@paid) {
         @work.has(minute) and not next.work.has(minute)
       } else {
@@ -74,10 +91,17 @@ pub fn CallOut.releases(self, session: Str, after: CallOut?, told: Minute) -> Li
   }
 
   // Each stretch has its own notice, which runs until the work in it would have begun.
-  claim every release in result {
+  has_the_time and every release in releases {
     release.session == session
       and release.notice == stretch_start(@work, after, release.span.start) - told
   }
+}
+
+// Returns what's released when the interpreter is told that this call-out is now `after`. If the
+// visit is called off, that's all of its paid time, so the fee is a share of the minimum call-out.
+pub fn CallOut.releases(self, session: Str, after: CallOut?, told: Minute) -> List<Release> {
+  require keeps_the_past(@work, after?.work, told)
+  claim @gives_up(result, session, after, told)
 
   if after is some(next) and @goes_on_as(after) {
     return @work.without(next.work)

@@ -25,7 +25,14 @@ pub fn Span.contains(self, other: Span) -> Bool {
   @start <= other.start and other.end <= @end
 }
 
-pub fn Span.overlaps(self, other: Span) -> Bool { @start < other.end and other.start < @end }
+pub fn Span.overlaps(self, other: Span) -> Bool {
+  claim result == any minute: Int { @has(minute) and other.has(minute) }
+
+  // If they share any minute, they share the later start.
+  spec first = max(@start, other.start)
+  prove if @start < other.end and other.start < @end { @has(first) and other.has(first) }
+  @start < other.end and other.start < @end
+}
 
 // Returns the minutes that are in both spans.
 pub fn Span.shared_with(self, other: Span) -> Span? {
