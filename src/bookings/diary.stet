@@ -1,9 +1,11 @@
 // The club's bookings, and all that has happened to them. This is where a user of the library
 // starts: make a Diary, tell it what happened with `after`, and ask for its `bill`.
+part diary_rules
+
 import unicode
 import ./account { Account }
 import ./problem { Problem }
-import ./session { Session }
+import ./session { Session, has_no_repeats }
 import ./span { Minute, Minutes, Span }
 import ./statement { Statement }
 import ./terms { Pounds, Terms }
@@ -47,6 +49,9 @@ pub type Diary {
   }
 
 fn work_for(interpreter: Str, session: Session?) -> Span? {
+  claim (result is not none) == (session is some(booked) and booked.team.has(interpreter))
+  claim result is none or result == session?.span
+
   if session is some(booked) and booked.team.has(interpreter) { booked.span } else { none }
 }
 
@@ -54,6 +59,14 @@ fn work_for(interpreter: Str, session: Session?) -> Span? {
 pub fn Diary.new(solo_limit: Minutes, interpreters: [Interpreter]) -> Diary fails Problem {
   claim if succeeds {
     result.solo_limit == solo_limit and result.sessions.is_empty()
+  }
+
+  // Each interpreter has an empty account, on their own terms.
+  claim if succeeds {
+    result.accounts.keys() == interpreters.map(interpreter => interpreter.name)
+      and every interpreter in interpreters {
+        result.accounts.get(interpreter.name) is some(account) and account.is_new(interpreter.terms)
+      }
   }
 
   var accounts = Map<Text, Account>(), keys = Set<Text>()
@@ -85,6 +98,8 @@ pub fn Diary.after(self, events: [Event]) -> Diary fails Problem {
 
 fn Diary.record(edit self, event: Event) fails Problem {
   claim @solo_limit == old @solo_limit
+  claim succeeds == (old self).allows(event)
+  claim if succeeds { @follows_event(old self, event) }
 
   match event {
     :book(booking) => {
@@ -120,6 +135,8 @@ fn Diary.record(edit self, event: Event) fails Problem {
 }
 
 fn Diary.check_team(self, name: Str, session: Session) fails Problem {
+  claim succeeds == @can_staff(session)
+
   for member in session.team {
     if not @accounts.has(member) { fail :unknown_interpreter(member) }
   }
@@ -133,9 +150,19 @@ fn Diary.put(edit self, name: Str, session: Session?, told: Minute) {
     next.is_staffed(@solo_limit) and every member in next.team { @accounts.has(member) }
   }
 
-  claim @solo_limit == old @solo_limit
+  claim @solo_limit == old @solo_limit and @accounts.keys() == (old @accounts).keys()
+  claim @follows_news(old self, name, session, told)
 
   for interpreter, edit account in @accounts {
+    invariant every other, kept in @accounts {
+      (old @accounts).get(other) is some(was)
+        and if _rest.has(other) {
+          identical(kept, was)
+        } else {
+          kept.follows_news(was, name, work_for(other, session), told)
+        }
+    }
+
     invariant every other, kept in @accounts {
       every any_name: Text {
         is_done = any_name == name and not _rest.has(other)

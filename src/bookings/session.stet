@@ -31,7 +31,7 @@ pub fn Session.check_team(self, name: Str, solo_limit: Minutes) fails Problem {
   if @team.size < needed { fail :too_few(name, needed) }
 }
 
-spec fn has_no_repeats(team: [Text]) -> Bool {
+pub spec fn has_no_repeats(team: [Text]) -> Bool {
   every later in 0..team.size {
     every earlier in 0..later { team[earlier] != team[later] }
   }

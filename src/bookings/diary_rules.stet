@@ -1,0 +1,71 @@
+// Says which events a diary accepts, and all that each one does. The claims in diary.stet use these
+// terms, and none of this is ever run.
+part of diary
+
+// Whether the event is a valid one to come next. Clashes are another matter.
+pub spec fn Diary.allows(self, event: Event) -> Bool {
+  match event {
+    :book(Booking { session, span, team }) =>
+      not @sessions.has(session) and @can_staff(Session { span, team })
+    :change(change) => @sessions.get(change.session) is some(was)
+      and was.can_become(@changed(was, change), change.told)
+      and @can_staff(@changed(was, change))
+    :cancel(Cancellation { session, told }) =>
+      @sessions.get(session) is some(was) and was.can_become(none, told)
+    :other_work(job) => @accounts.has(job.interpreter)
+  }
+}
+
+spec fn Diary.can_staff(self, session: Session) -> Bool {
+  session.is_staffed(@solo_limit)
+    and has_no_repeats(session.team)
+    and every member in session.team { @accounts.has(member) }
+}
+
+// The session that a change asks for.
+spec fn Diary.changed(self, was: Session, change: Change) -> Session {
+  Change { told, span, team, .. } = change
+  Session { span, team: team else was.team_for(span, told, @solo_limit), last_told: told }
+}
+
+// Whether this is what `before` becomes after the event.
+pub spec fn Diary.follows_event(self, before: Diary, event: Event) -> Bool {
+  @solo_limit == before.solo_limit and @accounts.keys() == before.accounts.keys() and match event {
+    :book(Booking { session, span, team }) =>
+      @follows_news(before, session, Session { span, team }, 0)
+    :change(change) => before.sessions.get(change.session) is some(was)
+      and @follows_news(before, change.session, before.changed(was, change), change.told)
+    :cancel(Cancellation { session, told }) => @follows_news(before, session, none, told)
+    :other_work(job) => @follows_other_work(before, job)
+  }
+}
+
+// Whether only the named session differs, and each interpreter heard of their part in it at `told`.
+spec fn Diary.follows_news(
+  self,
+  before: Diary,
+  name: Str,
+  session: Session?,
+  told: Minute,
+) -> Bool {
+  @sessions.get(name) == session
+    and (every other: Text {
+      other == name or @sessions.get(other) == before.sessions.get(other)
+    })
+    and every interpreter, account in @accounts {
+      before.accounts.get(interpreter) is some(was)
+        and account.follows_news(was, name, work_for(interpreter, session), told)
+    }
+}
+
+// Whether the job is in its interpreter's account, and nothing else differs.
+spec fn Diary.follows_other_work(self, before: Diary, job: OtherWork) -> Bool {
+  identical(@sessions, before.sessions) and every interpreter, account in @accounts {
+    before.accounts.get(interpreter) is some(was)
+      and if interpreter == job.interpreter {
+        account.follows_other_work(was, job.span)
+      } else {
+        identical(account, was)
+      }
+  }
+}
