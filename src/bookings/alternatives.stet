@@ -12,6 +12,23 @@ pub data Quote { name: Text, outcome: Outcome }
 
 pub data Comparison { current: Bill, quotes: List<Quote> }
 
+// Whether a price is the whole bill for the diary after just these events, or a refusal has a
+// reason.
+pub spec fn is_outcome(
+  outcome: Outcome,
+  diary: Diary,
+  events: [Event],
+  current_total: Pounds,
+) -> Bool {
+  match outcome {
+    :priced(bill, extra) => extra.units == bill.total.units - current_total.units
+      and any changed: Diary {
+        changed.follows(diary, events) and changed.has_no_clash() and changed.is_settled_by(bill)
+      }
+    :refused(problem) => problem is :too_much or diary.refuses(events)
+  }
+}
+
 // Prices the diary as it stands, and as it would be after each alternative by itself. One that's
 // refused doesn't stop the others from being priced.
 pub fn compare(diary: Diary, alternatives: [Alternative]) -> Comparison fails Problem {
@@ -20,12 +37,13 @@ pub fn compare(diary: Diary, alternatives: [Alternative]) -> Comparison fails Pr
   }
 
   claim if succeeds {
-    every quote in result.quotes {
-      if quote.outcome is :priced(bill, extra) {
-        extra.units == bill.total.units - result.current.total.units
-      }
+    every index, quote in result.quotes {
+      quote.name == alternatives[index].name
+        and is_outcome(quote.outcome, diary, alternatives[index].events, result.current.total)
     }
   }
+
+  claim succeeds == (diary.bill() succeeds)
 
   current = diary.bill()
   var quotes = List<Quote>()
@@ -38,6 +56,8 @@ pub fn compare(diary: Diary, alternatives: [Alternative]) -> Comparison fails Pr
 }
 
 fn try_out(diary: Diary, events: [Event], current_total: Pounds) -> Outcome {
+  claim is_outcome(result, diary, events, current_total)
+
   bill = diary.after(events).bill() catch problem { return :refused(problem) }
   :priced(bill, bill.total - current_total)
 }

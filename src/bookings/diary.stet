@@ -86,12 +86,16 @@ pub fn Diary.new(solo_limit: Minutes, interpreters: [Interpreter]) -> Diary fail
 // looked for only at the end, so that two sessions can swap places.
 pub fn Diary.after(self, events: [Event]) -> Diary fails Problem {
   claim if succeeds { result.solo_limit == @solo_limit }
-  claim if succeeds {
-    every _, account in result.accounts { account.has_no_clash() }
-  }
+  claim if succeeds { result.follows(self, events) and result.has_no_clash() }
+  claim if fails { @refuses(events) }
 
   var diary = self
-  for event in events { diary.record(event) }
+  for index, event in events {
+    invariant diary.follows(self, events[..index])
+
+    diary.record(event)
+  }
+
   for interpreter, account in diary.accounts { account.check_clashes(interpreter) }
   diary
 }

@@ -2,6 +2,30 @@
 // terms, and none of this is ever run.
 part of diary
 
+// Whether this is what `before` becomes after all of these events, each of them valid in its turn.
+pub spec fn Diary.follows(self, before: Diary, events: [Event]) -> Bool {
+  last = events.last() else return identical(self, before)
+  any previous: Diary {
+    previous.follows(before, events[..events.size - 1])
+      and previous.allows(last)
+      and @follows_event(previous, last)
+  }
+}
+
+// Whether there's a reason to refuse these events: one isn't valid in its turn, or they end in a
+// clash.
+pub spec fn Diary.refuses(self, events: [Event]) -> Bool {
+  any reached: Diary {
+    (any index, event in events {
+      reached.follows(self, events[..index]) and not reached.allows(event)
+    }) or (reached.follows(self, events) and not reached.has_no_clash())
+  }
+}
+
+pub spec fn Diary.has_no_clash(self) -> Bool {
+  every _, account in @accounts { account.has_no_clash() }
+}
+
 // Whether the event is a valid one to come next. Clashes are another matter.
 pub spec fn Diary.allows(self, event: Event) -> Bool {
   match event {
