@@ -1,8 +1,10 @@
 // All of one interpreter's dealings with the club, across its sessions.
+part account_cost
+
 import ./call_out { CallOut, Release, keeps_the_past }
 import ./problem { Problem }
-import ./span { Minute, Span }
-import ./statement { Statement, Trip, adds_up, price }
+import ./span { Minute, Span, last_minute }
+import ./statement { Line, Statement, Trip, adds_up, exact_fee, price }
 import ./terms { Terms }
 import ./timesheet { Entry, Use, is_in_order, resolve }
 import ./travel { LateTrip }
@@ -285,7 +287,7 @@ pub spec fn Account.supports_trip(self, trip: Trip) -> Bool {
 
 // Whether these are just the trips that are owed: one for each call-out, and each wasted one.
 pub spec fn Account.is_travel(self, trips: [Trip]) -> Bool {
-  trips.size == @call_outs.size + @late_trips.count(late => @owes_for(late))
+  trips.size == @fares()
     and (every trip in trips { @supports_trip(trip) })
     and (every session, call_out in @call_outs {
       trips.has(Trip { session, due: call_out.work.start, is_wasted: false })
@@ -322,6 +324,7 @@ pub spec fn Account.is_settled_by(self, statement: Statement) -> Bool {
 
 pub fn Account.statement(self) -> Statement {
   claim @is_settled_by(result)
+  claim result.owed.units == @pence_owed() by { is_paid_by_the_minute(self, result) }
 
   price(@terms, @timesheet(), @trips())
 }

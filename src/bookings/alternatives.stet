@@ -25,7 +25,8 @@ pub spec fn is_outcome(
       and any changed: Diary {
         changed.follows(diary, events) and changed.has_no_clash() and changed.is_settled_by(bill)
       }
-    :refused(problem) => problem is :too_much or diary.refuses(events)
+    :refused(_) => diary.refuses(events)
+      or any changed: Diary { changed.follows(diary, events) and changed.is_too_much() }
   }
 }
 
@@ -43,7 +44,7 @@ pub fn compare(diary: Diary, alternatives: [Alternative]) -> Comparison fails Pr
     }
   }
 
-  claim succeeds == (diary.bill() succeeds)
+  claim fails == diary.is_too_much()
 
   current = diary.bill()
   var quotes = List<Quote>()

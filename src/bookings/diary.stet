@@ -188,10 +188,16 @@ fn Diary.put(edit self, name: Str, session: Session?, told: Minute) {
 
 // Returns what each interpreter is owed if the sessions that are still booked go ahead.
 pub fn Diary.bill(self) -> Bill fails Problem {
-  claim if succeeds { @is_settled_by(result) }
+  claim if succeeds {
+    @is_settled_by(result) and result.total.units == @pence_owed()
+  }
+
+  claim fails == @is_too_much()
 
   var payments = List<Payment>(), total: Pounds = 0
-  for interpreter in @accounts.keys() {
+  for index, interpreter in @accounts.keys() {
+    invariant total.units == @accounts.keys()[..index].sum(name => @pence_owed_to(name))
+
     statement = @accounts[interpreter].statement()
     total = total.checked_add(statement.owed) else fail :too_much
     payments.push(Payment { interpreter, statement })
@@ -206,5 +212,16 @@ pub spec fn Diary.is_settled_by(self, bill: Bill) -> Bool {
     and every payment in bill.payments {
       @accounts.get(payment.interpreter) is some(account)
         and account.is_settled_by(payment.statement)
+        and payment.statement.owed.units == account.pence_owed()
     }
 }
+
+pub spec fn Diary.pence_owed_to(self, interpreter: Str) -> Int {
+  claim result >= 0
+
+  if @accounts.get(interpreter) is some(account) { account.pence_owed() } else { 0 }
+}
+
+pub spec fn Diary.pence_owed(self) -> Int { @accounts.keys().sum(name => @pence_owed_to(name)) }
+
+pub spec fn Diary.is_too_much(self) -> Bool { @pence_owed() > Int.max_value() }
