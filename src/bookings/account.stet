@@ -52,11 +52,7 @@ pub spec fn Account.follows_news(
   work: Span?,
   told: Minute,
 ) -> Bool {
-  is_rest_kept = @terms == before.terms and @other_work == before.other_work and every other: Text {
-    other == session or @call_outs.get(other) == before.call_outs.get(other)
-  }
-
-  if not is_rest_kept { return false }
+  if not @differs_only_in(before, session) { return false }
 
   now = @call_outs.get(session)
   minimum = before.terms.minimum_call_out
@@ -71,6 +67,17 @@ pub spec fn Account.follows_news(
     and before.releases.is_prefix_of(@releases)
     and was.gives_up(@releases[before.releases.size..], session, now, told)
     and travel.follows_change(before.late_trips, @late_trips, session, was, now, is_late)
+}
+
+// Whether the terms, the other work and every other session's call-out are as they were.
+spec fn Account.differs_only_in(self, before: Account, session: Str) -> Bool {
+  @terms == before.terms
+    and @other_work == before.other_work
+    and @call_outs.size - Int(@call_outs.has(session))
+      == before.call_outs.size - Int(before.call_outs.has(session))
+    and every other: Text {
+      other == session or @call_outs.get(other) == before.call_outs.get(other)
+    }
 }
 
 pub fn Account.book(edit self, session: Str, work: Span) {

@@ -1,0 +1,183 @@
+// Proves that canceling or shortening a session never costs more than going ahead, on any terms and
+// after any history. None of this is ever run.
+import ./account { Account }
+import ./diary { Diary, Event }
+import ./span { Minute, Span, last_minute }
+import ./travel { LateTrip }
+
+// Whether the event cancels a session, or keeps it within its old times and adds nobody to its
+// team.
+pub spec fn is_cut(diary: Diary, event: Event) -> Bool {
+  match event {
+    :cancel(_) => true
+    :change(change) => diary.sessions.get(change.session) is some(was)
+      and was.span.contains(change.span)
+      and every member in change.team else [] { was.team.has(member) }
+    :book(_) | :other_work(_) => false
+  }
+}
+
+// The club pays no more in all, and no more to any one interpreter.
+pub proof fn a_cut_never_costs_more(diary: Diary, event: Event) {
+  require is_cut(diary, event)
+  claim if diary.after([event]) returns cut
+      and diary.bill() returns before
+      and cut.bill() returns after {
+    after.total <= before.total
+      and after.payments.size == before.payments.size
+      and every index, payment in after.payments {
+        payment.interpreter == before.payments[index].interpreter
+          and payment.statement.owed <= before.payments[index].statement.owed
+      }
+  }
+
+  if diary.after([event]) returns cut {
+    prove cut.follows_event(diary, event)
+    prove every name in diary.accounts.keys() {
+      cut.pence_owed_to(name) <= diary.pence_owed_to(name)
+    } by {
+      nobody_is_owed_more(diary, cut, event, name)
+    }
+
+    sum_le(
+      diary.accounts.keys(),
+      name => cut.pence_owed_to(name),
+      name => diary.pence_owed_to(name),
+    )
+  }
+}
+
+proof fn nobody_is_owed_more(diary: Diary, cut: Diary, event: Event, interpreter: Str) {
+  require is_cut(diary, event), cut.follows_event(diary, event)
+  claim cut.pence_owed_to(interpreter) <= diary.pence_owed_to(interpreter)
+
+  if diary.accounts.get(interpreter) is some(before)
+      and cut.accounts.get(interpreter) is some(after) {
+    match event {
+      :cancel(cancellation) =>
+        less_work_costs_no_more(before, after, cancellation.session, none, cancellation.told)
+      :change(change) => less_work_costs_no_more(
+        before,
+        after,
+        change.session,
+        after.work(change.session),
+        change.told,
+      )
+      :book(_) | :other_work(_) => {}
+    }
+  }
+}
+
+// Whether the interpreter has heard that they have only part of their work in a session, or none.
+spec fn has_less_work(
+  before: Account,
+  after: Account,
+  session: Str,
+  work: Span?,
+  told: Minute,
+) -> Bool {
+  after.follows_news(before, session, work, told)
+    and if work is some(rest) { before.work(session) is some(whole) and whole.contains(rest) }
+}
+
+proof fn less_work_costs_no_more(
+  before: Account,
+  after: Account,
+  session: Str,
+  work: Span?,
+  told: Minute,
+) {
+  require has_less_work(before, after, session, work, told)
+  claim after.pence_owed() <= before.pence_owed()
+
+  prove every minute in range_list(0, last_minute) {
+    after.percent_at(minute) <= before.percent_at(minute)
+  } by {
+    no_minute_costs_more(before, after, session, work, told, minute)
+  }
+
+  sum_le(
+    range_list(0, last_minute),
+    minute => after.percent_at(minute),
+    minute => before.percent_at(minute),
+  )
+  no_fare_is_added(before, after, session, work, told)
+  scaling_keeps_order(
+    after.percent_minutes(),
+    before.percent_minutes(),
+    before.terms.hourly_rate.units,
+  )
+  scaling_keeps_order(after.fares(), before.fares(), before.terms.travel.units)
+}
+
+// Only minutes of the old call-out can change, and those were paid in full.
+proof fn no_minute_costs_more(
+  before: Account,
+  after: Account,
+  session: Str,
+  work: Span?,
+  told: Minute,
+  minute: Minute,
+) {
+  require has_less_work(before, after, session, work, told)
+  claim after.percent_at(minute) <= before.percent_at(minute)
+
+  if not any _, call_out in before.call_outs { call_out.paid.has(minute) } {
+    prove every _, call_out in after.call_outs { not call_out.paid.has(minute) }
+    added = after.releases[before.releases.size..]
+    prove after.releases == before.releases + added
+    prove every release in added { not release.span.has(minute) }
+    prove after.releases.filter(release => release.span.has(minute))
+      == before.releases.filter(release => release.span.has(minute))
+  }
+}
+
+// Calling off saves the call-out's own fare, and wastes one trip at most. Shortening wastes none.
+proof fn no_fare_is_added(
+  before: Account,
+  after: Account,
+  session: Str,
+  work: Span?,
+  told: Minute,
+) {
+  require has_less_work(before, after, session, work, told)
+  claim after.fares() <= before.fares()
+
+  if before.call_outs.get(session) is some(was) {
+    if after.call_outs.get(session) is some(now) {
+      prove was.paid.contains(now.paid)
+      prove travel.follows_shortening(before.late_trips, after.late_trips, session, was, now)
+      prove every index, trip in after.late_trips {
+        if after.owes_for(trip) { before.owes_for(before.late_trips[index]) }
+      }
+
+      wastes_no_more(before, before.late_trips, after, after.late_trips)
+    } else {
+      others = before.late_trips.filter(trip => not trip.is_replaced_by(session, was))
+      prove every trip in others {
+        if after.owes_for(trip) { before.owes_for(trip) }
+      }
+
+      wastes_no_more(before, others, after, others)
+      prove others.count(trip => before.owes_for(trip))
+        <= before.late_trips.count(trip => before.owes_for(trip))
+      prove after.late_trips.count(trip => after.owes_for(trip))
+        <= others.count(trip => after.owes_for(trip)) + 1
+    }
+  } else {
+    wastes_no_more(before, before.late_trips, after, after.late_trips)
+  }
+}
+
+proof fn wastes_no_more(before: Account, was: [LateTrip], after: Account, now: [LateTrip]) {
+  require now.size == was.size
+  require every index, trip in now {
+    if after.owes_for(trip) { before.owes_for(was[index]) }
+  }
+
+  claim now.count(trip => after.owes_for(trip)) <= was.count(trip => before.owes_for(trip))
+
+  if now.size > 0 {
+    wastes_no_more(before, was[..was.size - 1], after, now[..now.size - 1])
+  }
+}
