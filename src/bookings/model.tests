@@ -1,11 +1,14 @@
-// Runs generated histories through the library and through a model that looks at one hour at a
-// time, which is written from NOTES.md and calls nothing of the library's.
+// Runs generated histories through the library and through a model that looks at one slot of time
+// after another, which is written from NOTES.md and calls nothing of the library's. A slot is an
+// hour in one club, and a minute in the generated ones.
 import ./diary { Diary, Event, Interpreter }
-import ./samples { at, book, cancel, change, hour, hours, other_work }
-import ./span { Span }
+import ./samples { at, book, cancel, change, hour, other_work }
+import ./span { Minute, Span }
+import ./statement { Statement, Trip }
 import ./terms { NoticeBand, Percent, Price, Terms }
+import ./timesheet { Use }
 
-// Everything happens within a day or so, so that sessions often meet.
+// Everything happens within a few slots, so that sessions often meet.
 type Start = Int where 0 <= it <= 12
 type Length = Int where 1 <= it <= 5
 type Wait = Int where 0 <= it <= 4
@@ -28,65 +31,118 @@ type Step =
   | other_work(Person, Start, Length)
   | wait(Wait)
 
-const solo_hours = 3
 const first_told = -8
 
-// Under 4 hours' notice costs the whole fee, and under 12 half. Under 5 wastes a trip.
-table pay_scale(person: Person) -> (Int, Int, Int) {  // pounds an hour, minimum hours, fare
-  :ailsa => (40, 2, 7)
-  :ben   => (50, 3, 11)
-  :cara  => (60, 0, 13)
+type Notice = Int where 0 <= it <= 20
+type Limit = Int where 0 <= it <= 5
+
+// An interpreter's terms, with lengths of time in slots.
+data Scale {
+  rate: Price,
+  bands: List<(Notice, Percent)>,
+  minimum: Limit,
+  fare: Price,
+  travel_notice: Notice,
 }
 
-fn interpreter(person: Person) -> Interpreter {
-  (rate, minimum, fare) = pay_scale(person)
+data Club { slot_minutes: Int, solo_limit: Limit, scales: List<Scale> }
+
+// Under 4 hours' notice costs the whole fee, and under 12 half. Under 5 wastes a trip.
+fn hourly_club() -> Club {
+  ailsa = Scale { rate: 40, bands: [(12, 50), (4, 100)], minimum: 2, fare: 7, travel_notice: 5 }
+  ben = Scale { ..ailsa, rate: 50, minimum: 3, fare: 11 }
+  cara = Scale { ..ailsa, rate: 60, minimum: 0, fare: 13 }
+  Club { slot_minutes: hour, solo_limit: 3, scales: [ailsa, ben, cara] }
+}
+
+data DrawnClub { solo_limit: Limit, scales: [Scale; 3] }
+
+// The library refuses bands that conflict, so each is kept only if it agrees with those before it.
+fn DrawnClub.club(self) -> Club {
+  scales = @scales.map(scale => {
+    var bands = List<(Notice, Percent)>()
+    for (under, percent) in scale.bands {
+      agrees = bands.all(it => if it.0 < under {
+        it.1 >= percent
+      } else {
+        it.0 > under and it.1 <= percent
+      })
+
+      if agrees { bands.push((under, percent)) }
+    }
+
+    Scale { ..scale, bands }
+  })
+
+  Club { slot_minutes: 1, solo_limit: @solo_limit, scales }
+}
+
+fn Club.scale(self, person: Person) -> Scale { @scales[Int(person)] }
+
+fn Club.time(self, slot: Int) -> Minute { at(0) + slot * @slot_minutes }
+
+fn Club.span(self, from: Int, length: Int) -> Span {
+  Span { start: @time(from), end: @time(from + length) }
+}
+
+fn Club.interpreter(self, person: Person) -> Interpreter {
+  scale = @scale(person)
   terms = Terms {
-    hourly_rate: Price.units(rate * 100),
-    notice: [
-      NoticeBand { under: 12 * hour, percent: 50 },
-      NoticeBand { under: 4 * hour, percent: 100 },
-    ],
-    minimum_call_out: minimum * hour,
-    travel: Price.units(fare * 100),
-    travel_notice: 5 * hour,
+    hourly_rate: scale.rate,
+    notice: scale.bands.map(((under, percent)) => NoticeBand {
+      under: under * @slot_minutes,
+      percent,
+    }),
+    minimum_call_out: scale.minimum * @slot_minutes,
+    travel: scale.fare,
+    travel_notice: scale.travel_notice * @slot_minutes,
   }
 
   Interpreter { name: person.name, terms }
 }
 
-fn each_hour(from: Int, length: Int) -> List<Int> { List.filled_by(length, index => from + index) }
+fn each_slot(from: Int, length: Int) -> List<Int> { List.filled_by(length, index => from + index) }
 
-data Plan { hours: List<Int>, team: List<Person> }
+data Plan { slots: List<Int>, team: List<Person> }
 
 // A trip that was called off too late.
-data Journey { person: Person, hours: List<Int>, stand_in: Meeting? = none }
+data Journey {
+  person: Person,
+  meeting: Meeting,
+  due: Int,
+  slots: List<Int>,
+  stand_in: Meeting? = none,
+}
 
-fn meet(some_hours: [Int], others: [Int]) -> Bool { some_hours.any(it => others.has(it)) }
+data Loss { person: Person, meeting: Meeting, slot: Int, notice: Int }
+
+fn meet(slots: [Int], others: [Int]) -> Bool { slots.any(it => others.has(it)) }
 
 type Model {
+  club: Club,
   now: Int = first_told,
   plans: Map<Meeting, Plan> = Map(),
   held: Map<(Person, Meeting), List<Int>> = Map(),
-  released: List<(Person, Int, Int)> = [],  // the hour, and its notice
+  released: List<Loss> = [],
   late: List<Journey> = [],
   elsewhere: List<(Person, Int)> = [],
 }
 
-fn Model.holds(self, person: Person, hours: [Int]) -> Bool {
-  @held.any((key, held) => key.0 == person and meet(held, hours))
+fn Model.holds(self, person: Person, slots: [Int]) -> Bool {
+  @held.any((key, held) => key.0 == person and meet(held, slots))
 }
 
 fn Model.work(self, person: Person, meeting: Meeting) -> List<Int> {
-  if @plans.get(meeting) is some(plan) and plan.team.has(person) { plan.hours } else { [] }
+  if @plans.get(meeting) is some(plan) and plan.team.has(person) { plan.slots } else { [] }
 }
 
 // Tries each place for the call-out, latest first, and keeps the first that reuses the most time.
-fn hours_to_hold(work: [Int], minimum: Int, held: [Int]) -> List<Int> {
+fn slots_to_hold(work: [Int], minimum: Int, held: [Int]) -> List<Int> {
   if work.is_empty() { return [] }
   length = max(work.size, minimum)
-  var best = each_hour(work[0], length)
+  var best = each_slot(work[0], length)
   for early in 0..=length - work.size {
-    tried = each_hour(work[0] - early, length)
+    tried = each_slot(work[0] - early, length)
     if tried.count(it => held.has(it)) > best.count(it => held.has(it)) { best = tried }
   }
 
@@ -100,45 +156,50 @@ fn Model.replan(edit self, meeting: Meeting, plan: Plan?) {
     old_work = before.work(person, meeting)
     old_held = before.held.get((person, meeting)) else []
     work = @work(person, meeting)
-    held = hours_to_hold(work, pay_scale(person).1, old_held)
+    held = slots_to_hold(work, @club.scale(person).minimum, old_held)
     @held[(person, meeting)] = held
 
     if meet(old_held, held) {
       lost = old_work.filter(it => not work.has(it))
-      for lost_hour in lost {
-        var first = lost_hour
+      for lost_slot in lost {
+        var first = lost_slot
         while lost.has(first - 1) { first -= 1 }
-        @released.push((person, lost_hour, first - @now))
+        @released.push(Loss { person, meeting, slot: lost_slot, notice: first - @now })
       }
 
       is_shortened = work.all(it => old_work.has(it))
       for edit trip in @late {
-        is_missed = meet(trip.hours, old_held) and not meet(trip.hours, held)
+        is_missed = meet(trip.slots, old_held) and not meet(trip.slots, held)
         if trip.person == person and is_shortened and is_missed { trip.stand_in = meeting }
       }
     } else if old_work.first() is some(due) {
-      for lost_hour in old_held { @released.push((person, lost_hour, due - @now)) }
+      for lost_slot in old_held {
+        @released.push(Loss { person, meeting, slot: lost_slot, notice: due - @now })
+      }
 
       replaced = @late.filter(trip => {
-        trip.person == person and (meet(trip.hours, old_held) or trip.stand_in == meeting)
+        trip.person == person and (meet(trip.slots, old_held) or trip.stand_in == meeting)
       })
 
       @late.retain(trip => not replaced.has(trip))
-      if due - @now < 5 {
-        @late.push(Journey { person, hours: old_held })
+      if due - @now < @club.scale(person).travel_notice {
+        @late.push(Journey { person, meeting, due, slots: old_held })
       } else if replaced.first() is some(trip) {
-        @late.push(Journey { person, hours: trip.hours })
+        @late.push(Journey { ..trip, stand_in: none })
       }
     }
   }
 }
 
 fn Model.may_replan(self, meeting: Meeting, plan: Plan?) -> Bool {
-  if plan is some(next) and next.hours.size > solo_hours and next.team.size < 2 { return false }
+  if plan is some(next) and next.slots.size > @club.solo_limit and next.team.size < 2 {
+    return false
+  }
+
   was = @plans.get(meeting) else return plan is not none
 
   // Nobody's past changes, and a meeting that has begun keeps its team and can't start again.
-  is_over = was.hours.all(it => it + 1 < @now)
+  is_over = was.slots.all(it => it + 1 < @now)
   var after = self
   after.replan(meeting, plan)
   not is_over and Person.all.all(person => {
@@ -154,22 +215,74 @@ fn Model.has_clash(self) -> Bool {
   })
 }
 
-fn Model.pence_owed(self, person: Person) -> Int {
-  (rate, _, fare) = pay_scale(person)
-  var pence = 0
-  for each in -5..25 {
-    notices = @released.filter(it => it.0 == person and it.1 == each).map(it => it.2)
-    if @holds(person, [each]) {
-      pence += rate * 100
-    } else if not @elsewhere.has((person, each)) and notices.min() is some(notice) {
-      pence += rate * if notice < 4 { 100 } else if notice < 12 { 50 } else { 0 }
-    }
+// How a slot is paid. If several meetings have an equal claim to it, its line may name any of them.
+data Charge { use: Use, percent: Int, meetings: List<Meeting> }
+
+fn Model.charge(self, person: Person, slot: Int) -> Charge? {
+  working = Meeting.all.filter(meeting => @work(person, meeting).has(slot))
+  if not working.is_empty() {
+    return Charge { use: :worked, percent: 100, meetings: working }
   }
 
-  wasted =
-    @late.count(it => it.person == person and it.stand_in is none and not @holds(person, it.hours))
-  trips = @plans.count((_, plan) => plan.team.has(person)) + wasted
-  pence + trips * fare * 100
+  holding = Meeting.all.filter(meeting => (@held.get((person, meeting)) else []).has(slot))
+  if not holding.is_empty() {
+    return Charge { use: :call_out, percent: 100, meetings: holding }
+  }
+
+  losses = @released.filter(loss => loss.person == person and loss.slot == slot)
+  notice = try losses.map(loss => loss.notice).min()
+  if @elsewhere.has((person, slot)) {
+    return Charge { use: :filled, percent: 0, meetings: losses.map(loss => loss.meeting) }
+  }
+
+  fitting = @club.scale(person).bands.filter(band => notice < band.0)
+  Charge {
+    use: :released(notice * @club.slot_minutes),
+    percent: fitting.min_by(band => band.0).map(band => band.1) else 0,
+    meetings: losses.filter(loss => loss.notice == notice).map(loss => loss.meeting),
+  }
+}
+
+fn Model.trips(self, person: Person) -> List<Trip> {
+  made = Meeting.all.filter_map(meeting => {
+    Trip {
+      session: meeting.name,
+      due: @club.time(try @work(person, meeting).first()),
+      is_wasted: false,
+    }
+  })
+
+  wasted = @late
+    .filter(it => it.person == person and it.stand_in is none and not @holds(person, it.slots))
+    .map(it => Trip { session: it.meeting.name, due: @club.time(it.due), is_wasted: true })
+  (made + wasted).sorted_by(trip => trip.due)
+}
+
+fn Model.check_statement(self, person: Person, statement: Statement) {
+  var minutes = 0, percent_minutes = 0
+  for slot in -5..25 {
+    charge = @charge(person, slot) else continue
+    span = @club.span(slot, 1)
+    expect statement.lines.any(line => {
+      line.entry.span.start <= span.start
+        and span.end <= line.entry.span.end
+        and line.entry.use == charge.use
+        and line.percent == charge.percent
+        and charge.meetings.any(meeting => meeting.name == line.entry.session)
+    })
+
+    minutes += @club.slot_minutes
+    percent_minutes += @club.slot_minutes * charge.percent
+  }
+
+  // So the lines have no other time.
+  expect statement.lines.sum(line => line.entry.span.end - line.entry.span.start) == minutes
+
+  scale = @club.scale(person)
+  trips = @trips(person)
+  fees = percent_minutes.mul_div(scale.rate.units, 60 * 100, :half_up) else panic("it's small")
+  expect statement.trips == trips and statement.fare == scale.fare
+  expect statement.owed.units == fees + trips.size * scale.fare.units
 }
 
 fn names(people: [Person]) -> List<Text> { people.map(person => "{person.name}") }
@@ -182,15 +295,15 @@ fn Model.take_step(edit self, step: Step) -> (Event, Bool)? {
       none
     }
     :other_work(person, from, length) => {
-      for each in each_hour(from, length) { @elsewhere.push((person, each)) }
-      (other_work(person.name, hours(from, from + length)), true)
+      for each in each_slot(from, length) { @elsewhere.push((person, each)) }
+      (other_work(person.name, @club.span(from, length)), true)
     }
     :cancel(meeting) => {
       is_allowed = @may_replan(meeting, none)
       @replan(meeting, none)
-      (cancel(meeting.name, at(@now)), is_allowed)
+      (cancel(meeting.name, @club.time(@now)), is_allowed)
     }
-    :set_end(meeting, length) => @set(meeting, (try @plans.get(meeting)).hours[0], length, none)
+    :set_end(meeting, length) => @set(meeting, (try @plans.get(meeting)).slots[0], length, none)
     :set(meeting, from, length, team) => @set(meeting, from, length, team)
   }
 }
@@ -200,25 +313,26 @@ fn Model.set(edit self, meeting: Meeting, from: Int, length: Int, named: Team?) 
   var team = (named else :ailsa_ben).people
   if named is none and was is some(plan) {
     team = plan.team
-    if length <= solo_hours < plan.hours.size and @now <= plan.hours[0] { _ = team.pop() }
+    if length <= @club.solo_limit < plan.slots.size and @now <= plan.slots[0] { _ = team.pop() }
   }
 
-  span = hours(from, from + length)
+  span = @club.span(from, length)
   event = if was is none {
     book(meeting.name, span, names(team))
   } else {
-    change(meeting.name, span, at(@now), named.map(it => names(it.people)))
+    change(meeting.name, span, @club.time(@now), named.map(it => names(it.people)))
   }
 
-  plan = Plan { hours: each_hour(from, length), team }
+  plan = Plan { slots: each_slot(from, length), team }
   is_allowed = @may_replan(meeting, plan)
   @replan(meeting, plan)
   (event, is_allowed)
 }
 
 // Checks each step against the model, leaves out those that are refused, and returns the outcome.
-fn replay(steps: [Step]) -> (Diary, Model) {
-  var diary = Diary.new(solo_hours * hour, Person.all.map(interpreter)), model = Model {}
+fn replay(club: Club, steps: [Step]) -> (Diary, Model) {
+  interpreters = Person.all.map(person => club.interpreter(person))
+  var diary = Diary.new(club.solo_limit * club.slot_minutes, interpreters), model = Model { club }
   for step in steps {
     var next = model
     if next.take_step(step) is some((event, is_allowed)) {
@@ -232,15 +346,22 @@ fn replay(steps: [Step]) -> (Diary, Model) {
     }
 
     model = next
-    expect diary.bill().payments.map(payment => payment.statement.owed.units)
-      == Person.all.map(person => model.pence_owed(person))
+    payments = diary.bill().payments
+    expect payments.map(payment => payment.interpreter) == names(Person.all)
+    for person in Person.all {
+      model.check_statement(person, payments[Int(person)].statement)
+    }
   }
 
   (diary, model)
 }
 
 test "the library accepts, refuses and pays what the model does" (steps: List<Step>) {
-  _ = replay(steps)
+  _ = replay(hourly_club(), steps)
+}
+
+test "it does so to the minute, on any terms" (drawn: DrawnClub, steps: List<Step>) {
+  _ = replay(drawn.club(), steps)
 }
 
 // Generated histories seldom change a meeting just as it begins, or move one away and back again.
@@ -254,7 +375,9 @@ test "every two changes to a booking agree with the model" {
   booking = Step.set(:agm, 4, each(1, 4), :ailsa_ben)
   waits = List.filled(each(0, 1, 7, 8, 9, 12, 13), Step.wait(1))
   for first in changes {
-    for second in changes { _ = replay([booking] + waits + [first, second]) }
+    for second in changes {
+      _ = replay(hourly_club(), [booking] + waits + [first, second])
+    }
   }
 }
 
@@ -263,10 +386,11 @@ test "canceling or shortening never costs more than going ahead" (
   late_start: Percent,
   early_end: Percent,
 ) {
-  (diary, model) = replay(steps)
+  club = hourly_club()
+  (diary, model) = replay(club, steps)
   before = diary.bill()
   for name, session in diary.sessions {
-    told = at(model.now)
+    told = club.time(model.now)
     start = session.span.start + (session.span.minutes() - 1) * late_start / 100
     end = session.span.end - (session.span.end - start - 1) * early_end / 100
     for event in [cancel(name, told), change(name, Span { start, end }, told)] {
