@@ -69,6 +69,12 @@ pub fn Diary.new(solo_limit: Minutes, interpreters: [Interpreter]) -> Diary fail
       }
   }
 
+  claim succeeds == (every index, interpreter in interpreters {
+    interpreter.terms.has_falling_bands() and every other in interpreters[..index] {
+      unicode.name_key(other.name) != unicode.name_key(interpreter.name)
+    }
+  })
+
   var accounts = Map<Text, Account>(), keys = Set<Text>()
   for interpreter in interpreters {
     Interpreter { name, terms } = interpreter

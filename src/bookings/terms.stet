@@ -40,7 +40,23 @@ pub proof fn more_notice_never_costs_more(terms: Terms, shorter: Minutes, longer
   claim terms.fee_percent(longer) <= terms.fee_percent(shorter)
 }
 
+// Whether a band never has a higher percentage than one that's as short or shorter.
+pub spec fn Terms.has_falling_bands(self) -> Bool {
+  every near in @notice {
+    every far in @notice { far.under < near.under or far.percent <= near.percent }
+  }
+}
+
+// On the terms that a diary accepts, the highest band that fits is also the shortest.
+pub proof fn the_shortest_band_applies(terms: Terms, band: NoticeBand, notice: Minutes) {
+  require terms.has_falling_bands(), terms.notice.has(band), notice < band.under
+  require every other in terms.notice { other.under <= notice or band.under <= other.under }
+  claim terms.fee_percent(notice) == band.percent
+}
+
 // Terms that charge less for shorter notice must have been mistyped, since a band would be ignored.
 pub fn Terms.has_conflicting_bands(self) -> Bool {
+  claim result == not @has_falling_bands()
+
   @notice.any(near => @notice.any(far => near.under <= far.under and near.percent < far.percent))
 }
