@@ -26,6 +26,16 @@ test "every field reaches the library, in its units" {
     == [:cancel(Cancellation { session: "AGM", told: Clocks.new().read("2027-03-10 09:00") })]
 }
 
+test "terms that are left out cost nothing, but the notice bands can't be left out" {
+  ben = `{"name": "Ben", "hourly_rate": 9, "notice": []}`
+  source = `{"solo_limit_minutes": 0, "events": [], "interpreters": [` + ben + "]}"
+  input = read(source, Clocks.new())
+  expect input.diary.accounts["Ben"].terms
+    == Terms { hourly_rate: 9, notice: [], minimum_call_out: 0, travel: 0, travel_notice: 0 }
+  expect input.alternatives.is_empty()
+  expect read(source.replace(`, "notice": []`, ""), Clocks.new()) fails json.Error { .. }
+}
+
 test "a misspelled field is refused" {
   expect read_demo(`"travel":`, `"travle":`) fails json.Error { .. }
   expect read_demo(`"team": ["Ailsa"]`, `"teem": ["Ailsa"]`) fails json.Error { .. }

@@ -36,6 +36,20 @@ test "a mistake in the file is explained, and nothing is priced" with scenarios 
   })
 }
 
+// The alternative that cancels the AGM is told on the 10th, and the diary's last change on the 1st.
+test "an alternative that was told at an impossible time says why" with scenarios {
+  with_demo(() => {
+    cancel = `"cancel", "session": "AGM", "told": `
+    told_at = cancel + `"2027-03-10 09:00"`
+    expect run_edited(told_at, cancel + `"2027-03-01 08:59"`).stdout
+      .lines()
+      .has("Cancel: not possible, as the changes to AGM aren't in the order that they were told")
+    expect run_edited(told_at, cancel + `"2027-03-13 10:01"`).stdout
+      .lines()
+      .has("Cancel: not possible, as the change to AGM would alter time that has already passed")
+  })
+}
+
 test "a file that can't be read has its own exit code" with scenarios {
   with_demo(() => {
     expect run_command("missing")
