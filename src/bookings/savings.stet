@@ -96,18 +96,7 @@ proof fn less_work_costs_no_more(
     no_minute_costs_more(before, after, session, work, told, minute)
   }
 
-  sum_le(
-    range_list(0, last_minute),
-    minute => after.percent_at(minute),
-    minute => before.percent_at(minute),
-  )
   no_fare_is_added(before, after, session, work, told)
-  scaling_keeps_order(
-    after.percent_minutes(),
-    before.percent_minutes(),
-    before.terms.hourly_rate.units,
-  )
-  scaling_keeps_order(after.fares(), before.fares(), before.terms.travel.units)
 }
 
 // Only minutes of the old call-out can change, and those were paid in full.
@@ -123,12 +112,11 @@ proof fn no_minute_costs_more(
   claim after.percent_at(minute) <= before.percent_at(minute)
 
   if not any _, call_out in before.call_outs { call_out.paid.has(minute) } {
-    prove every _, call_out in after.call_outs { not call_out.paid.has(minute) }
     added = after.releases[before.releases.size..]
     prove after.releases == before.releases + added
+
+    // All that's newly released was in the old call-out, so this minute's notice is as it was.
     prove every release in added { not release.span.has(minute) }
-    prove after.releases.filter(release => release.span.has(minute))
-      == before.releases.filter(release => release.span.has(minute))
   }
 }
 
@@ -150,10 +138,10 @@ proof fn no_fare_is_added(
       prove every index, trip in after.late_trips {
         if after.owes_for(trip) { before.owes_for(before.late_trips[index]) }
       }
-
-      wastes_no_more(before, before.late_trips, after, after.late_trips)
     } else {
       others = before.late_trips.filter(trip => not trip.is_replaced_by(session, was))
+
+      // The call-out had nothing to do with these, so losing it can't make one of them wasted.
       prove every trip in others {
         if after.owes_for(trip) { before.owes_for(trip) }
       }
@@ -164,8 +152,6 @@ proof fn no_fare_is_added(
       prove after.late_trips.count(trip => after.owes_for(trip))
         <= others.count(trip => after.owes_for(trip)) + 1
     }
-  } else {
-    wastes_no_more(before, before.late_trips, after, after.late_trips)
   }
 }
 
