@@ -63,17 +63,37 @@ test "canceling a day ahead saves half" {
 Ten years of daily meetings take about half a second. The time grows with the square of one interpreter's bookings, so a hundred years take a minute.
 
 ## What's proved
-- No minute is on an interpreter's statement twice, and no cancellation fee is charged for a minute that they work for the club, that makes up a minimum call-out, or that's filled with their recorded other work.
+These hold of the library, for any terms and any history.
+
+**From events to accounts** (diary.stet, in the terms of diary_rules.stet)
+- Each interpreter starts with an empty account on their own terms, and those never change.
+- Events are applied in order. Each changes only what it names, and reaches each interpreter's account with its own times, `told` and other work.
+- A list of events is refused if one of them isn't valid in its turn, or if it leaves an interpreter in two sessions at once, or in one during their recorded other work. It's refused for no other reason. A change isn't valid if it was told before that session's last one, or would alter time that has passed.
 - No diary has a session with nobody, or a session over the limit without two different interpreters.
-- Every minute that an interpreter is booked for is paid at their full rate, as is the rest of their minimum call-out.
-- When an interpreter's part in a session changes, just the time that's given up is released, and each stretch is recorded with the notice from when they were told until its work would have begun. Every released minute that's left empty is charged at their terms for that notice, or for the shortest if it was released twice. More notice never means a higher percentage.
-- What each interpreter is owed is the exact sum for their time, to the nearest penny, and their fare for each trip that's listed. The total is the sum of those.
-- No events are accepted that leave an interpreter in two sessions at once, or in one during their recorded other work.
+- When an interpreter's part in a session changes, just the time that's given up is released, and each stretch is recorded with the notice from when they were told until its work would have begun. A minimum call-out reuses as much as it can of the time that was held.
+
+**From an account to its statement** (account.stet, account_cost.stet and travel.stet)
+- No minute is on an interpreter's statement twice, and no cancellation fee is charged for a minute that they work for the club, that makes up a minimum call-out, or that's filled with their recorded other work.
+- Every minute that an interpreter is booked for is listed as work and paid at their full rate. The rest of their minimum call-out is paid at that rate too.
+- Every released minute that's left empty is charged at their terms for its notice, or for the shortest if it was released twice. More notice never means a higher percentage.
+- Each line names a session that its minutes belong to: the one that they're worked in, held for or released from.
+- A statement has a trip for each session that's booked, a wasted one for each that the travel rules in NOTES.md call for, and no other. Each has its own session and the time that its work was due.
+- What each interpreter is owed is the exact sum for their minutes, to the nearest penny, and their fare for each of those trips. The total is the sum of those, and is refused only if it's too large to hold.
+
+**Choosing between alternatives** (alternatives.stet and savings.stet)
+- Each alternative's price is the whole bill for the diary after just its own events, and its difference is from the current total. One is refused only if its events would be, or its total is too large.
+- Canceling a session, or shortening it without adding anyone to its team, never costs more than going ahead, in all or for any one interpreter.
+
+## Where the proofs stop
+- They begin at the library's `Interpreter` and `Event` values, and end at its `Bill` and `Comparison`.
+- They're about calls that return. Nothing proves that a call can't panic, or how long it takes.
+- They say when something is refused, but not which reason is given.
+- If two sessions have an equal claim to a minute, they don't say which one its line names.
+- Whether two interpreters' names count as the same is left to Stet's `unicode.name_key`.
+- Code that uses an `Account` or a `CallOut` directly is checked at run time, and panics if it books a session twice, or changes one that isn't booked or whose time has passed.
 
 ## What's only tested
-The first three are checked against a separate hour-by-hour model, or on the histories that are generated for it.
-- That each event changes the session that it names as it should, that the right terms, times and other work reach each interpreter's account and stay there, and that valid events are accepted.
-- Which trips are paid for.
-- That canceling or shortening a session never costs more than going ahead.
-- That each alternative is priced from its own events.
-- Reading the file, Glasgow's clock changes and the printed report.
+- That the proved rules are the ones in NOTES.md. A separate model checks every line and trip of generated histories, to the minute and on generated terms. It follows the same steps as the code for travel, so travel.tests also holds finished bills to those rules.
+- The reason that's given for a refusal, and the order of a statement's trips.
+- Reading the file, Glasgow's clock changes, the printed report and the exit codes.
+- That the built program prices ten years of daily meetings.
