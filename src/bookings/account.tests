@@ -176,3 +176,41 @@ test "a session that took the place of two trips gives back one fare" {
   account.change("Class", none, half_past_seven)
   expect account.statement().trips == [wasted_agm]
 }
+
+test "a session goes on standing in for a trip, whatever happens to another at that time" {
+  var account = booked(10, 12)
+  account.change("AGM", none, half_past_seven)
+  account.book("Class", hours(11, 17))
+  account.change("Class", hours(15, 17), half_past_seven)
+  account.book("Quiz", hours(11, 15))
+  account.change("Quiz", hours(each(11, 13), 15), half_past_seven)
+  account.change("Quiz", none, half_past_seven)
+  expect account.statement().trips == [Trip { session: "Class", due: at(15), is_wasted: false }]
+  account.change("Class", none, half_past_seven)
+  expect account.statement().trips == [wasted_agm]
+}
+
+test "a trip isn't forgotten while a second session has its place" {
+  var account = booked(10, 12)
+  account.book("Quiz", hours(14, 16))
+  account.change("AGM", none, half_past_seven)
+  account.change("Quiz", none, at(13))
+  account.book("Class", hours(11, 15))
+  account.book("Talk", each(hours(9, 11), hours(15, 17)))
+  account.change("Class", none, yesterday)
+  expect account.waste().count(is_wasted => is_wasted) == 1
+  account.change("Talk", none, yesterday)
+  expect account.waste() == [true, true]
+}
+
+test "nor is it forgotten when a stand-in is called off too late, hours after it" {
+  var account = booked(10, 12)
+  account.change("AGM", none, half_past_seven)
+  account.book("Class", hours(11, 17))
+  account.change("Class", hours(15, 17), half_past_seven)
+  account.book("Quiz", hours(11, 13))
+  account.change("Class", none, at(14))
+  account.change("Quiz", none, half_past_seven)
+  expect account.statement().trips
+    == [wasted_agm, Trip { session: "Class", due: at(15), is_wasted: true }]
+}
