@@ -336,8 +336,8 @@ pub fn Account.statement(self) -> Statement {
   price(@terms, @timesheet(), @trips())
 }
 
-// The harm: nobody who's been called off too late is left without a fare. Theirs is on the
-// statement, or else there's one for the session that took the trip's place.
+// The harm: a late trip that's on record has no fare. Its own is on the statement, or else there's
+// one for the session that took its place. The next two proofs say that it stays on record.
 pub proof fn every_late_trip_has_a_fare(account: Account, statement: Statement) {
   require account.is_settled_by(statement)
   claim every late in account.late_trips {
@@ -350,4 +350,54 @@ pub proof fn every_late_trip_has_a_fare(account: Account, statement: Statement) 
       }
     }
   }
+}
+
+// The harm to either side: news of one session disturbs a trip whose place another has. That trip
+// would be paid on top of the other's fare, or be forgotten when the other is called off. Only a
+// newer late trip at the same time may succeed it.
+pub proof fn other_sessions_keep_their_trips(
+  before: Account,
+  after: Account,
+  session: Str,
+  work: Span?,
+  told: Minute,
+) {
+  require after.follows_news(before, session, work, told)
+  claim every late in before.late_trips {
+    every other, call_out in before.call_outs {
+      if other != session and late.is_replaced_by(other, call_out) {
+        any kept in after.late_trips {
+          (kept.is_same_as(late) and kept.is_replaced_by(other, call_out))
+            or (before.is_too_late_for(kept, session, told) and late.is_during(kept.call_out))
+        }
+      }
+    }
+  }
+}
+
+// The harm to an interpreter: a late trip is struck off for nothing. It can only give way to the
+// session's own late trip, or to one that has just become payable.
+pub proof fn no_trip_is_dropped_for_nothing(
+  before: Account,
+  after: Account,
+  session: Str,
+  work: Span?,
+  told: Minute,
+) {
+  require after.follows_news(before, session, work, told)
+  claim every late in before.late_trips {
+    any kept in after.late_trips {
+      kept.is_same_as(late)
+        or before.is_too_late_for(kept, session, told)
+        or (after.owes_for(kept)
+          and any was in before.late_trips { was.is_same_as(kept) and not before.owes_for(was) })
+    }
+  }
+}
+
+// Whether this is the trip to one of the account's sessions, and it's too late to call that off.
+spec fn Account.is_too_late_for(self, trip: LateTrip, session: Str, told: Minute) -> Bool {
+  trip.session == session
+    and @call_outs.get(session) == trip.call_out
+    and trip.call_out.work.start - told < @terms.travel_notice
 }

@@ -8,6 +8,10 @@ pub data LateTrip {
   stand_in: Text? = none,  // a session that took its place, and was then shortened to miss it
 }
 
+pub spec fn LateTrip.is_same_as(self, other: LateTrip) -> Bool {
+  @session == other.session and @call_out == other.call_out
+}
+
 pub fn LateTrip.is_during(self, call_out: CallOut) -> Bool {
   @call_out.paid.overlaps(call_out.paid)
 }
