@@ -37,7 +37,9 @@ SPEC.md is a brief, so these were decided without the club. Each changes what so
 
 **Travel**
 - A trip that's called off with less than the interpreter's travel notice is paid in full, even if they find other work, unless the club has another call-out for them at that time. If that one is then called off in good time, or moved off it, the trip is paid after all.
-- A call-out that's called off leaves one fare at most: its own if it's too late, and otherwise that of the first trip whose place it took.
+- Two trips that are called off too late, and whose call-outs overlap, are one journey. Only the one that was called off last is paid.
+- If several call-outs have taken a trip's place, it isn't paid until the last of them has gone.
+- A call-out that's called off leaves one fare at most: its own if it's too late, and otherwise that of the first trip whose place it alone had. Any other such trip is never paid.
 - A call-out that has taken a trip's place keeps it when it's shortened, even if their times no longer meet, until it's called off.
 
 **Changes**

@@ -23,7 +23,7 @@ pub type Account {
   // No journey is on record twice, and whatever stands in for one is still booked, so has a fare.
   claim travel.are_apart(@late_trips)
   claim every trip in @late_trips {
-    if trip.stand_in is some(session) { @call_outs.has(session) }
+    every session in trip.stand_ins { @call_outs.has(session) }
   }
 
 pub spec fn Account.is_new(self, terms: Terms) -> Bool {
@@ -66,7 +66,9 @@ pub spec fn Account.follows_news(
   now == work.map(span => was.moved_to(span, minimum))
     and before.releases.is_prefix_of(@releases)
     and was.gives_up(@releases[before.releases.size..], session, now, told)
-    and travel.follows_change(before.late_trips, @late_trips, session, was, now, is_late)
+    and travel.follows_change(
+      before.late_trips, @late_trips, session, was, now, is_late, @call_outs,
+    )
 }
 
 // Whether the terms, the other work and every other session's call-out are as they were.
@@ -99,7 +101,7 @@ pub fn Account.change(edit self, session: Str, work: Span?, told: Minute) {
 
   if not before.goes_on_as(after) {
     is_late = before.work.start - told < @terms.travel_notice
-    travel.call_off(edit @late_trips, session, before, is_late)
+    travel.call_off(edit @late_trips, session, before, is_late, @call_outs)
   } else if after is some(next) and before.work.contains(next.work) {
     travel.shorten(edit @late_trips, session, before, next)
   }
@@ -270,17 +272,16 @@ fn Account.timesheet(self) -> List<Entry> {
   resolve(@candidates())
 }
 
-// A late trip is wasted unless a call-out has taken its place, since that has a fare of its own.
 fn Account.wastes(self, trip: LateTrip) -> Bool {
   claim result == @owes_for(trip)
 
-  trip.stand_in is none and not @call_outs.any((_, call_out) => trip.is_during(call_out))
+  trip.is_wasted(@call_outs)
 }
 
 // The travel rule: a trip that was called off too late is paid for, whatever other work there is,
 // unless the club has another call-out at that time, or has shortened one that was.
 pub spec fn Account.owes_for(self, late: LateTrip) -> Bool {
-  late.stand_in is none
+  late.stand_ins.is_empty()
     and every _, call_out in @call_outs { not call_out.paid.overlaps(late.call_out.paid) }
 }
 

@@ -111,7 +111,7 @@ data Journey {
   meeting: Meeting,
   due: Int,
   slots: List<Int>,
-  stand_in: Meeting? = none,
+  stand_ins: Set<Meeting> = Set(),
 }
 
 data Loss { person: Person, meeting: Meeting, slot: Int, notice: Int }
@@ -130,6 +130,12 @@ type Model {
 
 fn Model.holds(self, person: Person, slots: [Int]) -> Bool {
   @held.any((key, held) => key.0 == person and meet(held, slots))
+}
+
+fn Model.wasted(self, person: Person) -> List<Journey> {
+  @late.filter(
+    it => it.person == person and it.stand_ins.is_empty() and not @holds(person, it.slots)
+  )
 }
 
 fn Model.work(self, person: Person, meeting: Meeting) -> List<Int> {
@@ -170,22 +176,25 @@ fn Model.replan(edit self, meeting: Meeting, plan: Plan?) {
       is_shortened = work.all(it => old_work.has(it))
       for edit trip in @late {
         is_missed = meet(trip.slots, old_held) and not meet(trip.slots, held)
-        if trip.person == person and is_shortened and is_missed { trip.stand_in = meeting }
+        if trip.person == person and is_shortened and is_missed { _ = trip.stand_ins.add(meeting) }
       }
     } else if old_work.first() is some(due) {
       for lost_slot in old_held {
         @released.push(Loss { person, meeting, slot: lost_slot, notice: due - @now })
       }
 
-      replaced = @late.filter(trip => {
-        trip.person == person and (meet(trip.slots, old_held) or trip.stand_in == meeting)
-      })
+      for edit trip in @late {
+        if trip.person == person { _ = trip.stand_ins.swap_remove(meeting) }
+      }
 
-      @late.retain(trip => not replaced.has(trip))
+      // Of the trips that have just become payable, one at most is kept.
+      freed = @wasted(person).filter(trip => not before.wasted(person).has(trip))
+      @late.retain(trip => not freed.has(trip))
       if due - @now < @club.scale(person).travel_notice {
+        @late.retain(trip => trip.person != person or not meet(trip.slots, old_held))
         @late.push(Journey { person, meeting, due, slots: old_held })
-      } else if replaced.first() is some(trip) {
-        @late.push(Journey { ..trip, stand_in: none })
+      } else if freed.first() is some(trip) {
+        @late.push(trip)
       }
     }
   }
@@ -252,8 +261,7 @@ fn Model.trips(self, person: Person) -> List<Trip> {
     }
   })
 
-  wasted = @late
-    .filter(it => it.person == person and it.stand_in is none and not @holds(person, it.slots))
+  wasted = @wasted(person)
     .map(it => Trip { session: it.meeting.name, due: @club.time(it.due), is_wasted: true })
   (made + wasted).sorted_by(trip => trip.due)
 }

@@ -139,15 +139,20 @@ proof fn no_fare_is_added(
         if after.owes_for(trip) { before.owes_for(before.late_trips[index]) }
       }
     } else {
-      others = before.late_trips.filter(trip => not trip.is_replaced_by(session, was))
+      is_late = was.work.start - told < before.terms.travel_notice
+      kept = before.late_trips.filter(
+        trip => not trip.is_freed(session, was, after.call_outs)
+          and not (is_late and trip.is_during(was))
+      )
+      others = kept.map(trip => trip.without(session))
 
-      // The call-out had nothing to do with these, so losing it can't make one of them wasted.
-      prove every trip in others {
-        if after.owes_for(trip) { before.owes_for(trip) }
+      // None of these relied on the call-out alone, so losing it can't make one of them wasted.
+      prove every index, trip in others {
+        if after.owes_for(trip) { before.owes_for(kept[index]) }
       }
 
-      wastes_no_more(before, others, after, others)
-      prove others.count(trip => before.owes_for(trip))
+      wastes_no_more(before, kept, after, others)
+      prove kept.count(trip => before.owes_for(trip))
         <= before.late_trips.count(trip => before.owes_for(trip))
       prove after.late_trips.count(trip => after.owes_for(trip))
         <= others.count(trip => after.owes_for(trip)) + 1

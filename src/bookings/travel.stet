@@ -5,7 +5,7 @@ import ./call_out { CallOut }
 pub data LateTrip {
   session: Text,
   call_out: CallOut,
-  stand_in: Text? = none,  // a session that took its place, and was then shortened to miss it
+  stand_ins: List<Text> = [],  // sessions that took its place, and were then shortened to miss it
 }
 
 pub spec fn LateTrip.is_same_as(self, other: LateTrip) -> Bool {
@@ -18,9 +18,28 @@ pub fn LateTrip.is_during(self, call_out: CallOut) -> Bool {
 
 // Whether this session's call-out has taken the trip's place, so that one fare pays for both.
 pub fn LateTrip.is_replaced_by(self, session: Str, call_out: CallOut) -> Bool {
-  claim result == (@call_out.paid.overlaps(call_out.paid) or @stand_in == session)
+  claim result == (@call_out.paid.overlaps(call_out.paid) or @stand_ins.has(session))
 
-  @is_during(call_out) or @stand_in == session
+  @is_during(call_out) or @stand_ins.has(session)
+}
+
+// A late trip is wasted unless a call-out has taken its place, since that has a fare of its own.
+pub fn LateTrip.is_wasted(self, booked: Map<Text, CallOut>) -> Bool {
+  @stand_ins.is_empty() and not booked.any((_, call_out) => @is_during(call_out))
+}
+
+// Whether this call-out, which has been called off, was the last to have the trip's place.
+pub fn LateTrip.is_freed(
+  self,
+  session: Str,
+  call_out: CallOut,
+  booked: Map<Text, CallOut>,
+) -> Bool {
+  @is_replaced_by(session, call_out) and @without(session).is_wasted(booked)
+}
+
+pub fn LateTrip.without(self, session: Str) -> LateTrip {
+  LateTrip { ..self, stand_ins: @stand_ins.filter(other => other != session) }
 }
 
 pub spec fn are_apart(trips: [LateTrip]) -> Bool {
@@ -39,6 +58,7 @@ pub spec fn follows_change(
   was: CallOut,
   now: CallOut?,
   is_late: Bool,
+  booked: Map<Text, CallOut>,
 ) -> Bool {
   if now is some(next) and next.paid.overlaps(was.paid) {
     if was.work.contains(next.work) {
@@ -47,7 +67,7 @@ pub spec fn follows_change(
       after == before
     }
   } else {
-    follows_call_off(before, after, session, was, is_late)
+    follows_call_off(before, after, session, was, is_late, booked)
   }
 }
 
@@ -60,7 +80,9 @@ pub spec fn follows_shortening(
 ) -> Bool {
   after.size == before.size and every index, trip in before {
     is_missed = trip.call_out.paid.overlaps(was.paid) and not trip.call_out.paid.overlaps(now.paid)
-    after[index] == if is_missed { LateTrip { ..trip, stand_in: session } } else { trip }
+    after[index].is_same_as(trip)
+      and after[index].stand_ins
+        == if is_missed { trip.stand_ins + [session] } else { trip.stand_ins }
   }
 }
 
@@ -70,14 +92,20 @@ pub spec fn follows_call_off(
   session: Str,
   was: CallOut,
   is_late: Bool,
+  booked: Map<Text, CallOut>,
 ) -> Bool {
-  others = before.filter(trip => not trip.is_replaced_by(session, was))
+  others = before
+    .filter(
+      trip => not trip.is_freed(session, was, booked) and not (is_late and trip.is_during(was))
+    )
+    .map(trip => trip.without(session))
   if is_late {
     return after == others + [LateTrip { session, call_out: was }]
   }
 
-  first = before.first_where(trip => trip.is_replaced_by(session, was)) else return after == before
-  after == others + [LateTrip { ..first, stand_in: none }]
+  first =
+    before.first_where(trip => trip.is_freed(session, was, booked)) else return after == others
+  after == others + [first.without(session)]
 }
 
 // A session that's shortened goes on standing in for the trips that it now misses. If their fares
@@ -87,24 +115,36 @@ pub fn shorten(edit trips: List<LateTrip>, session: Str, before: CallOut, after:
   claim if are_apart(old trips) { are_apart(trips) }
 
   for edit trip in trips {
-    if trip.is_during(before) and not trip.is_during(after) { trip.stand_in = session }
+    if trip.is_during(before) and not trip.is_during(after) { trip.stand_ins.push(session) }
   }
 }
 
 // A call-out that's called off leaves one trip behind at most, or canceling could cost more. That's
-// its own if it's too late, and otherwise the first one whose place it took.
-pub fn call_off(edit trips: List<LateTrip>, session: Str, call_out: CallOut, is_late: Bool) {
-  claim follows_call_off(old trips, trips, session, call_out, is_late)
+// its own if it's too late, and otherwise the first one that it frees. `booked` is what's left.
+pub fn call_off(
+  edit trips: List<LateTrip>,
+  session: Str,
+  call_out: CallOut,
+  is_late: Bool,
+  booked: Map<Text, CallOut>,
+) {
+  claim follows_call_off(old trips, trips, session, call_out, is_late, booked)
   claim if are_apart(old trips) { are_apart(trips) }
 
   left = if is_late {
     some(LateTrip { session, call_out })
   } else {
     trips
-      .first_where(trip => trip.is_replaced_by(session, call_out))
-      .map(trip => LateTrip { ..trip, stand_in: none })
+      .first_where(trip => trip.is_freed(session, call_out, booked))
+      .map(trip => trip.without(session))
   }
 
-  trips.retain(trip => not trip.is_replaced_by(session, call_out))
+  // An earlier trip at the same time as its own is the same journey.
+  trips = trips
+    .filter(
+      trip => not trip.is_freed(session, call_out, booked)
+        and not (is_late and trip.is_during(call_out))
+    )
+    .map(trip => trip.without(session))
   if left is some(trip) { trips.push(trip) }
 }
