@@ -272,12 +272,6 @@ fn Account.timesheet(self) -> List<Entry> {
   resolve(@candidates())
 }
 
-fn Account.wastes(self, trip: LateTrip) -> Bool {
-  claim result == @owes_for(trip)
-
-  trip.is_wasted(@call_outs)
-}
-
 // The travel rule: a trip that was called off too late is paid for, whatever other work there is,
 // unless the club has another call-out at that time, or has shortened one that was.
 pub spec fn Account.owes_for(self, late: LateTrip) -> Bool {
@@ -318,7 +312,7 @@ fn Account.trips(self) -> List<Trip> {
   })
 
   wasted = @late_trips
-    .filter(trip => @wastes(trip))
+    .filter(trip => trip.is_wasted(@call_outs))
     .map(trip => Trip { session: trip.session, due: trip.call_out.work.start, is_wasted: true })
 
   (made + wasted).sorted_by(trip => trip.due)

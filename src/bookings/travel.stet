@@ -25,6 +25,10 @@ pub fn LateTrip.is_replaced_by(self, session: Str, call_out: CallOut) -> Bool {
 
 // A late trip is wasted unless a call-out has taken its place, since that has a fare of its own.
 pub fn LateTrip.is_wasted(self, booked: Map<Text, CallOut>) -> Bool {
+  claim result
+    == (@stand_ins.is_empty()
+      and every _, call_out in booked { not call_out.paid.overlaps(@call_out.paid) })
+
   @stand_ins.is_empty() and not booked.any((_, call_out) => @is_during(call_out))
 }
 
@@ -35,10 +39,21 @@ pub fn LateTrip.is_freed(
   call_out: CallOut,
   booked: Map<Text, CallOut>,
 ) -> Bool {
+  claim result
+    == (@is_replaced_by(session, call_out)
+      and (every other in @stand_ins { other == session })
+      and every _, other in booked { not other.paid.overlaps(@call_out.paid) })
+
   @is_replaced_by(session, call_out) and @without(session).is_wasted(booked)
 }
 
+// Returns the same trip, with this session no longer standing in for it.
 pub fn LateTrip.without(self, session: Str) -> LateTrip {
+  claim result.is_same_as(self)
+  claim every other: Text {
+    result.stand_ins.has(other) == (other != session and @stand_ins.has(other))
+  }
+
   LateTrip { ..self, stand_ins: @stand_ins.filter(other => other != session) }
 }
 
