@@ -33,3 +33,7 @@ test "a span shows a second date only if it needs one" {
   expect clocks.show_span(Span { start, end: start + 120 })
     == "Fri 9 Jul 2027 22:30 to Sat 10 Jul 2027 00:30"
 }
+
+test "a mistyped century is refused for its year" {
+  expect minute("1027-03-13 10:00") fails BadTime { mistake: :out_of_range, .. }
+}
