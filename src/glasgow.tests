@@ -37,3 +37,17 @@ test "a span shows a second date only if it needs one" {
 test "a mistyped century is refused for its year" {
   expect minute("1027-03-13 10:00") fails BadTime { mistake: :out_of_range, .. }
 }
+
+type Year = Int where 0 <= it <= 9999
+
+test "a time in any year is read as it's written, or refused for what's wrong with it" (
+  year: Year,
+) {
+  written = "{year.zero_pad(4)}-{each("01", "07")}-13 10:30"
+  if year < 1970 {
+    expect minute(written) fails BadTime { mistake: :out_of_range, .. }
+  } else {
+    expect Clocks.new().format("%F %H:%M", minute(written)) == written
+    expect minute("{written}:15") fails BadTime { mistake: :has_seconds, .. }
+  }
+}
