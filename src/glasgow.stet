@@ -33,8 +33,10 @@ pub fn Clocks.read(self, text: Str) -> Minute fails BadTime {
     :skipped(_, _) => fail BadTime { text, mistake: :skipped }
   }
 
+  // The range comes first, since before 1848 the clocks weren't a whole number of minutes from UTC.
+  minute = Minute.of(moment.seconds() / 60) else fail BadTime { text, mistake: :out_of_range }
   if moment.round_down(1m) != moment { fail BadTime { text, mistake: :has_seconds } }
-  Minute.of(moment.seconds() / 60) else fail BadTime { text, mistake: :out_of_range }
+  minute
 }
 
 pub fn Clocks.show(self, minute: Minute) -> Text { @format("%a %-d %b %Y %H:%M", minute) }
