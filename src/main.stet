@@ -28,7 +28,7 @@ fn main() -> u8 {
   options = cli.read<Options>("bookings") catch e { return cli.report(e) }
   source = io.reader_or_stdin(options.file?.path()).read_all() catch e { return complain(2, "{e}") }
   text = price(source) catch e { return complain(1, "{e}") }
-  io.with_stdout(add => add(text)) catch e { return complain(3, "the output is incomplete: {e}") }
+  io.write_stdout(text) catch e { return complain(3, "the output is incomplete: {e}") }
 
   0
 }
