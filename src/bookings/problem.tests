@@ -1,0 +1,41 @@
+// The coordinator has only these words to find a mistake by, so each comes from a real refusal.
+import ./diary { Diary, Event, Interpreter }
+import ./samples { at, book, cancel, change, club, day, hours, other_work, usual_terms }
+import ./terms { NoticeBand }
+
+// Returns why these events are refused, when Ailsa and Ben are booked for the AGM from 10 to 14.
+fn reason(events: [Event]) -> Text {
+  diary = club().after([book("AGM", hours(10, 14), ["Ailsa", "Ben"])])
+  _ = diary.after(events) catch problem { return "{problem}" }
+  "accepted"
+}
+
+test "a refused event is explained, with the names that it's about" {
+  expect reason([other_work("Dan", hours(8, 9))]) == "there's no interpreter called Dan"
+  expect reason([book("AGM", hours(8, 9), ["Cara"])]) == "there are two sessions called AGM"
+  expect reason([cancel("Quiz", at(0))]) == "no session called Quiz is booked"
+  expect reason([book("Quiz", hours(8, 9), [])]) == "Quiz needs 1 interpreter"
+  expect reason([change("AGM", hours(10, 14), at(0), ["Ben"])]) == "AGM needs 2 interpreters"
+  expect reason([change("AGM", hours(10, 14), at(0), ["Ben", "Ben"])])
+    == "Ben is in the team for AGM twice"
+  expect reason([change("AGM", hours(10, 13), at(1)), cancel("AGM", at(0))])
+    == "the changes to AGM aren't in the order that they were told"
+  expect reason([cancel("AGM", at(11))])
+    == "the change to AGM would alter time that has already passed"
+  expect reason([book("Quiz", hours(13, 15), ["Ben"])]) == "Ben can't do both AGM and Quiz"
+  expect reason([other_work("Ben", hours(13, 15))]) == "Ben has other work during AGM"
+}
+
+fn reason_for_list(interpreters: [Interpreter]) -> Text {
+  _ = Diary.new(0, interpreters) catch problem { return "{problem}" }
+  "accepted"
+}
+
+test "so is a refused list of interpreters" {
+  var ben = Interpreter { name: "Ben", terms: usual_terms() }
+  expect reason_for_list([ben, ben]) == "there are two interpreters called Ben"
+  ben.terms.notice.push(NoticeBand { under: day, percent: 10 })
+  expect reason_for_list([ben]) == "Ben's notice bands conflict: less notice can't cost less"
+}
+
+expect "{Problem.too_much}" == "the total is too large to work out"
