@@ -60,7 +60,7 @@ test "canceling a day ahead saves half" {
 }
 ```
 
-Ten years of daily meetings take about half a second. The time grows with the square of one interpreter's bookings, so a hundred years take a minute.
+Ten years of daily meetings take about half a second. The time grows with the square of one interpreter's bookings, so a hundred years take a minute. Each alternative takes about as long again.
 
 ## What's proved
 These hold of the library, for any terms and any history.
@@ -70,14 +70,15 @@ These hold of the library, for any terms and any history.
 - Events are applied in order. Each changes only what it names, and reaches each interpreter's account with its own times, `told` and other work.
 - A list of events is refused if one of them isn't valid in its turn, or if it leaves an interpreter in two sessions at once, or in one during their recorded other work. It's refused for no other reason. A change isn't valid if it was told before that session's last one, or would alter time that has passed.
 - No diary has a session with nobody, or a session over the limit without two different interpreters.
-- When an interpreter's part in a session changes, just the time that's given up is released, and each stretch is recorded with the notice from when they were told until its work would have begun. A minimum call-out reuses as much as it can of the time that was held.
+- When an interpreter's part in a session changes, just the work that's given up is released, or the whole call-out if they're called off or moved clear of it. Each stretch is recorded with the notice from when they were told until its work would have begun. A minimum call-out reuses as much as it can of the time that was held.
+- News of one session never takes a late trip from another session that has its place, except to replace it with a newer late trip at the same time. A late trip is struck off only by a change that records another, or makes another payable.
 
 **From an account to its statement** (account.stet, account_cost.stet and travel.stet)
 - No minute is on an interpreter's statement twice, and no cancellation fee is charged for a minute that they work for the club, that makes up a minimum call-out, or that's filled with their recorded other work.
 - Every minute that an interpreter is booked for is listed as work and paid at their full rate. The rest of their minimum call-out is paid at that rate too.
 - Every released minute that's left empty is charged at their terms for its notice, or for the shortest if it was released twice. More notice never means a higher percentage.
 - Each line names a session that its minutes belong to: the one that they're worked in, held for or released from.
-- A statement has a trip for each session that's booked, a wasted one for each that the travel rules in NOTES.md call for, and no other. Each has its own session and the time that its work was due.
+- A statement has a trip for each session that's booked, a wasted one for each late trip on record whose place no session has, and no other. Each has its own session and the time that its work was due.
 - What each interpreter is owed is the exact sum for their minutes, to the nearest penny, and their fare for each of those trips. The total is the sum of those, and is refused only if it's too large to hold.
 
 **Choosing between alternatives** (alternatives.stet and savings.stet)
@@ -87,6 +88,7 @@ These hold of the library, for any terms and any history.
 ## Where the proofs stop
 - They begin at the library's `Interpreter` and `Event` values, and end at its `Bill` and `Comparison`.
 - They're about calls that return. Nothing proves that a call can't panic, or how long it takes.
+- They don't say that every late trip is paid for, or that the order of different sessions' events makes no difference to fares. Neither is so (NOTES.md, questions 5 and 6).
 - They say when something is refused, but not which reason is given.
 - If two sessions have an equal claim to a minute, they don't say which one its line names.
 - Whether two interpreters' names count as the same is left to Stet's `unicode.name_key`.

@@ -61,7 +61,7 @@ test "one session's changes have to be in the order that they were told" {
   expect twice.after([cancel("AGM", at(0) - 1)]) fails :out_of_order("AGM")
 }
 
-test "changes to different sessions can be listed in any order" {
+test "changes to different sessions needn't be in the order that they were told" {
   diary = agm().after([book("Class", hours(16, 18), ["Ailsa"])])
   expect diary.after([cancel("AGM", at(0)), cancel("Class", yesterday)]).bill()
     == diary.after([cancel("Class", yesterday), cancel("AGM", at(0))]).bill()
