@@ -93,6 +93,7 @@ proof fn less_work_costs_no_more(
   prove every minute in range_list(0, last_minute) {
     after.percent_at(minute) <= before.percent_at(minute)
   } by {
+    // The prover can do without this, but it's the reason that the rule holds.
     no_minute_costs_more(before, after, session, work, told, minute)
   }
 

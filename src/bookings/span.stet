@@ -28,8 +28,9 @@ pub fn Span.contains(self, other: Span) -> Bool {
 pub fn Span.overlaps(self, other: Span) -> Bool {
   claim result == any minute: Int { @has(minute) and other.has(minute) }
 
-  // If they share any minute, they share the later start.
   spec first = max(@start, other.start)
+
+  // If they share any minute, they share the later start.
   prove if @start < other.end and other.start < @end { @has(first) and other.has(first) }
   @start < other.end and other.start < @end
 }
