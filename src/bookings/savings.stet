@@ -114,7 +114,6 @@ proof fn no_minute_costs_more(
 
   if not any _, call_out in before.call_outs { call_out.paid.has(minute) } {
     added = after.releases[before.releases.size..]
-    prove after.releases == before.releases + added
 
     // All that's newly released was in the old call-out, so this minute's notice is as it was.
     prove every release in added { not release.span.has(minute) }
