@@ -396,3 +396,25 @@ spec fn Account.is_too_late_for(self, trip: LateTrip, session: Str, told: Minute
     and @call_outs.get(session) == trip.call_out
     and trip.call_out.work.start - told < @terms.travel_notice
 }
+
+// The harm to either side: a wasted fare is lost, or one is paid for no reason. Whatever else is
+// booked, news adds one if it calls off a call-out too late, and leaves all the others as they are.
+pub proof fn each_late_trip_is_paid_once(
+  before: Account,
+  after: Account,
+  session: Str,
+  work: Span?,
+  told: Minute,
+) {
+  require after.follows_news(before, session, work, told)
+  claim every trip: Trip {
+    is_new = before.call_outs.get(session) is some(was)
+      and not was.goes_on_as(after.call_outs.get(session))
+      and was.work.start - told < before.terms.travel_notice
+      and trip == Trip { session, due: was.work.start, is_wasted: true }
+    if trip.is_wasted {
+      after.statement().trips.count_of(trip)
+        == before.statement().trips.count_of(trip) + Int(is_new)
+    }
+  }
+}

@@ -1,6 +1,7 @@
 // Runs generated histories through the library and through a model that looks at one slot of time
 // after another, which is written from NOTES.md and calls nothing of the library's. A slot is an
 // hour in one club, and a minute in the generated ones.
+import random
 import ./diary { Diary, Event, Interpreter }
 import ./samples { at, book, cancel, change, hour, other_work }
 import ./span { Minute, Span }
@@ -126,6 +127,7 @@ type Model {
   released: List<Loss> = [],
   late: List<Journey> = [],
   elsewhere: List<(Person, Int)> = [],
+  events: List<Event> = [],  // those that were accepted
 }
 
 fn Model.holds(self, person: Person, slots: [Int]) -> Bool {
@@ -351,6 +353,7 @@ fn replay(club: Club, steps: [Step]) -> (Diary, Model) {
       }
 
       expect should_succeed
+      next.events.push(event)
     }
 
     model = next
@@ -411,5 +414,45 @@ test "canceling or shortening never costs more than going ahead" (
         expect payment.statement.owed <= before.payments[index].statement.owed
       }
     }
+  }
+}
+
+fn session_in(event: Event) -> Text? {
+  match event {
+    :book(booking) => booking.session
+    :change(news) => news.session
+    :cancel(news) => news.session
+    :other_work(_) => none
+  }
+}
+
+// Returns the events in a random order, except that each session's own stay in theirs.
+fn relisted(events: [Event], edit rng: random.Rng) -> List<Event> {
+  var left = copy events, listed = List<Event>()
+  while rng.choice(left) is some(drawn) {
+    position = left.find_where(event => {
+      event == drawn or (session_in(event) is some(session) and session_in(drawn) == session)
+    })
+
+    listed.push(left.remove(position else panic("the drawn event is one")))
+  }
+
+  listed
+}
+
+test "nobody's pay depends on the order of different sessions' events" (
+  drawn: DrawnClub,
+  steps: List<Step>,
+  seed: u64,
+) {
+  club = each(hourly_club(), drawn.club())
+  (diary, model) = replay(club, steps)
+  (empty, _) = replay(club, [])
+  var rng = random.new(seed)
+  for _ in 0..10 {
+    expect empty.after(relisted(model.events, edit rng))
+        .bill().payments
+        .map(it => it.statement.owed)
+      == diary.bill().payments.map(it => it.statement.owed)
   }
 }

@@ -1,8 +1,7 @@
-// Holds finished bills to the travel rules in NOTES.md. Unlike the model, it keeps no list of the
-// trips that are owed. It only notes what happened to the call-outs, and then reads the bill.
+// Holds finished bills to the rule for fares in NOTES.md. It only notes what happened to the
+// call-outs, and then reads the bill.
 import ./diary { Diary, Interpreter }
 import ./samples { at, book, cancel, change, hour, hours, other_work, usual_terms }
-import ./span { Span }
 import ./statement { Trip }
 
 // The travel notice is three hours, and the meetings start from 0 to 8. So every change to the
@@ -17,14 +16,8 @@ type Start = Int where 0 <= it <= 8
 type Length = Int where 1 <= it <= 5
 type Step = set(Meeting, Start, Length) | cancel(Meeting) | other_work(Start, Length)
 
-data Visit { session: Text, call_out: CallOut }
-
-data History {
-  diary: Diary,
-  held: List<Span> = [],       // every call-out that there has been
-  shortened: List<Span> = [],  // those that were then shortened
-  late: List<Visit> = [],      // those that were then called off too late
-}
+// `wasted` has a trip for each time that a call-out was called off too late.
+data History { diary: Diary, wasted: List<Trip> = [] }
 
 fn History.new() -> History {
   History { diary: Diary.new(5 * hour, [Interpreter { name: "Ailsa", terms: usual_terms() }]) }
@@ -45,57 +38,24 @@ fn History.take_step(edit self, step: Step) {
 
   @diary = @diary.after([event]) catch _ { return }
   after = @call_outs()
-  for _, call_out in after { _ = @held.push_unique(call_out.paid) }
   for session, was in before {
     told = at((Meeting.from_name(session) else panic("it's named after one")).told)
-    if after.get(session) is some(now) and now.paid.overlaps(was.paid) {
-      if now.work != was.work and was.work.contains(now.work) { @shortened.push(was.paid) }
-    } else if was.work.start - told < 3 * hour {
-      @late.push(Visit { session, call_out: was })
+    goes_on = after.get(session) is some(now) and now.paid.overlaps(was.paid)
+    if not goes_on and was.work.start - told < 3 * hour {
+      @wasted.push(Trip { session, due: was.work.start, is_wasted: true })
     }
   }
 }
 
-// Widens a span to take in every call-out that there has been at that time, directly or through
-// others. Nothing outside that can be a reason not to pay for a trip.
-fn History.around(self, span: Span) -> Span {
-  var whole = span
-  while @held.first_where(it => it.overlaps(whole) and not whole.contains(it)) is some(more) {
-    whole = Span { start: min(whole.start, more.start), end: max(whole.end, more.end) }
-  }
-
-  whole
-}
-
-fn Visit.trip(self, is_wasted: Bool) -> Trip {
-  Trip { session: @session, due: @call_out.work.start, is_wasted }
-}
-
 fn History.check_bill(self) {
-  trips = @diary.bill().payments[0].statement.trips
-  booked = @call_outs().map((session, call_out) => Visit { session, call_out })
-  expect trips.filter(trip => not trip.is_wasted)
-    == booked.map(visit => visit.trip(false)).sorted_by(trip => trip.due)
+  made = @diary.sessions.map((session, booked) => Trip {
+    session,
+    due: booked.span.start,
+    is_wasted: false,
+  })
 
-  // Only a trip that was called off too late is paid as wasted, and not if there's a call-out then.
-  unused =
-    @late.filter(visit => not booked.any(it => it.call_out.paid.overlaps(visit.call_out.paid)))
-  for trip in trips.filter(it => it.is_wasted) {
-    expect unused.any(visit => visit.trip(true) == trip)
-    expect trips.count(other => other.due == trip.due) == 1
-  }
-
-  for visit in @late {
-    around = @around(visit.call_out.paid)
-
-    // Whatever happens afterward, nobody who was called off too late is left with no fare.
-    expect trips.any(trip => around.has(trip.due))
-
-    // It's that very trip, unless it may count as one with another, or a shortening has a part.
-    is_plain = @late.count(other => other.call_out.paid.overlaps(around)) == 1
-      and not @shortened.any(span => span.overlaps(around))
-    if is_plain { expect trips.has(visit.trip(true)) == unused.has(visit) }
-  }
+  expect @diary.bill().payments[0].statement.trips
+    == (@wasted + made).sorted_by(trip => (trip.due, trip.is_wasted))
 }
 
 test "a bill has the trips that the rules call for" (steps: List<Step>) {
