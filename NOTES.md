@@ -7,12 +7,10 @@ SPEC.md is a brief, so these were decided without the club. All but the last cha
 2. **Does other work cancel the fee if it pays less?** It does here. A released minute that's filled costs the club nothing, whatever the other client pays.
 3. **Is notice counted in working days?** No. It's the time that really passes, weekends and holidays included, from when the interpreter is told until the released stretch would have begun.
 4. **Do two sessions in a row make one visit?** No. Each has its own travel and its own minimum call-out, though a minute that's in both call-outs is paid once.
-5. **Does a wasted trip's fare come back when the session that took its place shrinks?** Not here. Say that a 10:00 meeting is called off too late, a class is booked for 11:00 to 17:00 instead, and the class is then cut to start at 15:00. The interpreter may make two journeys, but a second fare could make the shorter class cost more, which rule 6 forbids. So rule 6 wins, as the last two lines under Travel say. For the same reason, an interpreter with two wasted trips loses one fare for good if a session is booked across both and then canceled.
-6. **Should every trip that's called off too late be paid?** Here it isn't if the club has another call-out at that time, so fares can depend on the order in which different sessions' events are listed. Take one-hour sessions at 10:00, 11:00 and 12:00 with a two-hour minimum, all canceled too late at once. That's two fares if the middle one is listed first, and otherwise one. Paying for every late trip would end this and question 5, but would sometimes pay twice for one journey.
-7. **Is a stretch's notice counted to its start, or to each of its minutes?** To its start, so one piece of news can be made cheaper by entering it as two. At £60 an hour, with the whole fee due under 24 hours, canceling 10:00 to 16:00 with 23 hours' notice costs £360. Shortening it to start at 11:00, and canceling that in the same minute, costs £60. Counting to each minute would make both £60, and joining what's released at one time would make both £360.
-8. **How far can a session move and still be the same visit?** Here, for as long as its minimum can be stretched back to touch the old one. With a three-hour minimum, moving 10:00 to 11:00 at the last moment to start at 14:30 pays four hours and one fare, and nothing for 11:00 to 12:30, which was held. Moving it to 15:00 pays six hours and two fares. The club might rather treat both as called off.
-9. **Does the rule for two people cover overruns, and sessions in a row?** Here it's about one session at a time. One interpreter can be booked for three two-hour sessions with no break under a two-hour limit. But a session with one interpreter that has begun can't be recorded as running past the limit, even with a second one named. The extra time has to be a new session, with its own minimum and fare.
-10. **Does the library have to work in other projects?** Here it's imported from this project's src/, and `stet add` refuses it. Making it a package would move files, but change no price.
+5. **Is a stretch's notice counted to its start, or to each of its minutes?** To its start, so one piece of news can be made cheaper by entering it as two. At £60 an hour, with the whole fee due under 24 hours, canceling 10:00 to 16:00 with 23 hours' notice costs £360. Shortening it to start at 11:00, and canceling that in the same minute, costs £60. Counting to each minute would make both £60, and joining what's released at one time would make both £360.
+6. **How far can a session move and still be the same visit?** Here, for as long as its minimum can be stretched back to touch the old one. With a three-hour minimum, moving 10:00 to 11:00 at the last moment to start at 14:30 pays four hours and one fare, and nothing for 11:00 to 12:30, which was held. Moving it to 15:00 pays six hours and two fares. The club might rather treat both as called off.
+7. **Does the rule for two people cover overruns, and sessions in a row?** Here it's about one session at a time. One interpreter can be booked for three two-hour sessions with no break under a two-hour limit. But a session with one interpreter that has begun can't be recorded as running past the limit, even with a second one named. The extra time has to be a new session, with its own minimum and fare.
+8. **Does the library have to work in other projects?** Here it's imported from this project's src/, and `stet add` refuses it. Making it a package would move files, but change no price.
 
 ## Rules that must always hold
 1. The club never pays both a cancellation fee and a working fee for the same interpreter's minute. No minute is paid twice in any other way either.
@@ -22,6 +20,8 @@ SPEC.md is a brief, so these were decided without the club. All but the last cha
 5. The club pays no fee for released time that's filled with other work.
 6. Canceling or shortening a session never costs more than going ahead with it.
 7. Nobody is booked to be in two places at once.
+8. An interpreter gets one fare for each session that they're booked for, one for each trip that's called off too late, and no other.
+9. What anyone is owed never depends on the order in which different sessions' events are listed.
 
 ## Other rules
 **Notice**
@@ -42,16 +42,13 @@ SPEC.md is a brief, so these were decided without the club. All but the last cha
 - Two interpreters whose names differ only in case or in spaces at the ends are refused. Elsewhere, names have to match exactly.
 
 **Travel**
-- A trip that's called off with less than the interpreter's travel notice is paid in full, even if they find other work, unless the club has another call-out for them at that time. If that one is then called off in good time, or moved off it, the trip is paid after all.
-- Two trips that are called off too late, and whose call-outs overlap, are one journey. Only the one that was called off last is paid.
-- If several call-outs have taken a trip's place, it isn't paid until the last of them has gone.
-- A call-out that's called off leaves one fare at most: its own if it's too late, and otherwise that of the first trip whose place it alone had. Any other such trip is never paid.
-- A call-out that has taken a trip's place keeps it when it's shortened, even if their times no longer meet, until it's called off.
+- Each time that a call-out is called off with less than the interpreter's travel notice, one wasted fare is owed, whatever else is booked, shortened or canceled before or after, and even if they find other work. So one journey is sometimes paid twice. The notice runs until their work was due.
+- Trips are listed by time. At the same time, "travel" comes first, and then wasted trips in the order of their events.
 
 **Changes**
 - A change can't alter minutes that have passed. Once a session has begun, it keeps its team and only its end can move. Once it's over, it can't change.
 - One session's changes have to be listed in the order that they were told.
-- Different sessions' events are taken in the order that they're listed, whenever they were told. That can change a fare, but never a fee for time.
+- Different sessions' events can be listed in any order, whenever they were told.
 - Clashes are looked for after a whole list of events, so two sessions can swap places.
 
 **Money and time**

@@ -38,6 +38,8 @@ Start your own file from [demo/club.json](demo/club.json). Fields in brackets ma
 
 `told` is when the interpreters heard. Times such as `2027-03-13 10:00` are Glasgow's, unless they end in an offset.
 
+**Record a replacement meeting as a `change`** to the one that it replaces. If you cancel the old one too late and book the new one, the club pays a wasted fare and a new one, though the interpreter may make just one journey. A change avoids that, unless it moves the session so far that their call-out is called off.
+
 ## The library
 It's in src/bookings/, and reads no file or clock. Start from diary.stet and alternatives.stet. Times are whole minutes since 1970 (UTC). In a file in src/:
 
@@ -71,14 +73,14 @@ These hold of the library, for any terms and any history.
 - A list of events is refused if one of them isn't valid in its turn, or if it leaves an interpreter in two sessions at once, or in one during their recorded other work. It's refused for no other reason. A change isn't valid if it was told before that session's last one, or would alter time that has passed.
 - No diary has a session with nobody, or a session over the limit without two different interpreters.
 - When an interpreter's part in a session changes, just the work that's given up is released, or the whole call-out if they're called off or moved clear of it. Each stretch is recorded with the notice from when they were told until its work would have begun. A minimum call-out reuses as much as it can of the time that was held.
-- News of one session never takes a late trip from another session that has its place, except to replace it with a newer late trip at the same time. A late trip is struck off only by a change that records another, or makes another payable.
+- A change adds a wasted trip if it calls off an interpreter's call-out with less than their travel notice, and nothing else adds or removes one.
 
-**From an account to its statement** (account.stet, account_cost.stet and travel.stet)
+**From an account to its statement** (account.stet and account_cost.stet)
 - No minute is on an interpreter's statement twice, and no cancellation fee is charged for a minute that they work for the club, that makes up a minimum call-out, or that's filled with their recorded other work.
 - Every minute that an interpreter is booked for is listed as work and paid at their full rate. The rest of their minimum call-out is paid at that rate too.
 - Every released minute that's left empty is charged at their terms for its notice, or for the shortest if it was released twice. More notice never means a higher percentage.
 - Each line names a session that its minutes belong to: the one that they're worked in, held for or released from.
-- A statement has a trip for each session that's booked, a wasted one for each late trip on record whose place no session has, and no other. Each has its own session and the time that its work was due.
+- A statement has a trip for each session that's booked, one for each time that a trip was wasted, and no other. Each has its own session and the time that its work was due.
 - What each interpreter is owed is the exact sum for their minutes, to the nearest penny, and their fare for each of those trips. The total is the sum of those, and is refused only if it's too large to hold.
 
 **Choosing between alternatives** (alternatives.stet and savings.stet)
@@ -88,14 +90,14 @@ These hold of the library, for any terms and any history.
 ## Where the proofs stop
 - They begin at the library's `Interpreter` and `Event` values, and end at its `Bill` and `Comparison`.
 - They're about calls that return. Nothing proves that a call can't panic, or how long it takes.
-- They don't say that every late trip is paid for, or that the order of different sessions' events makes no difference to fares. Neither is so (NOTES.md, questions 5 and 6).
 - They say when something is refused, but not which reason is given.
 - If two sessions have an equal claim to a minute, they don't say which one its line names.
 - Whether two interpreters' names count as the same is left to Stet's `unicode.name_key`.
 - Code that uses an `Account` or a `CallOut` directly is checked at run time, and panics if it books a session twice, or changes one that isn't booked or whose time has passed.
 
 ## What's only tested
-- That the proved rules are the ones in NOTES.md. A separate model checks every line and trip of generated histories, to the minute and on generated terms. It follows the same steps as the code for travel, so travel.tests also holds finished bills to those rules.
+- That the proved rules are the ones in NOTES.md. A separate model checks every line and trip of generated histories, to the minute and on generated terms.
+- That the order of different sessions' events makes no difference to what anyone is owed.
 - The reason that's given for a refusal, and the order of a statement's trips.
 - Reading the file, Glasgow's clock changes, the printed report and the exit codes.
 - That the built program prices ten years of daily meetings.

@@ -7,31 +7,26 @@ import ./span { Minute, Span, last_minute }
 import ./statement { Line, Statement, Trip, adds_up, exact_fee, price }
 import ./terms { Terms }
 import ./timesheet { Entry, Use, is_in_order, resolve }
-import ./travel { LateTrip }
 
 pub type Account {
   pub readonly terms: Terms,
   pub readonly call_outs: Map<Text, CallOut> = Map(),  // by session
   pub readonly releases: List<Release> = [],
-  pub readonly other_work: List<Span> = [],  // for other clients
-  pub readonly late_trips: List<LateTrip> = [],
+  pub readonly other_work: List<Span> = [],    // for other clients
+  pub readonly wasted_trips: List<Trip> = [],  // in the order that they were called off
 }
   claim every _, call_out in @call_outs {
     call_out.paid.minutes() == max(call_out.work.minutes(), @terms.minimum_call_out)
   }
 
-  // No journey is on record twice, and whatever stands in for one is still booked, so has a fare.
-  claim travel.are_apart(@late_trips)
-  claim every trip in @late_trips {
-    every session in trip.stand_ins { @call_outs.has(session) }
-  }
+  claim every trip in @wasted_trips { trip.is_wasted }
 
 pub spec fn Account.is_new(self, terms: Terms) -> Bool {
   @terms == terms
     and @call_outs.is_empty()
     and @releases.is_empty()
     and @other_work.is_empty()
-    and @late_trips.is_empty()
+    and @wasted_trips.is_empty()
 }
 
 pub fn Account.new(take terms: Terms) -> Account {
@@ -59,16 +54,15 @@ pub spec fn Account.follows_news(
   was = before.call_outs.get(session)
     else return now == work.map(span => CallOut.new(span, minimum))
       and @releases == before.releases
-      and @late_trips == before.late_trips
+      and @wasted_trips == before.wasted_trips
 
-  // Earlier releases stand as they were, with the notice that was given for them.
-  is_late = was.work.start - told < before.terms.travel_notice
+  // Earlier releases and wasted trips stand as they were, and each release keeps its notice.
+  is_wasted = not was.goes_on_as(now) and was.work.start - told < before.terms.travel_notice
+  trip = Trip { session, due: was.work.start, is_wasted }
   now == work.map(span => was.moved_to(span, minimum))
     and before.releases.is_prefix_of(@releases)
     and was.gives_up(@releases[before.releases.size..], session, now, told)
-    and travel.follows_change(
-      before.late_trips, @late_trips, session, was, now, is_late, @call_outs,
-    )
+    and @wasted_trips == if is_wasted { before.wasted_trips + [trip] } else { before.wasted_trips }
 }
 
 // Whether the terms, the other work and every other session's call-out are as they were.
@@ -99,11 +93,8 @@ pub fn Account.change(edit self, session: Str, work: Span?, told: Minute) {
   @releases.append(before.releases(session, after, told))
   if after is some(next) { @call_outs[session] = next } else { _ = @call_outs.swap_remove(session) }
 
-  if not before.goes_on_as(after) {
-    is_late = before.work.start - told < @terms.travel_notice
-    travel.call_off(edit @late_trips, session, before, is_late, @call_outs)
-  } else if after is some(next) and before.work.contains(next.work) {
-    travel.shorten(edit @late_trips, session, before, next)
+  if not before.goes_on_as(after) and before.work.start - told < @terms.travel_notice {
+    @wasted_trips.push(Trip { session, due: before.work.start, is_wasted: true })
   }
 }
 
@@ -272,31 +263,18 @@ fn Account.timesheet(self) -> List<Entry> {
   resolve(@candidates())
 }
 
-// The travel rule: a trip that was called off too late is paid for, whatever other work there is,
-// unless the club has another call-out at that time, or has shortened one that was.
-pub spec fn Account.owes_for(self, late: LateTrip) -> Bool {
-  late.stand_ins.is_empty()
-    and every _, call_out in @call_outs { not call_out.paid.overlaps(late.call_out.paid) }
-}
-
-// Whether the trip is one that's owed, under its own session and the time that its work was due.
-pub spec fn Account.supports_trip(self, trip: Trip) -> Bool {
-  if not trip.is_wasted { return @work(trip.session)?.start == trip.due }
-  any late in @late_trips {
-    @owes_for(late) and late.session == trip.session and late.call_out.work.start == trip.due
-  }
-}
-
-// Whether these are just the trips that are owed: one for each call-out, and each wasted one.
+// Whether these are just the trips that are owed: one for each call-out, and each wasted one. Each
+// has its own session, and the time that its work was due.
 pub spec fn Account.is_travel(self, trips: [Trip]) -> Bool {
   trips.size == @fares()
-    and (every trip in trips { @supports_trip(trip) })
     and (every session, call_out in @call_outs {
       trips.has(Trip { session, due: call_out.work.start, is_wasted: false })
     })
-    and every late in @late_trips {
-      if @owes_for(late) {
-        trips.has(Trip { session: late.session, due: late.call_out.work.start, is_wasted: true })
+    and every trip: Trip {
+      if trip.is_wasted {
+        trips.count_of(trip) == @wasted_trips.count_of(trip)
+      } else if trips.has(trip) {
+        @work(trip.session)?.start == trip.due
       }
     }
 }
@@ -311,11 +289,8 @@ fn Account.trips(self) -> List<Trip> {
     is_wasted: false,
   })
 
-  wasted = @late_trips
-    .filter(trip => trip.is_wasted(@call_outs))
-    .map(trip => Trip { session: trip.session, due: trip.call_out.work.start, is_wasted: true })
-
-  (made + wasted).sorted_by(trip => trip.due)
+  // The sort is stable, so a trip that's made comes before those that were wasted at that time.
+  (made + @wasted_trips).sorted_by(trip => trip.due)
 }
 
 pub spec fn Account.is_settled_by(self, statement: Statement) -> Bool {
@@ -329,72 +304,6 @@ pub fn Account.statement(self) -> Statement {
   claim result.owed.units == @pence_owed() by { is_paid_by_the_minute(self, result) }
 
   price(@terms, @timesheet(), @trips())
-}
-
-// The harm: a late trip that's on record has no fare. Its own is on the statement, or else there's
-// one for the session that took its place. The next two proofs say that it stays on record.
-pub proof fn every_late_trip_has_a_fare(account: Account, statement: Statement) {
-  require account.is_settled_by(statement)
-  claim every late in account.late_trips {
-    any trip in statement.trips {
-      if trip.is_wasted {
-        trip.session == late.session and trip.due == late.call_out.work.start
-      } else {
-        account.call_outs.get(trip.session) is some(call_out)
-          and late.is_replaced_by(trip.session, call_out)
-      }
-    }
-  }
-}
-
-// The harm to either side: news of one session disturbs a trip whose place another has. That trip
-// would be paid on top of the other's fare, or be forgotten when the other is called off. Only a
-// newer late trip at the same time may succeed it.
-pub proof fn other_sessions_keep_their_trips(
-  before: Account,
-  after: Account,
-  session: Str,
-  work: Span?,
-  told: Minute,
-) {
-  require after.follows_news(before, session, work, told)
-  claim every late in before.late_trips {
-    every other, call_out in before.call_outs {
-      if other != session and late.is_replaced_by(other, call_out) {
-        any kept in after.late_trips {
-          (kept.is_same_as(late) and kept.is_replaced_by(other, call_out))
-            or (before.is_too_late_for(kept, session, told) and late.is_during(kept.call_out))
-        }
-      }
-    }
-  }
-}
-
-// The harm to an interpreter: a late trip is struck off for nothing. It can only give way to the
-// session's own late trip, or to one that has just become payable.
-pub proof fn no_trip_is_dropped_for_nothing(
-  before: Account,
-  after: Account,
-  session: Str,
-  work: Span?,
-  told: Minute,
-) {
-  require after.follows_news(before, session, work, told)
-  claim every late in before.late_trips {
-    any kept in after.late_trips {
-      kept.is_same_as(late)
-        or before.is_too_late_for(kept, session, told)
-        or (after.owes_for(kept)
-          and any was in before.late_trips { was.is_same_as(kept) and not before.owes_for(was) })
-    }
-  }
-}
-
-// Whether this is the trip to one of the account's sessions, and it's too late to call that off.
-spec fn Account.is_too_late_for(self, trip: LateTrip, session: Str, told: Minute) -> Bool {
-  trip.session == session
-    and @call_outs.get(session) == trip.call_out
-    and trip.call_out.work.start - told < @terms.travel_notice
 }
 
 // The harm to either side: a wasted fare is lost, or one is paid for no reason. Whatever else is

@@ -114,17 +114,17 @@ test "a late move wastes the trip only if it's to a separate time" {
   expect account.waste() == [true, false]
 }
 
-test "a trip isn't wasted if the club uses it after all" {
+test "a wasted trip is still paid if the club books that time again" {
   var account = booked(10, 12)
   account.change("AGM", none, at(9))
   account.book("Class", hours(11, 13))
-  expect account.waste() == [false]
+  expect account.waste() == [true, false]
 }
 
-test "moving back and forth wastes one trip" {
+test "moving back and forth wastes a trip each time that it's too late" {
   var account = booked(10, 12)
   for from in [34, 10, 34] { account.change("AGM", hours(from, from + 2), at(9)) }
-  expect account.waste() == [true, false]
+  expect account.waste() == [true, true, false]
 }
 
 // The class is at 11, so at 7:30 it's too late to call off the AGM, but not the class.
@@ -156,61 +156,23 @@ test "other work doesn't take away a wasted trip" {
   expect account.statement().trips == [wasted_agm] and account.statement().owed == 10
 }
 
-test "a session that's shortened still stands in for a trip, until it's called off" {
+test "shortening the session that came next doesn't take away a wasted trip" {
   var account = booked(10, 12)
   account.change("AGM", none, half_past_seven)
   account.book("Class", hours(11, 17))
   account.change("Class", hours(15, 17), half_past_seven)
-  expect account.statement().trips == [Trip { session: "Class", due: at(15), is_wasted: false }]
-  account.change("Class", none, half_past_seven)
-  expect account.statement().trips == [wasted_agm]
-}
-
-test "a session that took the place of two trips gives back one fare" {
-  var account = booked(10, 12)
-  account.book("Quiz", hours(14, 16))
-  account.change("AGM", none, half_past_seven)
-  account.change("Quiz", none, at(13))
-  expect account.waste() == [true, true]
-  account.book("Class", hours(11, 15))
-  account.change("Class", none, half_past_seven)
-  expect account.statement().trips == [wasted_agm]
-}
-
-test "a session goes on standing in for a trip, whatever happens to another at that time" {
-  var account = booked(10, 12)
-  account.change("AGM", none, half_past_seven)
-  account.book("Class", hours(11, 17))
-  account.change("Class", hours(15, 17), half_past_seven)
-  account.book("Quiz", hours(11, 15))
-  account.change("Quiz", hours(each(11, 13), 15), half_past_seven)
-  account.change("Quiz", none, half_past_seven)
-  expect account.statement().trips == [Trip { session: "Class", due: at(15), is_wasted: false }]
-  account.change("Class", none, half_past_seven)
-  expect account.statement().trips == [wasted_agm]
-}
-
-test "a trip isn't forgotten while a second session has its place" {
-  var account = booked(10, 12)
-  account.book("Quiz", hours(14, 16))
-  account.change("AGM", none, half_past_seven)
-  account.change("Quiz", none, at(13))
-  account.book("Class", hours(11, 15))
-  account.book("Talk", each(hours(9, 11), hours(15, 17)))
-  account.change("Class", none, yesterday)
-  expect account.waste().count(is_wasted => is_wasted) == 1
-  account.change("Talk", none, yesterday)
-  expect account.waste() == [true, true]
-}
-
-test "nor is it forgotten when a stand-in is called off too late, hours after it" {
-  var account = booked(10, 12)
-  account.change("AGM", none, half_past_seven)
-  account.book("Class", hours(11, 17))
-  account.change("Class", hours(15, 17), half_past_seven)
-  account.book("Quiz", hours(11, 13))
-  account.change("Class", none, at(14))
-  account.change("Quiz", none, half_past_seven)
   expect account.statement().trips
-    == [wasted_agm, Trip { session: "Class", due: at(15), is_wasted: true }]
+    == [wasted_agm, Trip { session: "Class", due: at(15), is_wasted: false }]
+  account.change("Class", none, half_past_seven)
+  expect account.statement().trips == [wasted_agm]
+}
+
+test "trips at one time are listed with the one that's made first, and then as they were wasted" {
+  var account = Account.new(usual_terms())
+  for session in ["Quiz", "AGM", "Talk"] { account.book(session, hours(10, 12)) }
+  account.change("Talk", none, at(9))
+  account.change("Quiz", none, at(8))
+  account.book("Class", hours(9, 10))
+  account.change("Class", none, at(9))
+  expect account.statement().trips.map(trip => trip.session) == ["Class", "AGM", "Talk", "Quiz"]
 }

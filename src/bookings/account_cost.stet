@@ -17,9 +17,7 @@ pub spec fn Account.percent_minutes(self) -> Int {
   range_list(0, last_minute).sum(minute => @percent_at(minute))
 }
 
-pub spec fn Account.fares(self) -> Int {
-  @call_outs.size + @late_trips.count(late => @owes_for(late))
-}
+pub spec fn Account.fares(self) -> Int { @call_outs.size + @wasted_trips.size }
 
 // All that the interpreter is owed. 6,000 is 60 minutes at 100%, and half a penny goes up.
 pub spec fn Account.pence_owed(self) -> Int {

@@ -106,9 +106,9 @@ test "a session can't be moved back over other work" {
   expect agm().after([other_work("Ben", hours(9, 11))]) fails :busy_elsewhere("Ben", "AGM")
 }
 
-test "two sessions can swap places, at no cost" {
+test "two sessions can swap places, at no cost but a trip that's called off too late" {
   diary = agm().after([book("Class", hours(34, 38), ["Ailsa", "Ben"])])
-  swapped =
-    diary.after([change("AGM", hours(34, 38), at(9)), change("Class", hours(10, 14), at(9))])
-  expect swapped.owed() == diary.owed()
+  (told, fare) = each((at(7), Pounds(0)), (at(9), Pounds(10)))
+  swapped = diary.after([change("AGM", hours(34, 38), told), change("Class", hours(10, 14), told)])
+  expect swapped.owed() == [500 + fare, 500 + fare, 0] and diary.owed() == [500, 500, 0]
 }

@@ -107,13 +107,7 @@ fn each_slot(from: Int, length: Int) -> List<Int> { List.filled_by(length, index
 data Plan { slots: List<Int>, team: List<Person> }
 
 // A trip that was called off too late.
-data Journey {
-  person: Person,
-  meeting: Meeting,
-  due: Int,
-  slots: List<Int>,
-  stand_ins: Set<Meeting> = Set(),
-}
+data Journey { person: Person, meeting: Meeting, due: Int }
 
 data Loss { person: Person, meeting: Meeting, slot: Int, notice: Int }
 
@@ -128,16 +122,6 @@ type Model {
   late: List<Journey> = [],
   elsewhere: List<(Person, Int)> = [],
   events: List<Event> = [],  // those that were accepted
-}
-
-fn Model.holds(self, person: Person, slots: [Int]) -> Bool {
-  @held.any((key, held) => key.0 == person and meet(held, slots))
-}
-
-fn Model.wasted(self, person: Person) -> List<Journey> {
-  @late.filter(
-    it => it.person == person and it.stand_ins.is_empty() and not @holds(person, it.slots)
-  )
 }
 
 fn Model.work(self, person: Person, meeting: Meeting) -> List<Int> {
@@ -174,29 +158,13 @@ fn Model.replan(edit self, meeting: Meeting, plan: Plan?) {
         while lost.has(first - 1) { first -= 1 }
         @released.push(Loss { person, meeting, slot: lost_slot, notice: first - @now })
       }
-
-      is_shortened = work.all(it => old_work.has(it))
-      for edit trip in @late {
-        is_missed = meet(trip.slots, old_held) and not meet(trip.slots, held)
-        if trip.person == person and is_shortened and is_missed { _ = trip.stand_ins.add(meeting) }
-      }
     } else if old_work.first() is some(due) {
       for lost_slot in old_held {
         @released.push(Loss { person, meeting, slot: lost_slot, notice: due - @now })
       }
 
-      for edit trip in @late {
-        if trip.person == person { _ = trip.stand_ins.swap_remove(meeting) }
-      }
-
-      // Of the trips that have just become payable, one at most is kept.
-      freed = @wasted(person).filter(trip => not before.wasted(person).has(trip))
-      @late.retain(trip => not freed.has(trip))
       if due - @now < @club.scale(person).travel_notice {
-        @late.retain(trip => trip.person != person or not meet(trip.slots, old_held))
-        @late.push(Journey { person, meeting, due, slots: old_held })
-      } else if freed.first() is some(trip) {
-        @late.push(trip)
+        @late.push(Journey { person, meeting, due })
       }
     }
   }
@@ -263,7 +231,8 @@ fn Model.trips(self, person: Person) -> List<Trip> {
     }
   })
 
-  wasted = @wasted(person)
+  wasted = @late
+    .filter(it => it.person == person)
     .map(it => Trip { session: it.meeting.name, due: @club.time(it.due), is_wasted: true })
   (made + wasted).sorted_by(trip => trip.due)
 }

@@ -3,7 +3,6 @@
 import ./account { Account }
 import ./diary { Diary, Event }
 import ./span { Minute, Span, last_minute }
-import ./travel { LateTrip }
 
 // Whether the event cancels a session, or keeps it within its old times and adds nobody to its
 // team.
@@ -97,7 +96,8 @@ proof fn less_work_costs_no_more(
     no_minute_costs_more(before, after, session, work, told, minute)
   }
 
-  no_fare_is_added(before, after, session, work, told)
+  // Calling off saves the call-out's own fare, and wastes one trip at most. Shortening wastes none.
+  prove after.fares() <= before.fares()
 }
 
 // Only minutes of the old call-out can change, and those were paid in full.
@@ -117,58 +117,5 @@ proof fn no_minute_costs_more(
 
     // All that's newly released was in the old call-out, so this minute's notice is as it was.
     prove every release in added { not release.span.has(minute) }
-  }
-}
-
-// Calling off saves the call-out's own fare, and wastes one trip at most. Shortening wastes none.
-proof fn no_fare_is_added(
-  before: Account,
-  after: Account,
-  session: Str,
-  work: Span?,
-  told: Minute,
-) {
-  require has_less_work(before, after, session, work, told)
-  claim after.fares() <= before.fares()
-
-  if before.call_outs.get(session) is some(was) {
-    if after.call_outs.get(session) is some(now) {
-      prove was.paid.contains(now.paid)
-      prove travel.follows_shortening(before.late_trips, after.late_trips, session, was, now)
-      prove every index, trip in after.late_trips {
-        if after.owes_for(trip) { before.owes_for(before.late_trips[index]) }
-      }
-    } else {
-      is_late = was.work.start - told < before.terms.travel_notice
-      kept = before.late_trips.filter(
-        trip => not trip.is_freed(session, was, after.call_outs)
-          and not (is_late and trip.is_during(was))
-      )
-      others = kept.map(trip => trip.without(session))
-
-      // None of these relied on the call-out alone, so losing it can't make one of them wasted.
-      prove every index, trip in others {
-        if after.owes_for(trip) { before.owes_for(kept[index]) }
-      }
-
-      wastes_no_more(before, kept, after, others)
-      prove kept.count(trip => before.owes_for(trip))
-        <= before.late_trips.count(trip => before.owes_for(trip))
-      prove after.late_trips.count(trip => after.owes_for(trip))
-        <= others.count(trip => after.owes_for(trip)) + 1
-    }
-  }
-}
-
-proof fn wastes_no_more(before: Account, was: [LateTrip], after: Account, now: [LateTrip]) {
-  require now.size == was.size
-  require every index, trip in now {
-    if after.owes_for(trip) { before.owes_for(was[index]) }
-  }
-
-  claim now.count(trip => after.owes_for(trip)) <= was.count(trip => before.owes_for(trip))
-
-  if now.size > 0 {
-    wastes_no_more(before, was[..was.size - 1], after, now[..now.size - 1])
   }
 }

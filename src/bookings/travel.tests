@@ -1,5 +1,6 @@
 // Holds finished bills to the rule for fares in NOTES.md. It only notes what happened to the
 // call-outs, and then reads the bill.
+import ./call_out { CallOut }
 import ./diary { Diary, Interpreter }
 import ./samples { at, book, cancel, change, hour, hours, other_work, usual_terms }
 import ./statement { Trip }
