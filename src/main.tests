@@ -87,6 +87,10 @@ fn cancel(session: Str, told: Str) -> Text {
   "\{\"type\": \"cancel\", \"session\": \"{session}\", \"told\": \"{told}\"}"
 }
 
+fn change(session: Str, from: Str, to: Str, told: Str) -> Text {
+  "\{\"type\": \"change\", \"session\": \"{session}\", {times(from, to)}, \"told\": \"{told}\"}"
+}
+
 fn alternative(name: Str, events: [Text]) -> Text {
   "\{\"name\": \"{name}\", \"events\": [{events.join(", ")}]}"
 }
@@ -220,6 +224,81 @@ test "a new session at the same time has its own fare, on top of one that was wa
         Sat 13 Mar 2027 12:00 to 13:00  Quiz   minimum call-out  1h  100%  £48.00
         Sat 13 Mar 2027 10:00           Quiz   travel                      £12.50
         Sat 13 Mar 2027 10:00           Class  wasted travel               £12.50
+
+    """
+}
+
+test "a move to the end of the call-out, or later, calls it off" {
+  told = "2027-03-13 09:00"
+  file = club_file(
+    [ailsa(travel_notice_hours: 3)],
+    [book("Class", "10:00", "11:00")],
+    [
+      alternative("12:59", [change("Class", "12:59", "13:59", told)]),
+      alternative("13:00", [change("Class", "13:00", "14:00", told)]),
+      alternative("14:00", [change("Class", "14:00", "15:00", told)]),
+    ],
+  )
+
+  expect price(file) == """
+    As things stand: £156.50
+      Ailsa is owed £156.50
+        Sat 13 Mar 2027 10:00 to 11:00  Class  working           1h  100%  £48.00
+        Sat 13 Mar 2027 11:00 to 13:00  Class  minimum call-out  2h  100%  £96.00
+        Sat 13 Mar 2027 10:00           Class  travel                      £12.50
+
+    12:59: £203.70, £47.20 more
+      Ailsa is owed £203.70
+        Sat 13 Mar 2027 10:00 to 10:59  Class  released, 1h notice  59m  100%  £47.20
+        Sat 13 Mar 2027 10:59 to 12:59  Class  minimum call-out      2h  100%  £96.00
+        Sat 13 Mar 2027 12:59 to 13:59  Class  working               1h  100%  £48.00
+        Sat 13 Mar 2027 12:59           Class  travel                          £12.50
+
+    13:00: £313.00, £156.50 more
+      Ailsa is owed £313.00
+        Sat 13 Mar 2027 10:00 to 13:00  Class  released, 1h notice  3h  100%  £144.00
+        Sat 13 Mar 2027 13:00 to 14:00  Class  working              1h  100%   £48.00
+        Sat 13 Mar 2027 14:00 to 16:00  Class  minimum call-out     2h  100%   £96.00
+        Sat 13 Mar 2027 10:00           Class  wasted travel                   £12.50
+        Sat 13 Mar 2027 13:00           Class  travel                          £12.50
+
+    14:00: £313.00, £156.50 more
+      Ailsa is owed £313.00
+        Sat 13 Mar 2027 10:00 to 13:00  Class  released, 1h notice  3h  100%  £144.00
+        Sat 13 Mar 2027 14:00 to 15:00  Class  working              1h  100%   £48.00
+        Sat 13 Mar 2027 15:00 to 17:00  Class  minimum call-out     2h  100%   £96.00
+        Sat 13 Mar 2027 10:00           Class  wasted travel                   £12.50
+        Sat 13 Mar 2027 14:00           Class  travel                          £12.50
+
+    """
+}
+
+test "each interpreter's move is judged by their own call-out" {
+  ben = """
+    \{"name": "Ben", "hourly_rate": 42, "minimum_call_out_minutes": 120, "travel": 6.8,
+     "notice": [\{"under_hours": 48, "percent": 100}, \{"under_hours": 336, "percent": 50}]}
+    """
+
+  file = club_file(
+    [ailsa(travel_notice_hours: 3), ben],
+    [
+      book("Panel", "10:00", "11:00", team: `["Ailsa", "Ben"]`),
+      change("Panel", "12:30", "13:30", "2027-03-10 10:00"),
+    ],
+  )
+
+  expect price(file) == """
+    As things stand: £313.30
+      Ailsa is owed £180.50
+        Sat 13 Mar 2027 10:00 to 10:30  Panel  released, 3d notice  30m  100%  £24.00
+        Sat 13 Mar 2027 10:30 to 12:30  Panel  minimum call-out      2h  100%  £96.00
+        Sat 13 Mar 2027 12:30 to 13:30  Panel  working               1h  100%  £48.00
+        Sat 13 Mar 2027 12:30           Panel  travel                          £12.50
+      Ben is owed £132.80
+        Sat 13 Mar 2027 10:00 to 12:00  Panel  released, 3d notice  2h   50%  £42.00
+        Sat 13 Mar 2027 12:30 to 13:30  Panel  working              1h  100%  £42.00
+        Sat 13 Mar 2027 13:30 to 14:30  Panel  minimum call-out     1h  100%  £42.00
+        Sat 13 Mar 2027 12:30           Panel  travel                          £6.80
 
     """
 }
