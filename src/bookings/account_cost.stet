@@ -84,3 +84,23 @@ proof fn prices_the_minute(account: Account, statement: Statement, minute: Minut
     prove account.percent_at(minute) == 0
   }
 }
+
+// The harm to an interpreter: moving a session past their call-out pays less than canceling it and
+// booking the new time would. It pays the same.
+pub proof fn a_move_past_the_call_out_is_a_new_booking(
+  before: Account,
+  moved: Account,
+  canceled: Account,
+  rebooked: Account,
+  session: Str,
+  work: Span,
+  told: Minute,
+) {
+  require before.call_outs.get(session) is some(was) and was.paid.end <= work.start
+  require moved.follows_news(before, session, work, told)
+  require canceled.follows_news(before, session, none, told)
+  require rebooked.follows_news(canceled, session, work, told)
+  claim moved.call_outs.get(session) == rebooked.call_outs.get(session)
+  claim moved.wasted_trips == rebooked.wasted_trips
+  claim moved.pence_owed() == rebooked.pence_owed()
+}

@@ -148,7 +148,8 @@ fn Model.replan(edit self, meeting: Meeting, plan: Plan?) {
     old_work = before.work(person, meeting)
     old_held = before.held.get((person, meeting)) else []
     work = @work(person, meeting)
-    held = slots_to_hold(work, @club.scale(person).minimum, old_held)
+    is_past_it = work.all(slot => old_held.all(it => it < slot))
+    held = slots_to_hold(work, @club.scale(person).minimum, if is_past_it { [] } else { old_held })
     @held[(person, meeting)] = held
 
     if meet(old_held, held) {
