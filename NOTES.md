@@ -8,9 +8,8 @@ SPEC.md is a brief, so these were decided without the club. All but the last cha
 3. **Is notice counted in working days?** No. It's the time that really passes, weekends and holidays included, from when the interpreter is told until the released stretch would have begun.
 4. **Do two sessions in a row make one visit?** No. Each has its own travel and its own minimum call-out, though a minute that's in both call-outs is paid once.
 5. **Is a stretch's notice counted to its start, or to each of its minutes?** To its start, so one piece of news can be made cheaper by entering it as two. At £60 an hour, with the whole fee due under 24 hours, canceling 10:00 to 16:00 with 23 hours' notice costs £360. Shortening it to start at 11:00, and canceling that in the same minute, costs £60. Counting to each minute would make both £60, and joining what's released at one time would make both £360.
-6. **How far can a session move and still be the same visit?** Here, for as long as its minimum can be stretched back to touch the old one. With a three-hour minimum, moving 10:00 to 11:00 at the last moment to start at 14:30 pays four hours and one fare, and nothing for 11:00 to 12:30, which was held. Moving it to 15:00 pays six hours and two fares. The club might rather treat both as called off.
-7. **Does the rule for two people cover overruns, and sessions in a row?** Here it's about one session at a time. One interpreter can be booked for three two-hour sessions with no break under a two-hour limit. But a session with one interpreter that has begun can't be recorded as running past the limit, even with a second one named. The extra time has to be a new session, with its own minimum and fare.
-8. **Does the library have to work in other projects?** Here it's imported from this project's src/, and `stet add` refuses it. Making it a package would move files, but change no price.
+6. **Does the rule for two people cover overruns, and sessions in a row?** Here it's about one session at a time. One interpreter can be booked for three two-hour sessions with no break under a two-hour limit. But a session with one interpreter that has begun can't be recorded as running past the limit, even with a second one named. The extra time has to be a new session, with its own minimum and fare.
+7. **Does the library have to work in other projects?** Here it's imported from this project's src/, and `stet add` refuses it. Making it a package would move files, but change no price.
 
 ## Rules that must always hold
 1. The club never pays both a cancellation fee and a working fee for the same interpreter's minute. No minute is paid twice in any other way either.
@@ -31,9 +30,11 @@ SPEC.md is a brief, so these were decided without the club. All but the last cha
 - If a minute is released, booked again and released again, it's charged once, by the shorter notice.
 
 **Minimum call-outs**
-- A short session is paid as if it ran on to the minimum. After a change, the minimum is made up first from time that the session was already holding, even if that's before its new start.
-- If an interpreter is called off, or moved so far that the old and new call-outs don't overlap, the fee is on the whole old call-out, and not just its work.
-- If the call-outs do overlap, only the work that's given up is released. Time that just made up the old minimum has no fee, since the new one is paid in full.
+- A short session is paid as if it ran on to the minimum.
+- If a session is moved to start at or after the end of an interpreter's call-out, that call-out is called off, and their new one is as for a new booking. Each interpreter is judged by their own call-out.
+- After any other change, the minimum is made up first from time that the session was already holding, even if that's before its new start. If the session has moved so much earlier that the old and new call-outs can't overlap, the old one is called off.
+- The fee for a call-out that's called off is on the whole of it, and not just its work.
+- If it isn't called off, only the work that's given up is released. Time that just made up the old minimum has no fee, since the new one is paid in full.
 - Other work never reduces a minimum call-out, and may overlap the part that isn't worked.
 
 **Teams**

@@ -38,7 +38,7 @@ Start your own file from [demo/club.json](demo/club.json). Fields in brackets ma
 
 `told` is when the interpreters heard. Times such as `2027-03-13 10:00` are Glasgow's, unless they end in an offset.
 
-**Record a replacement meeting as a `change`** to the one that it replaces. If you cancel the old one too late and book the new one, the club pays a wasted fare and a new one, though the interpreter may make just one journey. A change avoids that, unless it moves the session so far that their call-out is called off.
+**Record a replacement meeting as a `change`** to the one that it replaces. If you cancel the old one too late and book the new one, the club pays a wasted fare and a new one, though the interpreter may make just one journey. A change avoids that, as long as the session starts before their old call-out ends, and the new call-out overlaps it.
 
 ## The library
 It's in src/bookings/, and reads no file or clock. Start from diary.stet and alternatives.stet. Times are whole minutes since 1970 (UTC). In a file in src/:
@@ -72,7 +72,8 @@ These hold of the library, for any terms and any history.
 - Events are applied in order. Each changes only what it names, and reaches each interpreter's account with its own times, `told` and other work.
 - A list of events is refused if one of them isn't valid in its turn, or if it leaves an interpreter in two sessions at once, or in one during their recorded other work. It's refused for no other reason. A change isn't valid if it was told before that session's last one, or would alter time that has passed.
 - No diary has a session with nobody, or a session over the limit without two different interpreters.
-- When an interpreter's part in a session changes, just the work that's given up is released, or the whole call-out if they're called off or moved clear of it. Each stretch is recorded with the notice from when they were told until its work would have begun. A minimum call-out reuses as much as it can of the time that was held.
+- When an interpreter's part in a session changes, just the work that's given up is released, or the whole call-out if they're called off or moved clear of it. Each stretch is recorded with the notice from when they were told until its work would have begun.
+- A move to start at or after the end of an interpreter's call-out pays them just what canceling and booking again would. After any other change, their minimum call-out reuses as much as it can of the time that was held.
 - A change adds a wasted trip if it calls off an interpreter's call-out with less than their travel notice, and nothing else adds or removes one.
 
 **From an account to its statement** (account.stet and account_cost.stet)

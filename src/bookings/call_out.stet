@@ -19,15 +19,17 @@ pub fn CallOut.new(work: Span, minimum: Minutes) -> CallOut {
 
 // Returns the call-out for the session's new times. Its minimum is made up from time that's already
 // held, where it can be. Otherwise a later start would add paid time to the end, on top of the fee
-// for the beginning, and a shorter session could cost more.
+// for the beginning, and a shorter session could cost more. Work that starts once this call-out is
+// over is a new booking, and reuses none of it.
 pub fn CallOut.moved_to(self, work: Span, minimum: Minutes) -> CallOut {
   claim result.work == work and result.paid.minutes() == max(work.minutes(), minimum)
   claim if @work.contains(work) and minimum <= @paid.minutes() { @paid.contains(result.paid) }
+  claim if @paid.end <= work.start { result == CallOut.new(work, minimum) }
 
-  // No other place for the minimum reuses more of the time, and none that's as good is later.
+  // Otherwise no other place for the minimum reuses more time, and none that's as good is later.
   claim every other: CallOut {
     is_possible = other.work == work and other.paid.minutes() == result.paid.minutes()
-    if is_possible and minimum <= @paid.minutes() {
+    if is_possible and work.start < @paid.end and minimum <= @paid.minutes() {
       (@minutes_shared_with(other), other.paid.start)
         <= (@minutes_shared_with(result), result.paid.start)
     }
@@ -37,8 +39,8 @@ pub fn CallOut.moved_to(self, work: Span, minimum: Minutes) -> CallOut {
   length = fresh.paid.minutes()
   earliest = max(work.end - length, 0)
   start = (@paid.end - length).clamp(earliest, fresh.paid.start)
-  paid = Span { start, end: start + length }
-  if paid.overlaps(@paid) { CallOut { work, paid } } else { fresh }
+  reusing = CallOut { work, paid: Span { start, end: start + length } }
+  if @goes_on_as(reusing) { reusing } else { fresh }
 }
 
 spec fn CallOut.minutes_shared_with(self, other: CallOut) -> Int {
@@ -47,7 +49,10 @@ spec fn CallOut.minutes_shared_with(self, other: CallOut) -> Int {
 
 // Whether the new call-out is the same visit as this one, and not a separate one or none at all.
 pub fn CallOut.goes_on_as(self, after: CallOut?) -> Bool {
-  after is some(next) and next.paid.overlaps(@paid)
+  claim result
+    == (after is some(next) and next.work.start < @paid.end and @minutes_shared_with(next) > 0)
+
+  after is some(next) and next.work.start < @paid.end and next.paid.overlaps(@paid)
 }
 
 // Whether a change that's made at `told` leaves alone the minutes that have already passed.
@@ -83,7 +88,7 @@ pub spec fn CallOut.gives_up(
   // The time that's given up is released, and no other.
   has_the_time = every minute: Int {
     releases.any(release => release.span.has(minute))
-      == if after is some(next) and next.paid.overlaps(@paid) {
+      == if after is some(next) and @goes_on_as(after) {
         @work.has(minute) and not next.work.has(minute)
       } else {
         @paid.has(minute)

@@ -21,8 +21,18 @@ test "a short session is made up to the minimum" {
 test "the minimum is made up from time that's already held" {
   expect booked(10, 13).moved_to(hours(10, 11), minimum).paid == hours(10, 12)
   expect booked(10, 13).moved_to(hours(12, 13), minimum).paid == hours(11, 13)
-  expect booked(10, 13).moved_to(hours(13, 14), minimum).paid == hours(12, 14)
   expect booked(10, 13).moved_to(hours(14, 15), minimum).paid == hours(14, 16)
+}
+
+test "work that starts as the call-out ends is a new booking" {
+  expect booked(10, 13).moved_to(hours(13, 14), minimum).paid == hours(13, 15)
+  expect released(booked(10, 11), hours(12, 13)) == [(hours(10, 12), 10)]
+}
+
+test "so it is at the end of the calendar, where the new minimum has to reach back over the old" {
+  before = CallOut.new(Span { start: last_minute - 3 * hour, end: last_minute - hour }, minimum)
+  after = before.moved_to(Span { start: last_minute - hour, end: last_minute }, minimum)
+  expect after.paid.overlaps(before.paid) and not before.goes_on_as(after)
 }
 
 test "trimming both ends releases two stretches, each with its own notice" {

@@ -41,7 +41,9 @@ fn History.take_step(edit self, step: Step) {
   after = @call_outs()
   for session, was in before {
     told = at((Meeting.from_name(session) else panic("it's named after one")).told)
-    goes_on = after.get(session) is some(now) and now.paid.overlaps(was.paid)
+    goes_on = after.get(session) is some(now)
+      and now.work.start < was.paid.end
+      and now.paid.overlaps(was.paid)
     if not goes_on and was.work.start - told < 3 * hour {
       @wasted.push(Trip { session, due: was.work.start, is_wasted: true })
     }
