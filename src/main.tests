@@ -302,3 +302,15 @@ test "each interpreter's move is judged by their own call-out" {
 
     """
 }
+
+test "a range isn't read as a time with an offset" with scenarios {
+  file = club_file(
+    [ailsa(travel_notice_hours: 3)],
+    [book("Class", "10:00", "12:00"), cancel("Class", "2027-03-06 09:00-10:00")],
+  )
+
+  with_demo(() => {
+    expect run_command("", input: file)
+      == refusal(`"2027-03-06 09:00-10:00" has an offset that isn't Glasgow's +00:00 or +01:00`)
+  })
+}
