@@ -5,6 +5,7 @@ import ./bookings/span { Minute, Span }
 
 pub table Mistake | message: Str {
   not_a_time      | "isn't a time such as 2027-03-09 18:30"
+  other_offset    | "has an offset that isn't Glasgow's +00:00 or +01:00"
   has_seconds     | "isn't a whole minute"
   twice           | "happens twice as the clocks go back, so add +01:00 or +00:00"
   skipped         | "is skipped as the clocks go forward"

@@ -51,3 +51,23 @@ test "a time in any year is read as it's written, or refused for what's wrong wi
     expect minute("{written}:15") fails BadTime { mistake: :has_seconds, .. }
   }
 }
+
+test "Glasgow's two offsets are read in any spelling and any season" {
+  date = each("2027-01-13", "2027-07-13")
+  expect minute("{date} 09:00{each("Z", "z", " Z", "+00:00", "-00:00", "+0000", "+00")}")
+    == minute("{date} 10:00{each("+01:00", " +01:00", "+0100", "+01", "+01:00[Europe/London]")}")
+}
+
+test "every other offset is refused as one, whatever else is wrong with the time" {
+  clocks = Clocks.new()
+  time = each("2027-01-13 09:00", "2027-07-13T09:00", "2027-01-13 09:00:30", "9999-12-31 23:00")
+  separator = each(":", "")
+  for ahead in -(24 * 60 - 1)..24 * 60 {
+    if ahead == 0 or ahead == 60 { continue }
+    (hours, minutes) = ((ahead.abs() / 60).zero_pad(2), (ahead.abs() % 60).zero_pad(2))
+    written = "{time}{if ahead < 0 { "-" } else { "+" }}{hours}{separator}{minutes}"
+    expect clocks.read(written) fails BadTime { mistake: :other_offset, .. }
+  }
+
+  expect clocks.read("2027-03-06 09-10") fails BadTime { mistake: :other_offset, .. }
+}
