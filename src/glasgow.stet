@@ -25,9 +25,15 @@ pub fn Clocks.new() -> Clocks {
 }
 
 pub fn Clocks.read(self, text: Str) -> Minute fails BadTime {
+  parsed = zone.parse_iso8601(text) else fail BadTime { text, mistake: :not_a_time }
+
+  // Any other offset is likely to be the end of a range, as in 09:00-10:00.
+  if parsed.offset is some(seconds) and seconds != 0 and seconds != 60 * 60 {
+    fail BadTime { text, mistake: :other_offset }
+  }
+
   // A bare date would be read as midnight, which would overstate the notice.
   if not text.has(':') { fail BadTime { text, mistake: :not_a_time } }
-  parsed = zone.parse_iso8601(text) else fail BadTime { text, mistake: :not_a_time }
   moment = match parsed.moment_in(@zone) {
     :unique(moment) => moment
     :ambiguous(_, _) => fail BadTime { text, mistake: :twice }
