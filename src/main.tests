@@ -64,7 +64,7 @@ test "a name can't add a line to the report" with scenarios {
   })
 }
 
-// The rest are the club's own examples. Their sessions are on 13 March 2027.
+// The rest are the club's own examples. These helpers put a session on 13 March 2027.
 
 // Ailsa's terms are the demo's, apart from her travel notice.
 fn ailsa(travel_notice_hours: Int) -> Text {
@@ -313,4 +313,20 @@ test "a range isn't read as a time with an offset" with scenarios {
     expect run_command("", input: file)
       == refusal(`"2027-03-06 09:00-10:00" has an offset that isn't Glasgow's +00:00 or +01:00`)
   })
+}
+
+test "a time that happens twice is printed with its offset" {
+  ceilidh = """
+    \{"type": "book", "session": "Ceilidh", "team": ["Ailsa"],
+     "from": "2027-10-31 01:30+01:00", "to": "2027-10-31 01:15Z"}
+    """
+
+  expect price(club_file([ailsa(travel_notice_hours: 3)], [ceilidh])) == """
+    As things stand: £156.50
+      Ailsa is owed £156.50
+        Sun 31 Oct 2027 01:30+01:00 to 01:15+00:00  Ceilidh  working              45m  100%   £36.00
+        Sun 31 Oct 2027 01:15+00:00 to 03:30        Ceilidh  minimum call-out  2h 15m  100%  £108.00
+        Sun 31 Oct 2027 01:30+01:00                 Ceilidh  travel                           £12.50
+
+    """
 }
