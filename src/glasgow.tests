@@ -71,3 +71,44 @@ test "every other offset is refused as one, whatever else is wrong with the time
 
   expect clocks.read("2027-03-06 09-10") fails BadTime { mistake: :other_offset, .. }
 }
+
+type LaterYear = Int where 1970 <= it <= 9999
+
+// Checks each quarter of an hour of the nights on which the clocks can change, and the minute
+// before.
+fn check_clock_changes(year: LaterYear) {
+  clocks = Clocks.new()
+  for month in ["03", "10"] {
+    for day in 16..=31 {
+      noon = clocks.read("{year}-{month}-{day} 12:00Z")
+      for quarter in 0..16 {
+        check_shown(clocks, noon - 12 * 60 + 15 * quarter)
+        check_shown(clocks, noon - 12 * 60 + 15 * quarter - 1)
+      }
+    }
+  }
+}
+
+fn check_shown(clocks: Clocks, time: Minute) {
+  date = clocks.format("%F", time)
+  shown = clocks.show(time)
+  on_clock = shown.cut_last(' ').1 else panic("it has a date and a time")
+  expect clocks.read("{date} {on_clock}") == time
+  if on_clock.size > 5 {
+    expect on_clock[5..] == "+00:00" or on_clock[5..] == "+01:00"
+    expect clocks.read("{date} {on_clock[..5]}") fails BadTime { mistake: :twice, .. }
+  }
+
+  expect clocks.show_span(Span { start: time, end: time + 1 }).starts_with("{shown} to ")
+  expect clocks.show_span(Span { start: time - 1, end: time }).ends_with(" {on_clock}")
+  expect clocks.show_span(Span { start: time - 48 * 60, end: time }).ends_with(" to {shown}")
+}
+
+test "a time that's shown reads back as itself, and has an offset only if it needs one" (
+  year: LaterYear,
+) {
+  check_clock_changes(year)
+}
+
+// In 1971 it was the hour from 02:00 that was repeated.
+test "so it does in these years" { check_clock_changes(each(1971, 2027, 2038, 9999)) }
