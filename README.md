@@ -36,7 +36,7 @@ Start your own file from [demo/club.json](demo/club.json). Fields in brackets ma
 | `cancel` | `session` and `told` |
 | `other_work` | `interpreter`, `from` and `to`, for work with another client |
 
-`told` is when the interpreters heard. Times such as `2027-03-13 10:00` are Glasgow's. One may end in either of Glasgow's offsets, `+00:00` (or `Z`) or `+01:00`, in any season. Any other offset is a mistake, so a range such as `09:00-10:00` is refused.
+`told` is when the interpreters heard. Times such as `2027-03-13 10:00` are Glasgow's. One may end in either of Glasgow's offsets, `+00:00` (or `Z`) or `+01:00`, in any season. Any other offset is a mistake, so a range such as `09:00-10:00` is refused. A time that happens twice, as the clocks go back in October, needs its offset, and the report prints it with one, as in `01:30+01:00 to 01:15+00:00`.
 
 **Record a replacement meeting as a `change`** to the one that it replaces. If you cancel the old one too late and book the new one, the club pays a wasted fare and a new one, though the interpreter may make just one journey. A change avoids that, as long as the session starts before their old call-out ends, and the new call-out overlaps it.
 

@@ -46,13 +46,22 @@ pub fn Clocks.read(self, text: Str) -> Minute fails BadTime {
   minute
 }
 
-pub fn Clocks.show(self, minute: Minute) -> Text { @format("%a %-d %b %Y %H:%M", minute) }
+pub fn Clocks.show(self, minute: Minute) -> Text {
+  "{@format("%a %-d %b %Y", minute)} {@time_of_day(minute)}"
+}
 
 // The date is given twice only if the span ends on another day.
 pub fn Clocks.show_span(self, span: Span) -> Text {
   is_one_day = @format("%F", span.start) == @format("%F", span.end)
-  end = if is_one_day { @format("%H:%M", span.end) } else { @show(span.end) }
+  end = if is_one_day { @time_of_day(span.end) } else { @show(span.end) }
   "{@show(span.start)} to {end}"
+}
+
+// A time that happens twice, as the clocks go back, has its offset to say which one it is.
+fn Clocks.time_of_day(self, minute: Minute) -> Text {
+  on_clock = @zone.to_local(Moment.from_seconds(minute * 60))
+  happens_twice = @zone.to_moment(on_clock) is :ambiguous(_, _)
+  @format(if happens_twice { "%H:%M%:z" } else { "%H:%M" }, minute)
 }
 
 fn Clocks.format(self, pattern: Str, minute: Minute) -> Text {
