@@ -1,15 +1,7 @@
 # Notes
 
 ## Open questions
-SPEC.md is a brief, so these were decided without the club. All but the last change what somebody is paid.
-
-1. **Is the rule for two people the club's, or each interpreter's?** It's taken to be one rule for the whole club: a session longer than a given number of minutes needs two throughout.
-2. **Does other work cancel the fee if it pays less?** It does here. A released minute that's filled costs the club nothing, whatever the other client pays.
-3. **Is notice counted in working days?** No. It's the time that really passes, weekends and holidays included, from when the interpreter is told until the released stretch would have begun.
-4. **Do two sessions in a row make one visit?** No. Each has its own travel and its own minimum call-out, though a minute that's in both call-outs is paid once.
-5. **Is a stretch's notice counted to its start, or to each of its minutes?** To its start, so one piece of news can be made cheaper by entering it as two. At £60 an hour, with the whole fee due under 24 hours, canceling 10:00 to 16:00 with 23 hours' notice costs £360. Shortening it to start at 11:00, and canceling that in the same minute, costs £60. Counting to each minute would make both £60, and joining what's released at one time would make both £360.
-6. **Does the rule for two people cover overruns, and sessions in a row?** Here it's about one session at a time. One interpreter can be booked for three two-hour sessions with no break under a two-hour limit. But a session with one interpreter that has begun can't be recorded as running past the limit, even with a second one named. The extra time has to be a new session, with its own minimum and fare.
-7. **Does the library have to work in other projects?** Here it's imported from this project's src/, and `stet add` refuses it. Making it a package would move files, but change no price.
+1. **Should `-00:00` count as an offset?** It does here, since it's a spelling of UTC that has always worked. So one range still gets through: "23:00-00:00" is read as 23:00 UTC, which in summer is midnight in Glasgow.
 
 ## Rules that must always hold
 1. The club never pays both a cancellation fee and a working fee for the same interpreter's minute. No minute is paid twice in any other way either.
@@ -24,10 +16,12 @@ SPEC.md is a brief, so these were decided without the club. All but the last cha
 
 ## Other rules
 **Notice**
+- Notice is the time that really passes, weekends and holidays included, from when the interpreter is told until the released stretch would have begun. It runs to the stretch's start, and not to each of its minutes, because interpreters' terms are written that way.
 - A stretch is an unbroken run of minutes that one change releases from one interpreter. Trimming both ends of a session makes two.
 - Notice of exactly a band's length is outside that band.
 - Terms under which less notice would cost less are refused as a mistake.
 - If a minute is released, booked again and released again, it's charged once, by the shorter notice.
+- A released minute that's filled with other work costs the club nothing, whatever the other client pays.
 
 **Minimum call-outs**
 - A short session is paid as if it ran on to the minimum.
@@ -35,9 +29,13 @@ SPEC.md is a brief, so these were decided without the club. All but the last cha
 - After any other change, the minimum is made up first from time that the session was already holding, even if that's before its new start. If the session has moved so much earlier that the old and new call-outs can't overlap, the old one is called off.
 - The fee for a call-out that's called off is on the whole of it, and not just its work.
 - If it isn't called off, only the work that's given up is released. Time that just made up the old minimum has no fee, since the new one is paid in full.
+- Two sessions in a row are two visits. Each has its own travel and its own minimum call-out, though a minute that's in both call-outs is paid once.
 - Other work never reduces a minimum call-out, and may overlap the part that isn't worked.
 
 **Teams**
+- The rule for two people is one rule for the whole club: a session that's longer than the limit needs two throughout.
+- It's about one session at a time, so one interpreter can be booked for several in a row with no break.
+- A session with one interpreter that has begun can't be recorded as running past the limit, even with a second one named. The extra time has to be a new session, with its own minimum and fare.
 - If a change names no team, and takes a session from needing two interpreters to needing one, the last in its team is released. To keep both, or release the other, name the team.
 - A change that makes a session too long for its team is refused. Nobody is called back automatically.
 - Two interpreters whose names differ only in case or in spaces at the ends are refused. Elsewhere, names have to match exactly.
@@ -56,3 +54,7 @@ SPEC.md is a brief, so these were decided without the club. All but the last cha
 - Each interpreter's fees are added up exactly and rounded once, with half a penny going up. A line may be a penny from its own rounded price, so that the lines add up.
 - A rate or a fare can be up to £100,000, and times run from 1970 to 9999, which keeps the arithmetic exact.
 - A local time that's skipped or repeated when the clocks change is refused, unless it has an offset.
+- An ending that isn't an offset at all, as in "22:00-24:00" or "09:00 - 10:00", is refused as not being a time.
+
+**The library**
+- It's imported from this project's src/. It isn't a package, so `stet add` refuses it.

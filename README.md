@@ -1,6 +1,6 @@
 # Interpreter booking changes
 
-A library that prices canceled, shortened and moved sign language interpreter bookings, and a small command that drives it. Given each interpreter's terms and what has happened to the bookings, it says what each is owed, and what each proposed alternative would cost. NOTES.md has the pricing rules, and the questions that the club should settle.
+A library that prices canceled, shortened and moved sign language interpreter bookings, and a small command that drives it. Given each interpreter's terms and what has happened to the bookings, it says what each is owed, and what each proposed alternative would cost. NOTES.md has the pricing rules.
 
 ## The command
 
@@ -37,6 +37,8 @@ Start your own file from [demo/club.json](demo/club.json). Fields in brackets ma
 | `other_work` | `interpreter`, `from` and `to`, for work with another client |
 
 `told` is when the interpreters heard. Times such as `2027-03-13 10:00` are Glasgow's. One may end in either of Glasgow's offsets, `+00:00` (or `Z`) or `+01:00`, in any season. Any other offset is a mistake, so a range such as `09:00-10:00` is refused. A time that happens twice, as the clocks go back in October, needs its offset, and the report prints it with one, as in `01:30+01:00 to 01:15+00:00`.
+
+**Enter one piece of news as one event,** since splitting it can underpay. Notice runs to the start of each stretch that an event releases. At £60 an hour, with the whole fee due under 24 hours, canceling 10:00 to 16:00 with 23 hours' notice costs £360. Shortening it to start at 11:00, and canceling that in the same minute, pays only £60.
 
 **Record a replacement meeting as a `change`** to the one that it replaces. If you cancel the old one too late and book the new one, the club pays a wasted fare and a new one, though the interpreter may make just one journey. A change avoids that, as long as the session starts before their old call-out ends, and the new call-out overlaps it.
 

@@ -1,4 +1,5 @@
 import ./samples { at, day, hour, hours, usual_terms }
+import ./terms { NoticeBand }
 
 const yesterday = at(-24)
 
@@ -53,6 +54,18 @@ test "a session that's shortened and later canceled has a notice for each stretc
   expect account.uses_of_time()
     == [(hours(10, 13), :released(day)), (hours(13, 16), :released(10 * day))]
   expect account.statement().owed == 180 + 90
+}
+
+test "notice runs to a stretch's start, so news that's split in two can cost less" {
+  var whole =
+    Account.new(Terms { hourly_rate: 60, notice: [NoticeBand { under: day, percent: 100 }] })
+  whole.book("AGM", hours(10, 16))
+  var split = copy whole
+  told = at(10) - 23 * hour
+  whole.change("AGM", none, told)
+  split.change("AGM", hours(11, 16), told)
+  split.change("AGM", none, told)
+  expect whole.statement().owed == 360 and split.statement().owed == 60
 }
 
 test "released time that the club books again is paid as work alone" {
