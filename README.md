@@ -86,6 +86,9 @@ These hold of the library, for any terms and any history.
 - A statement has a trip for each session that's booked, one for each time that a trip was wasted, and no other. Each has its own session and the time that its work was due.
 - What each interpreter is owed is the exact sum for their minutes, to the nearest penny, and their fare for each of those trips. The total is the sum of those, and is refused only if it's too large to hold.
 
+**The order of events** (event_order.stet)
+- Two lists of the same events, in which each session's own are in the same order, pay every interpreter the same. That one is accepted if the other is, is only tested.
+
 **Choosing between alternatives** (alternatives.stet and savings.stet)
 - Each alternative's price is the whole bill for the diary after just its own events, and its difference is from the current total. One is refused only if its events would be, or its total is too large.
 - Canceling a session, or shortening it without adding anyone to its team, never costs more than going ahead, in all or for any one interpreter.
@@ -100,7 +103,6 @@ These hold of the library, for any terms and any history.
 
 ## What's only tested
 - That the proved rules are the ones in NOTES.md. A separate model checks every line and trip of generated histories, to the minute and on generated terms.
-- That the order of different sessions' events makes no difference to what anyone is owed.
 - The reason that's given for a refusal, and the order of a statement's trips.
 - Reading the file, Glasgow's clock changes, the printed report and the exit codes.
 - That the built program prices ten years of daily meetings.
