@@ -79,6 +79,8 @@ proof fn prices_the_minute(account: Account, statement: Statement, minute: Minut
   lines = statement.lines
   if lines.find_where(line => line.entry.span.has(minute)) is some(index) {
     prove lines[index].percent == account.percent_at(minute)
+
+    // No other line has the minute, so this one is all of the sum.
     sum_differs_at(lines, index, line => share_at(line, minute), _ => 0)
   } else {
     prove account.percent_at(minute) == 0

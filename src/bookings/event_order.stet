@@ -71,8 +71,6 @@ proof fn is_owed_the_same(
     the_same_story_ends_the_same(diary, one, other, first, second, name, session)
   }
 
-  prove diaries_agree(one, other, name, "")
-
   if one.accounts.get(name) is some(account) and other.accounts.get(name) is some(twin) {
     prove every job: Span { account.other_work.has(job) == twin.other_work.has(job) } by {
       other_work_is_as_listed(diary, one, first, OtherWork { interpreter: name, span: job })
