@@ -57,7 +57,7 @@ pub spec fn Account.follows_news(
       and @wasted_trips == before.wasted_trips
 
   // Earlier releases and wasted trips stand as they were, and each release keeps its notice.
-  is_wasted = not was.goes_on_as(now) and was.work.start - told < before.terms.travel_notice
+  is_wasted = was.is_called_off(now) and was.work.start - told < before.terms.travel_notice
   trip = Trip { session, due: was.work.start, is_wasted }
   now == work.map(span => was.moved_to(span, minimum))
     and before.releases.is_prefix_of(@releases)
@@ -318,7 +318,7 @@ pub proof fn each_late_trip_is_paid_once(
   require after.follows_news(before, session, work, told)
   claim every trip: Trip {
     is_new = before.call_outs.get(session) is some(was)
-      and not was.goes_on_as(after.call_outs.get(session))
+      and was.is_called_off(after.call_outs.get(session))
       and was.work.start - told < before.terms.travel_notice
       and trip == Trip { session, due: was.work.start, is_wasted: true }
     if trip.is_wasted {

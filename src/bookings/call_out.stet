@@ -47,10 +47,16 @@ spec fn CallOut.minutes_shared_with(self, other: CallOut) -> Int {
   max(0, min(@paid.end, other.paid.end) - max(@paid.start, other.paid.start))
 }
 
+// Whether the interpreter is no longer needed, or their work now starts once this call-out is over,
+// or their new one shares no time with it.
+pub spec fn CallOut.is_called_off(self, after: CallOut?) -> Bool {
+  next = after else return true
+  @paid.end <= next.work.start or @minutes_shared_with(next) == 0
+}
+
 // Whether the new call-out is the same visit as this one, and not a separate one or none at all.
 pub fn CallOut.goes_on_as(self, after: CallOut?) -> Bool {
-  claim result
-    == (after is some(next) and next.work.start < @paid.end and @minutes_shared_with(next) > 0)
+  claim result == not @is_called_off(after)
 
   after is some(next) and next.work.start < @paid.end and next.paid.overlaps(@paid)
 }
@@ -88,7 +94,7 @@ pub spec fn CallOut.gives_up(
   // The time that's given up is released, and no other.
   has_the_time = every minute: Int {
     releases.any(release => release.span.has(minute))
-      == if after is some(next) and @goes_on_as(after) {
+      == if after is some(next) and not @is_called_off(after) {
         @work.has(minute) and not next.work.has(minute)
       } else {
         @paid.has(minute)
