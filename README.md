@@ -40,7 +40,7 @@ Start your own file from [demo/club.json](demo/club.json). Fields in brackets ma
 
 **Enter one piece of news as one event,** since splitting it can underpay. Notice runs to the start of each stretch that an event releases. At £60 an hour, with the whole fee due under 24 hours, canceling 10:00 to 16:00 with 23 hours' notice costs £360. Shortening it to start at 11:00, and canceling that in the same minute, pays only £60.
 
-**Record a replacement meeting as a `change`** to the one that it replaces. If you cancel the old one too late and book the new one, the club pays a wasted fare and a new one, though the interpreter may make just one journey. A change avoids that, as long as the session starts before their old call-out ends, and the new call-out overlaps it.
+**Record a replacement meeting as a `change`** to the one that it replaces. If you cancel the old one too late and book the new one, the club pays a wasted fare and a new one, though the interpreter may make just one journey. A change avoids that for an interpreter who stays in the team, as long as the session starts before their old call-out ends and their new call-out overlaps it.
 
 ## The library
 It's in src/bookings/, and reads no file or clock. Start from diary.stet and alternatives.stet. Times are whole minutes since 1970 (UTC). In a file in src/:
@@ -87,7 +87,7 @@ These hold of the library, for any terms and any history.
 - What each interpreter is owed is the exact sum for their minutes, to the nearest penny, and their fare for each of those trips. The total is the sum of those, and is refused only if it's too large to hold.
 
 **The order of events** (event_order.stet)
-- Two lists of the same events, in which each session's own are in the same order, pay every interpreter the same. That one is accepted if the other is, is only tested.
+- Two lists of the same events, in which each session's own are in the same order, pay every interpreter the same. It's only tested that both are accepted if one is.
 
 **Choosing between alternatives** (alternatives.stet and savings.stet)
 - Each alternative's price is the whole bill for the diary after just its own events, and its difference is from the current total. One is refused only if its events would be, or its total is too large.
