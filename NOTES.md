@@ -1,18 +1,19 @@
 # Notes
 
 ## Open questions
-1. **Should `-00:00` count as an offset?** It does here, since it's a spelling of UTC that has always worked. So one range still gets through: "23:00-00:00" is read as 23:00 UTC, which in summer is midnight in Glasgow.
+1. **Which line should a minute have if its release is lost to a pull-out, but had no fee anyway?** That happens when it's filled with other work, or was released with plenty of notice. It's listed as "pulled out" here, like any other lost release. It costs nothing either way.
 
 ## Rules that must always hold
 1. The club never pays both a cancellation fee and a working fee for the same interpreter's minute. No minute is paid twice in any other way either.
-2. A change never leaves a session with fewer interpreters than its length requires.
-3. Each released stretch is charged by the notice given for that stretch.
+2. No booking, change or alternative leaves a session with fewer interpreters than its length requires, and every session that was held with too few has a warning.
+3. Each released stretch is charged by the notice given for that stretch, apart from minutes whose fee the interpreter lost by pulling out.
 4. An interpreter is paid in full for every minute that they work, and for their minimum call-out.
 5. The club pays no fee for released time that's filled with other work.
 6. Canceling or shortening a session never costs more than going ahead with it.
 7. Nobody is booked to be in two places at once.
 8. An interpreter gets one fare for each session that they're booked for, one for each trip that's called off too late, and no other.
 9. What anyone is owed never depends on the order in which different sessions' events are listed.
+10. Pulling out never raises what that interpreter is owed.
 
 ## Other rules
 **Notice**
@@ -20,7 +21,7 @@
 - A stretch is an unbroken run of minutes that one change releases from one interpreter. Trimming both ends of a session makes two.
 - Notice of exactly a band's length is outside that band.
 - Terms under which less notice would cost less are refused as a mistake.
-- If a minute is released, booked again and released again, it's charged once, by the shorter notice.
+- If a minute is released, booked again and released again, it's charged once, by the shorter notice. A release that's lost to a pull-out doesn't count.
 - A released minute that's filled with other work costs the club nothing, whatever the other client pays.
 
 **Minimum call-outs**
@@ -35,8 +36,8 @@
 **Teams**
 - The rule for two people is one rule for the whole club: a session that's longer than the limit needs two throughout.
 - It's about one session at a time, so one interpreter can be booked for several in a row with no break.
-- A session with one interpreter that has begun can't be recorded as running past the limit, even with a second one named. The extra time has to be a new session, with its own minimum and fare.
-- If a change names no team, and takes a session from needing two interpreters to needing one, the last in its team is released. To keep both, or release the other, name the team.
+- A session with one interpreter that has begun can't be changed to run past the limit, even with a second one named. An overrun is recorded as `held`.
+- If a change names no team, has no pull-out, and takes a session from needing two interpreters to needing one, the last in its team is released. To keep both, or release the other, name the team.
 - A change that makes a session too long for its team is refused. Nobody is called back automatically.
 - Two interpreters whose names differ only in case or in spaces at the ends are refused. Elsewhere, names have to match exactly.
 
@@ -50,10 +51,25 @@
 - Different sessions' events can be listed in any order, whenever they were told.
 - Clashes are looked for after a whole list of events, so two sessions can swap places.
 
+**Pulling out**
+- Whoever pulls out has to be in the session's team, be listed once, and not be in the event's team. With no team named, everyone else stays. Cover is paid as a new booking.
+- They get nothing for that call-out: no fee, minimum, fare or wasted fare. Their booked work is listed as "pulled out", at 0%, wherever no other line has those minutes.
+- They also lose any fee for those minutes of work, from any session and whatever its notice, if its release was told at or before the pull-out. A release that's told later counts as usual.
+- All their other fees and wasted fares stand. That includes a fee for time that only made up the lost call-out's minimum, even from the same session.
+
+**How a session went**
+- `held` is priced as a change to its times and team, but whatever it releases or calls off has no notice. So someone who's called off by it gets a wasted fare, unless their travel notice is 0.
+- When releases are compared with pull-outs, it counts as told at its end.
+- It may alter time that has passed, whenever the session's last change was told. Its times have to share a minute with the booked ones, and it needs at least one interpreter.
+- With no team named, everyone who didn't pull out was there throughout, however short it turned out.
+- It's final, and no alternative may have one.
+- It alone may have one interpreter for longer than the limit. They're paid as usual, and the session has a warning. Warnings are in order of start and then of name, by character code, so "Quiz" comes before "class".
+
 **Money and time**
 - Each interpreter's fees are added up exactly and rounded once, with half a penny going up. A line may be a penny from its own rounded price, so that the lines add up.
 - A rate or a fare can be up to £100,000, and times run from 1970 to 9999, which keeps the arithmetic exact.
 - A local time that's skipped or repeated when the clocks change is refused, unless it has an offset.
+- `-00:00` is a wrong offset however it's spelled, so the range "23:00-00:00" is refused.
 - An ending that isn't an offset at all, as in "22:00-24:00" or "09:00 - 10:00", is refused as not being a time.
 
 **The library**
