@@ -36,7 +36,7 @@ Start your own file from [demo/club.json](demo/club.json). Fields in brackets ma
 | `cancel` | `session` and `told` |
 | `other_work` | `interpreter`, `from` and `to`, for work with another client |
 
-`told` is when the interpreters heard. Times such as `2027-03-13 10:00` are Glasgow's. One may end in either of Glasgow's offsets, `+00:00` (or `Z`) or `+01:00`, in any season. Any other offset is a mistake, so a range such as `09:00-10:00` is refused. A time that happens twice, as the clocks go back in October, needs its offset, and the report prints it with one, as in `01:30+01:00 to 01:15+00:00`.
+`told` is when the interpreters heard. Times such as `2027-03-13 10:00` are Glasgow's. One may end in either of Glasgow's offsets, `+00:00` (or `Z`) or `+01:00`, in any season. Any other offset is a mistake, even `-00:00`, so a range such as `09:00-10:00` or `23:00-00:00` is refused. A time that happens twice, as the clocks go back in October, needs its offset, and the report prints it with one, as in `01:30+01:00 to 01:15+00:00`.
 
 **Enter one piece of news as one event,** since splitting it can underpay. Notice runs to the start of each stretch that an event releases. At £60 an hour, with the whole fee due under 24 hours, canceling 10:00 to 16:00 with 23 hours' notice costs £360. Shortening it to start at 11:00, and canceling that in the same minute, pays only £60.
 

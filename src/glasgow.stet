@@ -27,8 +27,8 @@ pub fn Clocks.new() -> Clocks {
 pub fn Clocks.read(self, text: Str) -> Minute fails BadTime {
   parsed = zone.parse_iso8601(text) else fail BadTime { text, mistake: :not_a_time }
 
-  // Any other offset is likely to be the end of a range, as in 09:00-10:00.
-  if parsed.offset is some(seconds) and seconds != 0 and seconds != 60 * 60 {
+  // Any other offset is likely to be the end of a range, as in 09:00-10:00 or 23:00-00:00.
+  if parsed.offset is some(seconds) and not is_glasgow_offset(text, seconds) {
     fail BadTime { text, mistake: :other_offset }
   }
 
@@ -44,6 +44,14 @@ pub fn Clocks.read(self, text: Str) -> Minute fails BadTime {
   minute = Minute.of(moment.seconds() / 60) else fail BadTime { text, mistake: :out_of_range }
   if moment.round_down(1m) != moment { fail BadTime { text, mistake: :has_seconds } }
   minute
+}
+
+// -00:00 is parsed just as +00:00 is, so only the text has its sign. A tag such as [UTC] may
+// follow.
+fn is_glasgow_offset(text: Str, seconds: Int) -> Bool {
+  (untagged, _) = text.cut('[')
+  is_minus_zero = untagged.trim_end_chars(ascii_set("0:")).ends_with("-")
+  seconds == 60 * 60 or (seconds == 0 and not is_minus_zero)
 }
 
 pub fn Clocks.show(self, minute: Minute) -> Text {

@@ -54,7 +54,7 @@ test "a time in any year is read as it's written, or refused for what's wrong wi
 
 test "Glasgow's two offsets are read in any spelling and any season" {
   date = each("2027-01-13", "2027-07-13")
-  expect minute("{date} 09:00{each("Z", "z", " Z", "+00:00", "-00:00", "+0000", "+00")}")
+  expect minute("{date} 09:00{each("Z", "z", " Z", "+00:00", "+0000", "+00", "Z[GMT-00:00]")}")
     == minute("{date} 10:00{each("+01:00", " +01:00", "+0100", "+01", "+01:00[Europe/London]")}")
 }
 
@@ -70,6 +70,14 @@ test "every other offset is refused as one, whatever else is wrong with the time
   }
 
   expect clocks.read("2027-03-06 09-10") fails BadTime { mistake: :other_offset, .. }
+}
+
+test "so is -00:00, however it's spelled" {
+  time = each("2027-01-13 23:00", "2027-07-13T23:00:00.000", "2027-W10-3 23", "20270713T2300")
+  offset = each("-00:00", "-0000", "-00")
+  tag = each("", "[UTC]", "[GMT+00:00][u-ca=iso8601]")
+  expect minute("{time}{offset}{tag}") fails BadTime { mistake: :other_offset, .. }
+  expect minute("2027-01-13 23:00 {offset}{tag}") fails BadTime { mistake: :other_offset, .. }
 }
 
 type LaterYear = Int where 1970 <= it <= 9999
