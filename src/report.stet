@@ -69,6 +69,7 @@ fn describe(use: Use) -> Text {
     :call_out => "minimum call-out"
     :filled => "released, and filled"
     :released(notice) => "released, {length(notice)} notice"
+    :pulled_out => "pulled out"
   }
 }
 

@@ -3,6 +3,7 @@ part account_cost
 
 import ./call_out { CallOut, Release, keeps_the_past }
 import ./problem { Problem }
+import ./pull_out { PullOut, standing_parts, stands_at }
 import ./span { Minute, Span, last_minute }
 import ./statement { Line, Statement, Trip, adds_up, exact_fee, price }
 import ./terms { Terms }
@@ -12,6 +13,7 @@ pub type Account {
   pub readonly terms: Terms,
   pub readonly call_outs: Map<Text, CallOut> = Map(),  // by session
   pub readonly releases: List<Release> = [],
+  pub readonly pull_outs: List<PullOut> = [],
   pub readonly other_work: List<Span> = [],    // for other clients
   pub readonly wasted_trips: List<Trip> = [],  // in the order that they were called off
 }
@@ -25,6 +27,7 @@ pub spec fn Account.is_new(self, terms: Terms) -> Bool {
   @terms == terms
     and @call_outs.is_empty()
     and @releases.is_empty()
+    and @pull_outs.is_empty()
     and @other_work.is_empty()
     and @wasted_trips.is_empty()
 }
@@ -47,7 +50,7 @@ pub spec fn Account.follows_news(
   work: Span?,
   told: Minute,
 ) -> Bool {
-  if not @differs_only_in(before, session) { return false }
+  if not @differs_only_in(before, session) or @pull_outs != before.pull_outs { return false }
 
   now = @call_outs.get(session)
   minimum = before.terms.minimum_call_out
@@ -98,6 +101,25 @@ pub fn Account.change(edit self, session: Str, work: Span?, told: Minute) {
   }
 }
 
+// Whether this is what `before` becomes when the interpreter pulls out of a session at `told`. The
+// call-out is gone, with no release and no wasted trip.
+pub spec fn Account.follows_pull_out(self, before: Account, session: Str, told: Minute) -> Bool {
+  @differs_only_in(before, session)
+    and not @call_outs.has(session)
+    and @releases == before.releases
+    and @wasted_trips == before.wasted_trips
+    and before.work(session) is some(span)
+    and @pull_outs == before.pull_outs + [PullOut { session, span, told }]
+}
+
+pub fn Account.pull_out(edit self, session: Str, told: Minute) {
+  require @call_outs.has(session)
+  claim @follows_pull_out(old self, session, told)
+
+  call_out = @call_outs.swap_remove(session) else panic("the interpreter is booked for the session")
+  @pull_outs.push(PullOut { session, span: call_out.work, told })
+}
+
 pub spec fn Account.follows_other_work(self, before: Account, job: Span) -> Bool {
   identical(self, Account { ..before, other_work: @other_work })
     and @other_work == before.other_work + [job]
@@ -142,13 +164,23 @@ pub spec fn Account.supports(self, entry: Entry) -> Bool {
     :worked => @call_outs.get(entry.session) is some(own) and own.work.contains(entry.span)
     :call_out => @call_outs.get(entry.session) is some(own) and own.paid.contains(entry.span)
     :filled => (any job in @other_work { job.contains(entry.span) }) and any release in @releases {
-      release.session == entry.session and release.span.contains(entry.span)
+      release.session == entry.session and @stands_for(release, entry.span)
     }
     :released(notice) => any release in @releases {
       release.session == entry.session
-        and release.span.contains(entry.span)
+        and @stands_for(release, entry.span)
         and release.notice == notice
     }
+    :pulled_out => any pull_out in @pull_outs {
+      pull_out.session == entry.session and pull_out.span.contains(entry.span)
+    }
+  }
+}
+
+// Whether the release has all of these minutes, and none of them is lost to a pull-out.
+pub spec fn Account.stands_for(self, release: Release, span: Span) -> Bool {
+  release.span.contains(span) and every pull_out in @pull_outs {
+    pull_out.told < release.told or not pull_out.span.overlaps(span)
   }
 }
 
@@ -163,20 +195,34 @@ pub spec fn Account.is_fair_fee(self, entry: Entry) -> Bool {
   (every _, call_out in @call_outs { not call_out.paid.overlaps(entry.span) })
     and (every job in @other_work { not job.overlaps(entry.span) })
     and every release in @releases {
-      if release.span.overlaps(entry.span) { notice <= release.notice }
+      every minute in entry.span.start..entry.span.end {
+        if stands_at(release, minute, @pull_outs) { notice <= release.notice }
+      }
     }
 }
 
-// Whether every minute that's booked or was released has an entry, and booked ones are paid in
-// full.
+// Whether an entry that's listed as pulled out hides no release that still stands.
+pub spec fn Account.is_fair_pull_out(self, entry: Entry) -> Bool {
+  entry.use is not :pulled_out or every release in @releases {
+    every minute in entry.span.start..entry.span.end { not stands_at(release, minute, @pull_outs) }
+  }
+}
+
+// Whether every minute that's booked, released or pulled out of has an entry, and booked ones are
+// paid in full.
 pub spec fn Account.is_all_in(self, entries: [Entry]) -> Bool {
   (every _, call_out in @call_outs {
     every minute in call_out.paid.start..call_out.paid.end {
       any entry in entries { entry.span.has(minute) and entry.use is :worked | :call_out }
     }
   })
-    and every release in @releases {
+    and (every release in @releases {
       every minute in release.span.start..release.span.end {
+        any entry in entries { entry.span.has(minute) }
+      }
+    })
+    and every pull_out in @pull_outs {
+      every minute in pull_out.span.start..pull_out.span.end {
         any entry in entries { entry.span.has(minute) }
       }
     }
@@ -190,21 +236,28 @@ fn rank(use: Use) -> Int {
     :call_out => -2
     :filled => -1
     :released(notice) => notice
+    :pulled_out => last_minute + 1
   }
 }
 
-// Returns the released time that other work fills.
-fn Account.filled_time(self) -> List<Entry> {
-  claim every entry in result { @supports(entry) }
-  claim @has_filled_time(result)
+// Returns the releases without the minutes that are lost to pull-outs. That's left until now, since
+// the two may be recorded in either order.
+fn Account.standing_releases(self) -> List<Release> {
+  @releases.flat_map(release => standing_parts(release, @pull_outs))
+}
 
-  @releases.flat_map(release => @other_work.filter_map(job => {
+// Returns the released time that other work fills.
+fn Account.filled_time(self, releases: [Release]) -> List<Entry> {
+  claim every entry in result { @supports(entry) }
+  claim @has_filled_time(releases, result)
+
+  releases.flat_map(release => @other_work.filter_map(job => {
     Entry { span: try release.span.shared_with(job), session: release.session, use: :filled }
   }))
 }
 
-spec fn Account.has_filled_time(self, entries: [Entry]) -> Bool {
-  every release in @releases {
+spec fn Account.has_filled_time(self, releases: [Release], entries: [Entry]) -> Bool {
+  every release in releases {
     every job in @other_work {
       if release.span.shared_with(job) is some(both) {
         any entry in entries { entry.span == both and entry.use is :filled }
@@ -214,7 +267,7 @@ spec fn Account.has_filled_time(self, entries: [Entry]) -> Bool {
 }
 
 // Returns every reason to put a minute on the timesheet, strongest first.
-fn Account.candidates(self) -> List<Entry> {
+fn Account.candidates(self, releases: [Release]) -> List<Entry> {
   claim every entry in result { @supports(entry) }
   claim every later in 0..result.size {
     every earlier in 0..later { rank(result[earlier].use) <= rank(result[later].use) }
@@ -228,23 +281,31 @@ fn Account.candidates(self) -> List<Entry> {
     any entry in result { entry.span == call_out.paid and entry.use is :call_out }
   }
 
-  claim every release in @releases {
+  claim every release in releases {
     any entry in result {
       entry.span == release.span and entry.use == :released(release.notice)
     }
   }
 
-  claim @has_filled_time(result)
+  claim every pull_out in @pull_outs {
+    any entry in result { entry.span == pull_out.span and entry.use is :pulled_out }
+  }
 
-  var entries = @filled_time()
+  claim @has_filled_time(releases, result)
+
+  var entries = @filled_time(releases)
   for session, call_out in @call_outs {
     entries.push(Entry { span: call_out.work, session, use: :worked })
     entries.push(Entry { span: call_out.paid, session, use: :call_out })
   }
 
-  for release in @releases {
-    Release { session, span, notice } = release
+  for release in releases {
+    Release { session, span, notice, .. } = release
     entries.push(Entry { span, session, use: :released(notice) })
+  }
+
+  for pull_out in @pull_outs {
+    entries.push(Entry { span: pull_out.span, session: pull_out.session, use: :pulled_out })
   }
 
   entries.sort_by(entry => rank(entry.use))
@@ -253,14 +314,14 @@ fn Account.candidates(self) -> List<Entry> {
 
 spec fn Account.is_timesheet(self, entries: [Entry]) -> Bool {
   is_in_order(entries) and @is_all_in(entries) and every entry in entries {
-    @supports(entry) and @shows_work(entry) and @is_fair_fee(entry)
+    @supports(entry) and @shows_work(entry) and @is_fair_fee(entry) and @is_fair_pull_out(entry)
   }
 }
 
 fn Account.timesheet(self) -> List<Entry> {
   claim @is_timesheet(result)
 
-  resolve(@candidates())
+  resolve(@candidates(@standing_releases()))
 }
 
 // Whether these are just the trips that are owed: one for each call-out, and each wasted one. Each

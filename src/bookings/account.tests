@@ -189,3 +189,64 @@ test "trips at one time are listed with the one that's made first, and then as t
   account.change("Class", none, at(9))
   expect account.statement().trips.map(trip => trip.session) == ["Class", "AGM", "Talk", "Quiz"]
 }
+
+test "pulling out pays no fee, minimum, fare or wasted fare" {
+  var account = booked(10, 11)
+  account.pull_out("AGM", at(9))
+  expect account.uses_of_time() == [(hours(10, 11), :pulled_out)]
+  expect account.statement().trips.is_empty() and account.statement().owed == 0
+}
+
+test "pulling out loses an earlier fee for the same work, but no other fee or wasted trip" {
+  var account = booked(10, 14)
+  account.change("AGM", none, at(8))
+  account.book("Class", hours(11, 12))
+  account.pull_out("Class", at(9))
+  expect account.uses_of_time() == [
+    (hours(10, 11), :released(2 * hour)),
+    (hours(11, 12), :pulled_out),
+    (hours(12, 14), :released(2 * hour)),
+  ]
+
+  expect account.statement().trips == [wasted_agm] and account.statement().owed == 190
+}
+
+test "a fee from the same session stands, though the lost minimum had covered it" {
+  var account = booked(10, 13)
+  account.change("AGM", hours(10, 11), yesterday)
+  account.pull_out("AGM", at(9))
+  expect account.uses_of_time()
+    == [(hours(10, 11), :pulled_out), (hours(11, 13), :released(35 * hour))]
+}
+
+test "a release that's told after a pull-out counts, even if a lost one had less notice" {
+  var account = booked(10, 16)
+  account.change("AGM", none, at(0))
+  account.book("Class", hours(14, 16))
+  account.pull_out("Class", at(1))
+  account.book("Quiz", hours(14, 16))
+  account.change("Quiz", none, at(2))
+  expect account.uses_of_time()
+    == [(hours(10, 14), :released(10 * hour)), (hours(14, 16), :released(12 * hour))]
+}
+
+test "time that's pulled out of is paid if it's booked again" {
+  var account = booked(10, 14)
+  account.pull_out("AGM", yesterday)
+  account.book("Class", hours(11, 12))
+  expect account.uses_of_time() == [
+    (hours(10, 11), :pulled_out),
+    (hours(11, 12), :worked),
+    (hours(12, 13), :call_out),
+    (hours(13, 14), :pulled_out),
+  ]
+}
+
+test "a lost release isn't listed as filled" {
+  var account = booked(10, 14)
+  account.change("AGM", none, yesterday)
+  account.book("Class", hours(10, 12))
+  account.pull_out("Class", at(0))
+  account.add_other_work(hours(10, 14))
+  expect account.uses_of_time() == [(hours(10, 12), :pulled_out), (hours(12, 14), :filled)]
+}

@@ -8,7 +8,7 @@ pub spec fn Account.percent_at(self, minute: Int) -> Int {
 
   if any _, call_out in @call_outs { call_out.paid.has(minute) } { return 100 }
   if any job in @other_work { job.has(minute) } { return 0 }
-  released = @releases.filter(release => release.span.has(minute))
+  released = @releases.filter(release => stands_at(release, minute, @pull_outs))
   shortest = released.min_by(release => release.notice) else return 0
   @terms.fee_percent(shortest.notice)
 }

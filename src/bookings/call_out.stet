@@ -5,7 +5,7 @@ import ./span { Minute, Minutes, Span, last_minute }
 pub data CallOut { work: Span, paid: Span } where paid.contains(work)
 
 // Time that an interpreter was holding for a session, and no longer needs to.
-pub data Release { session: Text, span: Span, notice: Minutes }
+pub data Release { session: Text, span: Span, notice: Minutes, told: Minute }
 
 // The minimum runs on from the start of the work.
 pub fn CallOut.new(work: Span, minimum: Minutes) -> CallOut {
@@ -104,6 +104,7 @@ pub spec fn CallOut.gives_up(
   // Each stretch has its own notice, which runs until the work in it would have begun.
   has_the_time and every release in releases {
     release.session == session
+      and release.told == told
       and release.notice == stretch_start(@work, after, release.span.start) - told
   }
 }
@@ -116,8 +117,8 @@ pub fn CallOut.releases(self, session: Str, after: CallOut?, told: Minute) -> Li
 
   if after is some(next) and @goes_on_as(after) {
     return @work.without(next.work)
-      .map(span => Release { session, span, notice: span.start - told })
+      .map(span => Release { session, span, notice: span.start - told, told })
   }
 
-  [Release { session, span: @paid, notice: @work.start - told }]
+  [Release { session, span: @paid, notice: @work.start - told, told }]
 }

@@ -7,6 +7,7 @@ pub type Use =
   | call_out           // not worked, but paid to make up the minimum call-out
   | filled             // released, and filled with work for somebody else
   | released(Minutes)  // released with this much notice, and left empty
+  | pulled_out         // booked as work, but the interpreter withdrew or didn't come
 
 pub data Entry { span: Span, session: Text, use: Use }
 

@@ -1,0 +1,26 @@
+// Work that an interpreter withdrew from or didn't come to, and the fees that they lose by it.
+import ./call_out { Release }
+import ./span { Minute, Span }
+
+// `span` is the work that they were booked for, without the rest of its minimum call-out.
+pub data PullOut { session: Text, span: Span, told: Minute }
+
+// Whether the release has this minute, and it isn't lost to a pull-out that was told then or later.
+pub spec fn stands_at(release: Release, minute: Int, pull_outs: [PullOut]) -> Bool {
+  release.span.has(minute) and every pull_out in pull_outs {
+    pull_out.told < release.told or not pull_out.span.has(minute)
+  }
+}
+
+// Returns the parts of a release that aren't lost to a pull-out. Each keeps the notice of the
+// whole.
+pub fn standing_parts(release: Release, pull_outs: [PullOut]) -> List<Release> {
+  var spans: List<Span> = [release.span]
+  for pull_out in pull_outs {
+    if pull_out.span.overlaps(release.span) and release.told <= pull_out.told {
+      spans = spans.flat_map(span => span.without(pull_out.span))
+    }
+  }
+
+  spans.map(span => Release { ..release, span })
+}
