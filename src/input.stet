@@ -37,8 +37,17 @@ type WrittenEvent =
 WrittenEvent is Json { tag = :member("type") }
 
 data WrittenBooking { session: Name, from: Text, to: Text, team: List<Text> }
-data WrittenChange { session: Name, told: Text, from: Text, to: Text, team: List<Text>? }
-data WrittenCancellation { session: Name, told: Text }
+
+data WrittenChange {
+  session: Name,
+  told: Text,
+  from: Text,
+  to: Text,
+  team: List<Text>?,
+  pulled_out: List<Text> = [],
+}
+
+data WrittenCancellation { session: Name, told: Text, pulled_out: List<Text> = [] }
 data WrittenOtherWork { interpreter: Name, from: Text, to: Text }
 
 pub data Backward { from: Text, to: Text }
@@ -81,10 +90,15 @@ fn read_event(event: WrittenEvent, clocks: Clocks) -> Event {
   match event {
     :book(WrittenBooking { session, from, to, team }) =>
       :book(Booking { session, span: read_span(from, to, clocks), team })
-    :change(WrittenChange { session, told, from, to, team }) =>
-      :change(Change { session, told: clocks.read(told), span: read_span(from, to, clocks), team })
-    :cancel(WrittenCancellation { session, told }) =>
-      :cancel(Cancellation { session, told: clocks.read(told) })
+    :change(WrittenChange { session, told, from, to, team, pulled_out }) => :change(Change {
+      session,
+      told: clocks.read(told),
+      span: read_span(from, to, clocks),
+      team,
+      pulled_out,
+    })
+    :cancel(WrittenCancellation { session, told, pulled_out }) =>
+      :cancel(Cancellation { session, told: clocks.read(told), pulled_out })
     :other_work(WrittenOtherWork { interpreter, from, to }) =>
       :other_work(OtherWork { interpreter, span: read_span(from, to, clocks) })
   }

@@ -75,6 +75,11 @@ fn ailsa(travel_notice_hours: Int) -> Text {
     """
 }
 
+const ben = """
+  \{"name": "Ben", "hourly_rate": 42, "minimum_call_out_minutes": 120, "travel": 6.8,
+   "notice": [\{"under_hours": 48, "percent": 100}, \{"under_hours": 336, "percent": 50}]}
+  """
+
 fn times(from: Str, to: Str) -> Text {
   "\"from\": \"2027-03-13 {from}\", \"to\": \"2027-03-13 {to}\""
 }
@@ -90,6 +95,9 @@ fn cancel(session: Str, told: Str) -> Text {
 fn change(session: Str, from: Str, to: Str, told: Str) -> Text {
   "\{\"type\": \"change\", \"session\": \"{session}\", {times(from, to)}, \"told\": \"{told}\"}"
 }
+
+// Adds fields to an event.
+fn plus(event: Str, fields: Str) -> Text { "{event.trim_suffix("}")}, {fields}}" }
 
 fn alternative(name: Str, events: [Text]) -> Text {
   "\{\"name\": \"{name}\", \"events\": [{events.join(", ")}]}"
@@ -274,11 +282,6 @@ test "a move to the end of the call-out, or later, calls it off" {
 }
 
 test "each interpreter's move is judged by their own call-out" {
-  ben = """
-    \{"name": "Ben", "hourly_rate": 42, "minimum_call_out_minutes": 120, "travel": 6.8,
-     "notice": [\{"under_hours": 48, "percent": 100}, \{"under_hours": 336, "percent": 50}]}
-    """
-
   file = club_file(
     [ailsa(travel_notice_hours: 3), ben],
     [
@@ -329,4 +332,57 @@ test "a time that happens twice is printed with its offset" {
         Sun 31 Oct 2027 01:30+01:00                 Ceilidh  travel                           £12.50
 
     """
+}
+
+test "a pull-out loses a fee that was told before it, and not one that's told after" {
+  file = club_file(
+    [ben],
+    [
+      book("Class", "10:00", "11:00", team: `["Ben"]`),
+      plus(cancel("Class", "2027-03-12 18:00"), `"pulled_out": ["Ben"]`),
+      book("Quiz", "10:00", "12:00", team: `["Ben"]`),
+      cancel("Quiz", "2027-03-12 09:00"),
+    ],
+    [
+      alternative("Book him again, then cancel", [
+        book("Talk", "10:30", "11:00", team: `["Ben"]`),
+        cancel("Talk", "2027-03-13 08:30"),
+      ]),
+    ],
+  )
+
+  expect price(file) == """
+    As things stand: £42.00
+      Ben is owed £42.00
+        Sat 13 Mar 2027 10:00 to 11:00  Class  pulled out              1h    0%   £0.00
+        Sat 13 Mar 2027 11:00 to 12:00  Quiz   released, 1d 1h notice  1h  100%  £42.00
+
+    Book him again, then cancel: £84.00, £42.00 more
+      Ben is owed £84.00
+        Sat 13 Mar 2027 10:00 to 10:30  Class  pulled out           30m    0%   £0.00
+        Sat 13 Mar 2027 10:30 to 12:30  Talk   released, 2h notice   2h  100%  £84.00
+
+    """
+}
+
+// Runs the command on a booking of Ailsa and Ben for the AGM, from 10:00 to 14:00, and these
+// events.
+fn run_after_agm(events: [Text]) -> CommandResult {
+  agm = book("AGM", "10:00", "14:00", team: `["Ailsa", "Ben"]`)
+  run_command("", input: club_file([ailsa(travel_notice_hours: 3), ben], [agm] + events))
+}
+
+test "someone who pulls out can't be named in the team" with scenarios {
+  unchanged = change("AGM", "10:00", "14:00", "2027-03-12 09:00")
+  with_demo(() => {
+    expect run_after_agm([plus(unchanged, `"team": ["Ailsa", "Ben"], "pulled_out": ["Ben"]`)])
+      == refusal("Ben can't both pull out of AGM and be in its team")
+  })
+}
+
+test "an empty list of pull-outs is the same as none" with scenarios {
+  with_demo(() => {
+    expect run_edited(`"told":`, `"pulled_out": [], "told":`)
+      == CommandResult { stdout: demo_report.utf8_lossy() }
+  })
 }

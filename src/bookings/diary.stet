@@ -16,11 +16,17 @@ pub type Event = book(Booking) | change(Change) | cancel(Cancellation) | other_w
 
 pub data Booking { session: Text, span: Span, team: List<Text> }
 
-// Moves, shortens or lengthens a session. With no team, the same people stay, apart from a second
-// interpreter who is no longer needed.
-pub data Change { session: Text, told: Minute, span: Span, team: List<Text>? = none }
+// Moves, shortens or lengthens a session. With no team, the same people stay, apart from those who
+// pulled out or, if nobody did, a second interpreter who is no longer needed.
+pub data Change {
+  session: Text,
+  told: Minute,
+  span: Span,
+  team: List<Text>? = none,
+  pulled_out: List<Text> = [],
+}
 
-pub data Cancellation { session: Text, told: Minute }
+pub data Cancellation { session: Text, told: Minute, pulled_out: List<Text> = [] }
 
 // Work for another client. More work for the club is just another Booking.
 pub data OtherWork { interpreter: Text, span: Span }
@@ -116,26 +122,31 @@ fn Diary.record(edit self, event: Event) fails Problem {
       if @sessions.has(booking.session) { fail :same_session(booking.session) }
       session = Session { span: booking.span, team: booking.team }
       @check_team(booking.session, session)
-      @put(booking.session, session, told: 0)  // Nothing is released, so no notice is needed.
+
+      // Nothing is released, so no notice is needed.
+      @put(booking.session, session, told: 0, pulled_out: [])
     }
     :change(change) => {
-      Change { session: name, told, span, team } = change
+      Change { session: name, told, span, team, pulled_out } = change
       before = @sessions.get(name) else fail :unknown_session(name)
-      after = Session {
-        span,
-        team: team else before.team_for(span, told, @solo_limit),
-        last_told: told,
+      staying = if pulled_out.is_empty() {
+        before.team_for(span, told, @solo_limit)
+      } else {
+        before.team_without(pulled_out)
       }
 
+      after = Session { span, team: team else staying, last_told: told }
+      before.check_pull_outs(name, pulled_out, after)
       before.check_timing(name, after, told)
       @check_team(name, after)
-      @put(name, after, told)
+      @put(name, after, told, pulled_out)
     }
     :cancel(cancellation) => {
-      Cancellation { session: name, told } = cancellation
+      Cancellation { session: name, told, pulled_out } = cancellation
       before = @sessions.get(name) else fail :unknown_session(name)
+      before.check_pull_outs(name, pulled_out, none)
       before.check_timing(name, none, told)
-      @put(name, none, told)
+      @put(name, none, told, pulled_out)
     }
     :other_work(job) => {
       edit account = @accounts.get(job.interpreter) else fail :unknown_interpreter(job.interpreter)
@@ -155,19 +166,25 @@ fn Diary.check_team(self, name: Str, session: Session) fails Problem {
 }
 
 // Adds, replaces or removes a session, and tells each interpreter what that means for them.
-fn Diary.put(edit self, name: Str, session: Session?, told: Minute) {
+fn Diary.put(edit self, name: Str, session: Session?, told: Minute, pulled_out: [Text]) {
   proved require if session is some(next) {
     next.is_staffed(@solo_limit) and every member in next.team { @accounts.has(member) }
   }
 
+  proved require every member in pulled_out {
+    work_for(member, @sessions.get(name)) is not none and work_for(member, session) is none
+  }
+
   claim @solo_limit == old @solo_limit and @accounts.keys() == (old @accounts).keys()
-  claim @follows_news(old self, name, session, told)
+  claim @follows_news(old self, name, session, told, pulled_out)
 
   for interpreter, edit account in @accounts {
     invariant every other, kept in @accounts {
       (old @accounts).get(other) is some(was)
         and if _rest.has(other) {
           identical(kept, was)
+        } else if pulled_out.has(other) {
+          kept.follows_pull_out(was, name, told)
         } else {
           kept.follows_news(was, name, work_for(other, session), told)
         }
@@ -182,7 +199,9 @@ fn Diary.put(edit self, name: Str, session: Session?, told: Minute) {
     }
 
     work = work_for(interpreter, session)
-    if account.call_outs.has(name) {
+    if pulled_out.has(interpreter) {
+      account.pull_out(name, told)
+    } else if account.call_outs.has(name) {
       account.change(name, work, told)
     } else if work is some(span) {
       account.book(name, span)

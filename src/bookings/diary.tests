@@ -112,3 +112,36 @@ test "two sessions can swap places, at no cost but a trip that's called off too 
   swapped = diary.after([change("AGM", hours(34, 38), told), change("Class", hours(10, 14), told)])
   expect swapped.owed() == [500 + fare, 500 + fare, 0] and diary.owed() == [500, 500, 0]
 }
+
+test "whoever pulls out is paid nothing, and their cover as for a new booking" {
+  covered = change("AGM", hours(10, 14), at(9), ["Ailsa", "Cara"], pulled_out: ["Ben"])
+  expect agm().after([covered]).owed() == [250, 0, 250]
+  expect agm().after([cancel("AGM", at(9), pulled_out: ["Ben"])]).owed() == [250, 0, 0]
+}
+
+test "if someone pulls out and no team is named, everyone else stays" {
+  three = club().after([book("AGM", hours(10, 14), ["Ailsa", "Ben", "Cara"])])
+  shortened = three.after([change("AGM", hours(10, 12), yesterday, pulled_out: ["Ailsa"])])
+  expect shortened.sessions["AGM"].team == ["Ben", "Cara"]
+}
+
+test "a change with a pull-out still needs enough interpreters, and can't alter the past" {
+  expect agm().after([change("AGM", hours(10, 14), yesterday, pulled_out: ["Ben"])]) fails :too_few(
+    "AGM",
+    2,
+  )
+  expect agm()
+    .after([change("AGM", hours(10, 11), yesterday, pulled_out: ["Ben", "Ailsa"])]) fails :too_few(
+      "AGM",
+      1,
+    )
+  expect agm()
+    .after([change("AGM", hours(10, 12), at(11), pulled_out: ["Ben"])]) fails :in_the_past("AGM")
+}
+
+test "a pull-out is compared with a release by when each was told, and not as they're listed" {
+  (told, owed) = each((at(0), Pounds(0)), (at(0) + 1, Pounds(120)))
+  class = [book("Class", hours(10, 12), ["Ben"]), cancel("Class", at(0), pulled_out: ["Ben"])]
+  quiz = [book("Quiz", hours(10, 12), ["Ben"]), cancel("Quiz", told)]
+  expect club().after(each(class[..] + quiz, quiz[..] + class)).owed() == [0, owed, 0]
+}

@@ -32,10 +32,12 @@ pub spec fn Diary.allows(self, event: Event) -> Bool {
     :book(Booking { session, span, team }) =>
       not @sessions.has(session) and @can_staff(Session { span, team })
     :change(change) => @sessions.get(change.session) is some(was)
+      and was.can_lose(change.pulled_out, @changed(was, change))
       and was.can_become(@changed(was, change), change.told)
       and @can_staff(@changed(was, change))
-    :cancel(Cancellation { session, told }) =>
-      @sessions.get(session) is some(was) and was.can_become(none, told)
+    :cancel(Cancellation { session, told, pulled_out }) => @sessions.get(session) is some(was)
+      and was.can_lose(pulled_out, none)
+      and was.can_become(none, told)
     :other_work(job) => @accounts.has(job.interpreter)
   }
 }
@@ -48,29 +50,44 @@ spec fn Diary.can_staff(self, session: Session) -> Bool {
 
 // The session that a change asks for.
 spec fn Diary.changed(self, was: Session, change: Change) -> Session {
-  Change { told, span, team, .. } = change
-  Session { span, team: team else was.team_for(span, told, @solo_limit), last_told: told }
+  Change { told, span, team, pulled_out, .. } = change
+  staying = if pulled_out.is_empty() {
+    was.team_for(span, told, @solo_limit)
+  } else {
+    was.team_without(pulled_out)
+  }
+
+  Session { span, team: team else staying, last_told: told }
 }
 
 // Whether this is what `before` becomes after the event.
 pub spec fn Diary.follows_event(self, before: Diary, event: Event) -> Bool {
   @solo_limit == before.solo_limit and @accounts.keys() == before.accounts.keys() and match event {
     :book(Booking { session, span, team }) =>
-      @follows_news(before, session, Session { span, team }, 0)
+      @follows_news(before, session, Session { span, team }, 0, [])
     :change(change) => before.sessions.get(change.session) is some(was)
-      and @follows_news(before, change.session, before.changed(was, change), change.told)
-    :cancel(Cancellation { session, told }) => @follows_news(before, session, none, told)
+      and @follows_news(
+        before,
+        change.session,
+        before.changed(was, change),
+        change.told,
+        change.pulled_out,
+      )
+    :cancel(Cancellation { session, told, pulled_out }) =>
+      @follows_news(before, session, none, told, pulled_out)
     :other_work(job) => @follows_other_work(before, job)
   }
 }
 
-// Whether only the named session differs, and each interpreter heard of their part in it at `told`.
+// Whether only the named session differs, and at `told` each interpreter either pulled out or heard
+// of their part in it.
 spec fn Diary.follows_news(
   self,
   before: Diary,
   name: Str,
   session: Session?,
   told: Minute,
+  pulled_out: [Text],
 ) -> Bool {
   @sessions.get(name) == session
     and (every other: Text {
@@ -78,7 +95,11 @@ spec fn Diary.follows_news(
     })
     and every interpreter, account in @accounts {
       before.accounts.get(interpreter) is some(was)
-        and account.follows_news(was, name, work_for(interpreter, session), told)
+        and if pulled_out.has(interpreter) {
+          account.follows_pull_out(was, name, told)
+        } else {
+          account.follows_news(was, name, work_for(interpreter, session), told)
+        }
     }
 }
 

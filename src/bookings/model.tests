@@ -29,6 +29,8 @@ type Step =
   | set(Meeting, Start, Length, Team?)
   | set_end(Meeting, Length)
   | cancel(Meeting)
+  | pull_out(Meeting, Team, Start, Length, Team?)  // with the new times and team
+  | pull_out_and_cancel(Meeting, Team)
   | other_work(Person, Start, Length)
   | wait(Wait)
 
@@ -109,7 +111,10 @@ data Plan { slots: List<Int>, team: List<Person> }
 // A trip that was called off too late.
 data Journey { person: Person, meeting: Meeting, due: Int }
 
-data Loss { person: Person, meeting: Meeting, slot: Int, notice: Int }
+data Loss { person: Person, meeting: Meeting, slot: Int, notice: Int, told: Int }
+
+// A slot of work that was pulled out of.
+data Absence { person: Person, meeting: Meeting, slot: Int, told: Int }
 
 fn meet(slots: [Int], others: [Int]) -> Bool { slots.any(it => others.has(it)) }
 
@@ -119,6 +124,7 @@ type Model {
   plans: Map<Meeting, Plan> = Map(),
   held: Map<(Person, Meeting), List<Int>> = Map(),
   released: List<Loss> = [],
+  absences: List<Absence> = [],
   late: List<Journey> = [],
   elsewhere: List<(Person, Int)> = [],
   events: List<Event> = [],  // those that were accepted
@@ -141,7 +147,7 @@ fn slots_to_hold(work: [Int], minimum: Int, held: [Int]) -> List<Int> {
   best
 }
 
-fn Model.replan(edit self, meeting: Meeting, plan: Plan?) {
+fn Model.replan(edit self, meeting: Meeting, plan: Plan?, leavers: [Person]) {
   before = self
   if plan is some(next) { @plans[meeting] = next } else { _ = @plans.swap_remove(meeting) }
   for person in Person.all {
@@ -152,16 +158,20 @@ fn Model.replan(edit self, meeting: Meeting, plan: Plan?) {
     held = slots_to_hold(work, @club.scale(person).minimum, if is_past_it { [] } else { old_held })
     @held[(person, meeting)] = held
 
-    if meet(old_held, held) {
+    if leavers.has(person) {
+      for slot in old_work {
+        @absences.push(Absence { person, meeting, slot, told: @now })
+      }
+    } else if meet(old_held, held) {
       lost = old_work.filter(it => not work.has(it))
       for lost_slot in lost {
         var first = lost_slot
         while lost.has(first - 1) { first -= 1 }
-        @released.push(Loss { person, meeting, slot: lost_slot, notice: first - @now })
+        @released.push(Loss { person, meeting, slot: lost_slot, notice: first - @now, told: @now })
       }
     } else if old_work.first() is some(due) {
       for lost_slot in old_held {
-        @released.push(Loss { person, meeting, slot: lost_slot, notice: due - @now })
+        @released.push(Loss { person, meeting, slot: lost_slot, notice: due - @now, told: @now })
       }
 
       if due - @now < @club.scale(person).travel_notice {
@@ -171,8 +181,15 @@ fn Model.replan(edit self, meeting: Meeting, plan: Plan?) {
   }
 }
 
-fn Model.may_replan(self, meeting: Meeting, plan: Plan?) -> Bool {
-  if plan is some(next) and next.slots.size > @club.solo_limit and next.team.size < 2 {
+fn Model.may_leave(self, meeting: Meeting, plan: Plan?, leavers: [Person]) -> Bool {
+  leavers.all(person => {
+    not @work(person, meeting).is_empty() and not (plan is some(next) and next.team.has(person))
+  })
+}
+
+fn Model.may_replan(self, meeting: Meeting, plan: Plan?, leavers: [Person]) -> Bool {
+  if not @may_leave(meeting, plan, leavers) { return false }
+  if plan is some(next) and next.team.size < 1 + Int(next.slots.size > @club.solo_limit) {
     return false
   }
 
@@ -181,7 +198,7 @@ fn Model.may_replan(self, meeting: Meeting, plan: Plan?) -> Bool {
   // Nobody's past changes, and a meeting that has begun keeps its team and can't start again.
   is_over = was.slots.all(it => it + 1 < @now)
   var after = self
-  after.replan(meeting, plan)
+  after.replan(meeting, plan, leavers)
   not is_over and Person.all.all(person => {
     @work(person, meeting).filter(it => it < @now)
       == after.work(person, meeting).filter(it => it < @now)
@@ -209,7 +226,15 @@ fn Model.charge(self, person: Person, slot: Int) -> Charge? {
     return Charge { use: :call_out, percent: 100, meetings: holding }
   }
 
-  losses = @released.filter(loss => loss.person == person and loss.slot == slot)
+  absences = @absences.filter(it => it.person == person and it.slot == slot)
+  losses = @released.filter(loss => {
+    loss.person == person and loss.slot == slot and absences.all(it => loss.told > it.told)
+  })
+
+  if losses.is_empty() and not absences.is_empty() {
+    return Charge { use: :pulled_out, percent: 0, meetings: absences.map(it => it.meeting) }
+  }
+
   notice = try losses.map(loss => loss.notice).min()
   if @elsewhere.has((person, slot)) {
     return Charge { use: :filled, percent: 0, meetings: losses.map(loss => loss.meeting) }
@@ -278,34 +303,49 @@ fn Model.take_step(edit self, step: Step) -> (Event, Bool)? {
       for each in each_slot(from, length) { @elsewhere.push((person, each)) }
       (other_work(person.name, @club.span(from, length)), true)
     }
-    :cancel(meeting) => {
-      is_allowed = @may_replan(meeting, none)
-      @replan(meeting, none)
-      (cancel(meeting.name, @club.time(@now)), is_allowed)
+    :cancel(meeting) => @cancel(meeting, [])
+    :pull_out_and_cancel(meeting, leavers) => @cancel(meeting, leavers.people)
+    :pull_out(meeting, leavers, from, length, team) => {
+      if not @plans.has(meeting) { return none }
+      @set(meeting, from, length, team, leavers.people)
     }
     :set_end(meeting, length) => @set(meeting, (try @plans.get(meeting)).slots[0], length, none)
     :set(meeting, from, length, team) => @set(meeting, from, length, team)
   }
 }
 
-fn Model.set(edit self, meeting: Meeting, from: Int, length: Int, named: Team?) -> (Event, Bool) {
+fn Model.cancel(edit self, meeting: Meeting, leavers: [Person]) -> (Event, Bool) {
+  is_allowed = @may_replan(meeting, none, leavers)
+  @replan(meeting, none, leavers)
+  (cancel(meeting.name, @club.time(@now), names(leavers)), is_allowed)
+}
+
+fn Model.set(
+  edit self,
+  meeting: Meeting,
+  from: Int,
+  length: Int,
+  named: Team?,
+  leavers: [Person] = [],
+) -> (Event, Bool) {
   was = @plans.get(meeting)
   var team = (named else :ailsa_ben).people
   if named is none and was is some(plan) {
-    team = plan.team
-    if length <= @club.solo_limit < plan.slots.size and @now <= plan.slots[0] { _ = team.pop() }
+    team = plan.team.filter(person => not leavers.has(person))
+    needs_fewer = length <= @club.solo_limit < plan.slots.size
+    if leavers.is_empty() and needs_fewer and @now <= plan.slots[0] { _ = team.pop() }
   }
 
   span = @club.span(from, length)
   event = if was is none {
     book(meeting.name, span, names(team))
   } else {
-    change(meeting.name, span, @club.time(@now), named.map(it => names(it.people)))
+    change(meeting.name, span, @club.time(@now), named.map(it => names(it.people)), names(leavers))
   }
 
   plan = Plan { slots: each_slot(from, length), team }
-  is_allowed = @may_replan(meeting, plan)
-  @replan(meeting, plan)
+  is_allowed = @may_replan(meeting, plan, leavers)
+  @replan(meeting, plan, leavers)
   (event, is_allowed)
 }
 
@@ -362,6 +402,32 @@ test "every two changes to a booking agree with the model" {
   }
 }
 
+// They seldom pull out of time that's also released, either.
+test "every three steps around a pull-out agree with the model" {
+  steps: List<Step> = [
+    :set(:agm, 5, 1, :ailsa_alone),
+    :set(:class, 3, 3, :ailsa_alone),
+    :cancel(:agm),
+    :cancel(:class),
+    :pull_out_and_cancel(:class, :ailsa_alone),
+    :pull_out(:agm, :ailsa_alone, 4, 2, none),
+    :other_work(:ailsa, 5, 2),
+    :wait(1),
+  ]
+
+  start = [Step.set(:agm, 4, 4, :ailsa_ben), each(Step.cancel(:agm), :set(:agm, 7, 1, :ailsa_ben))]
+  for first in steps {
+    for second in steps {
+      for third in steps {
+        _ = replay(
+          hourly_club(),
+          start + [Step.set(:class, 5, 1, :ailsa_alone), first, second, third],
+        )
+      }
+    }
+  }
+}
+
 test "canceling or shortening never costs more than going ahead" (
   steps: List<Step>,
   late_start: Percent,
@@ -382,6 +448,24 @@ test "canceling or shortening never costs more than going ahead" (
 
       for index, payment in after.bill().payments {
         expect payment.statement.owed <= before.payments[index].statement.owed
+      }
+    }
+  }
+}
+
+test "pulling out never pays more than going ahead, or than being released" (
+  drawn: DrawnClub,
+  steps: List<Step>,
+) {
+  club = each(hourly_club(), drawn.club())
+  (diary, model) = replay(club, steps)
+  told = club.time(model.now)
+  for name, session in diary.sessions {
+    if session.span.start < told { continue }
+    pulled_out = diary.after([cancel(name, told, session.team)]).bill()
+    for other in [diary.bill(), diary.after([cancel(name, told)]).bill()] {
+      for index, payment in pulled_out.payments {
+        expect payment.statement.owed <= other.payments[index].statement.owed
       }
     }
   }

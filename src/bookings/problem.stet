@@ -9,6 +9,9 @@ pub type Problem =
   | twice_in_team(session: Text, interpreter: Text)
   | out_of_order(Text)
   | in_the_past(Text)
+  | pull_out_not_in_team(session: Text, interpreter: Text)
+  | pull_out_twice(session: Text, interpreter: Text)
+  | pull_out_stays(session: Text, interpreter: Text)
   | double_booked(interpreter: Text, session: Text, other_session: Text)
   | busy_elsewhere(interpreter: Text, session: Text)
   | too_much
@@ -26,6 +29,10 @@ pub Problem is Shown {
       :twice_in_team(session, name) => "{name} is in the team for {session} twice"
       :out_of_order(session) => "the changes to {session} aren't in the order that they were told"
       :in_the_past(session) => "the change to {session} would alter time that has already passed"
+      :pull_out_not_in_team(session, name) =>
+        "{name} isn't in the team for {session}, so can't pull out"
+      :pull_out_twice(session, name) => "{name} is listed twice as pulling out of {session}"
+      :pull_out_stays(session, name) => "{name} can't both pull out of {session} and be in its team"
       :double_booked(name, session, other) => "{name} can't do both {session} and {other}"
       :busy_elsewhere(name, session) => "{name} has other work during {session}"
       :too_much => "the total is too large to work out"

@@ -26,6 +26,16 @@ test "a refused event is explained, with the names that it's about" {
   expect reason([other_work("Ben", hours(13, 15))]) == "Ben has other work during AGM"
 }
 
+test "a pull-out has to be in the team, be listed once and not stay" {
+  stranger = each("Cara", "Dan")
+  expect reason([cancel("AGM", at(0), pulled_out: [stranger])])
+    == "{stranger} isn't in the team for AGM, so can't pull out"
+  expect reason([cancel("AGM", at(0), pulled_out: ["Ben", "Ailsa", "Ben"])])
+    == "Ben is listed twice as pulling out of AGM"
+  expect reason([change("AGM", hours(10, 14), at(0), ["Ailsa", "Ben"], pulled_out: ["Ben"])])
+    == "Ben can't both pull out of AGM and be in its team"
+}
+
 fn reason_for_list(interpreters: [Interpreter]) -> Text {
   _ = Diary.new(0, interpreters) catch problem { return "{problem}" }
   "accepted"

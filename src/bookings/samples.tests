@@ -35,11 +35,19 @@ pub fn book(session: Str, span: Span, team: [Text]) -> Event {
   :book(Booking { session, span, team })
 }
 
-pub fn change(session: Str, span: Span, told: Minute, team: List<Text>? = none) -> Event {
-  :change(Change { session, told, span, team })
+pub fn change(
+  session: Str,
+  span: Span,
+  told: Minute,
+  team: List<Text>? = none,
+  pulled_out: [Text] = [],
+) -> Event {
+  :change(Change { session, told, span, team, pulled_out })
 }
 
-pub fn cancel(session: Str, told: Minute) -> Event { :cancel(Cancellation { session, told }) }
+pub fn cancel(session: Str, told: Minute, pulled_out: [Text] = []) -> Event {
+  :cancel(Cancellation { session, told, pulled_out })
+}
 
 pub fn other_work(interpreter: Str, span: Span) -> Event {
   :other_work(OtherWork { interpreter, span })

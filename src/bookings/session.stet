@@ -53,6 +53,31 @@ pub fn Session.team_for(self, span: Span, told: Minute, solo_limit: Minutes) -> 
   copy @team[..if needs_fewer and not has_begun { @team.size - 1 } else { @team.size }]
 }
 
+pub fn Session.team_without(self, pulled_out: [Text]) -> List<Text> {
+  claim every member: Text {
+    result.has(member) == (@team.has(member) and not pulled_out.has(member))
+  }
+
+  @team.filter(member => not pulled_out.has(member))
+}
+
+// Whether these interpreters can pull out as the session becomes `after`.
+pub spec fn Session.can_lose(self, pulled_out: [Text], after: Session?) -> Bool {
+  has_no_repeats(pulled_out) and every member in pulled_out {
+    @team.has(member) and not (after is some(next) and next.team.has(member))
+  }
+}
+
+pub fn Session.check_pull_outs(self, name: Str, pulled_out: [Text], after: Session?) fails Problem {
+  claim succeeds == @can_lose(pulled_out, after)
+
+  for index, member in pulled_out {
+    if not @team.has(member) { fail :pull_out_not_in_team(name, member) }
+    if pulled_out[..index].has(member) { fail :pull_out_twice(name, member) }
+    if after is some(next) and next.team.has(member) { fail :pull_out_stays(name, member) }
+  }
+}
+
 // Whether the session can become `after`, or be canceled if that's none. Its changes have to come
 // in order. Once it has begun only its end can change, and once it's over nothing can.
 pub spec fn Session.can_become(self, after: Session?, told: Minute) -> Bool {
