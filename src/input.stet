@@ -1,7 +1,9 @@
 // Reads the coordinator's JSON file into the library's types. README.md describes the format.
 import json { Json }
 import ./bookings/alternatives { Alternative }
-import ./bookings/diary { Booking, Cancellation, Change, Diary, Event, Interpreter, OtherWork }
+import ./bookings/diary {
+  Booking, Cancellation, Change, Diary, Event, Held, Interpreter, OtherWork,
+}
 import ./bookings/span { Minutes, Span, last_minute }
 import ./bookings/terms { NoticeBand, Percent, Price, Terms }
 import ./glasgow { Clocks }
@@ -32,6 +34,7 @@ type WrittenEvent =
   | book(WrittenBooking)
   | change(WrittenChange)
   | cancel(WrittenCancellation)
+  | held(WrittenHeld)
   | other_work(WrittenOtherWork)
 
 WrittenEvent is Json { tag = :member("type") }
@@ -48,6 +51,15 @@ data WrittenChange {
 }
 
 data WrittenCancellation { session: Name, told: Text, pulled_out: List<Text> = [] }
+
+data WrittenHeld {
+  session: Name,
+  from: Text,
+  to: Text,
+  team: List<Text>?,
+  pulled_out: List<Text> = [],
+}
+
 data WrittenOtherWork { interpreter: Name, from: Text, to: Text }
 
 pub data Backward { from: Text, to: Text }
@@ -99,6 +111,8 @@ fn read_event(event: WrittenEvent, clocks: Clocks) -> Event {
     })
     :cancel(WrittenCancellation { session, told, pulled_out }) =>
       :cancel(Cancellation { session, told: clocks.read(told), pulled_out })
+    :held(WrittenHeld { session, from, to, team, pulled_out }) =>
+      :held(Held { session, span: read_span(from, to, clocks), team, pulled_out })
     :other_work(WrittenOtherWork { interpreter, from, to }) =>
       :other_work(OtherWork { interpreter, span: read_span(from, to, clocks) })
   }

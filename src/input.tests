@@ -41,6 +41,11 @@ test "a misspelled field is refused" {
   expect read_demo(`"team": ["Ailsa"]`, `"teem": ["Ailsa"]`) fails json.Error { .. }
 }
 
+test "a held session has no `told`, and a booking has no pull-outs" {
+  expect read_demo(`"type": "change"`, `"type": "held"`) fails json.Error { .. }
+  expect read_demo(`"type": "book"`, `"type": "book", "pulled_out": []`) fails json.Error { .. }
+}
+
 test "a value that's out of range is refused" {
   expect read_demo("48.00", each("-1", "48.005", "100000.01")) fails json.Error {
     path: "interpreters[0].hourly_rate",

@@ -80,6 +80,11 @@ const ben = """
    "notice": [\{"under_hours": 48, "percent": 100}, \{"under_hours": 336, "percent": 50}]}
   """
 
+const cara = """
+  \{"name": "Cara", "hourly_rate": 45, "minimum_call_out_minutes": 120, "travel": 9,
+   "notice": [\{"under_hours": 72, "percent": 100}], "travel_notice_hours": 2}
+  """
+
 fn times(from: Str, to: Str) -> Text {
   "\"from\": \"2027-03-13 {from}\", \"to\": \"2027-03-13 {to}\""
 }
@@ -94,6 +99,10 @@ fn cancel(session: Str, told: Str) -> Text {
 
 fn change(session: Str, from: Str, to: Str, told: Str) -> Text {
   "\{\"type\": \"change\", \"session\": \"{session}\", {times(from, to)}, \"told\": \"{told}\"}"
+}
+
+fn held(session: Str, from: Str, to: Str) -> Text {
+  "\{\"type\": \"held\", \"session\": \"{session}\", {times(from, to)}}"
 }
 
 // Adds fields to an event.
@@ -384,5 +393,110 @@ test "an empty list of pull-outs is the same as none" with scenarios {
   with_demo(() => {
     expect run_edited(`"told":`, `"pulled_out": [], "told":`)
       == CommandResult { stdout: demo_report.utf8_lossy() }
+  })
+}
+
+test "each way to cope with a pull-out is priced, or isn't possible" {
+  (told, ailsa_out) = ("2027-03-13 09:00", `"pulled_out": ["Ailsa"]`)
+  without_ailsa = plus(change("AGM", "10:00", "14:00", told), ailsa_out)
+  file = club_file(
+    [ailsa(travel_notice_hours: 3), ben, cara],
+    [book("AGM", "10:00", "14:00", team: `["Ailsa", "Ben"]`)],
+    [
+      alternative("Cara covers", [plus(without_ailsa, `"team": ["Cara", "Ben"]`)]),
+      alternative("Finish at noon", [plus(change("AGM", "10:00", "12:00", told), ailsa_out)]),
+      alternative("Cancel", [plus(cancel("AGM", told), ailsa_out)]),
+      alternative("Ben alone", [without_ailsa]),
+      alternative("Ben alone anyway", [plus(held("AGM", "10:00", "14:00"), ailsa_out)]),
+    ],
+  )
+
+  expect price(file) == """
+    As things stand: £379.30
+      Ailsa is owed £204.50
+        Sat 13 Mar 2027 10:00 to 14:00  AGM  working  4h  100%  £192.00
+        Sat 13 Mar 2027 10:00           AGM  travel              £12.50
+      Ben is owed £174.80
+        Sat 13 Mar 2027 10:00 to 14:00  AGM  working  4h  100%  £168.00
+        Sat 13 Mar 2027 10:00           AGM  travel               £6.80
+      Cara is owed £0.00
+
+    Cara covers: £363.80, £15.50 less
+      Ailsa is owed £0.00
+        Sat 13 Mar 2027 10:00 to 14:00  AGM  pulled out  4h  0%  £0.00
+      Cara is owed £189.00
+        Sat 13 Mar 2027 10:00 to 14:00  AGM  working  4h  100%  £180.00
+        Sat 13 Mar 2027 10:00           AGM  travel               £9.00
+
+    Finish at noon: £174.80, £204.50 less
+      Ailsa is owed £0.00
+        Sat 13 Mar 2027 10:00 to 14:00  AGM  pulled out  4h  0%  £0.00
+      Ben is owed £174.80
+        Sat 13 Mar 2027 10:00 to 12:00  AGM  working              2h  100%  £84.00
+        Sat 13 Mar 2027 12:00 to 14:00  AGM  released, 3h notice  2h  100%  £84.00
+        Sat 13 Mar 2027 10:00           AGM  travel                          £6.80
+
+    Cancel: £168.00, £211.30 less
+      Ailsa is owed £0.00
+        Sat 13 Mar 2027 10:00 to 14:00  AGM  pulled out  4h  0%  £0.00
+      Ben is owed £168.00
+        Sat 13 Mar 2027 10:00 to 14:00  AGM  released, 1h notice  4h  100%  £168.00
+
+    Ben alone: not possible, as AGM needs 2 interpreters
+
+    Ben alone anyway: not possible, as only what has happened can be recorded as held
+
+    """
+}
+
+test "a session that began late and ended early releases the rest with no notice" with scenarios {
+  job = "\{\"type\": \"other_work\", \"interpreter\": \"Ben\", {times("13:00", "15:00")}}"
+  expected = """
+    As things stand: £337.30
+      Ailsa is owed £204.50
+        Sat 13 Mar 2027 10:00 to 10:20  AGM  released, 0m notice     20m  100%  £16.00
+        Sat 13 Mar 2027 10:20 to 12:10  AGM  working              1h 50m  100%  £88.00
+        Sat 13 Mar 2027 12:10 to 13:20  AGM  minimum call-out     1h 10m  100%  £56.00
+        Sat 13 Mar 2027 13:20 to 14:00  AGM  released, 0m notice     40m  100%  £32.00
+        Sat 13 Mar 2027 10:20           AGM  travel                             £12.50
+      Ben is owed £132.80
+        Sat 13 Mar 2027 10:00 to 10:20  AGM  released, 0m notice      20m  100%  £14.00
+        Sat 13 Mar 2027 10:20 to 12:10  AGM  working               1h 50m  100%  £77.00
+        Sat 13 Mar 2027 12:10 to 12:20  AGM  minimum call-out         10m  100%   £7.00
+        Sat 13 Mar 2027 12:20 to 13:00  AGM  released, 0m notice      40m  100%  £28.00
+        Sat 13 Mar 2027 13:00 to 14:00  AGM  released, and filled      1h    0%   £0.00
+        Sat 13 Mar 2027 10:20           AGM  travel                               £6.80
+
+    """
+
+  with_demo(() => {
+    expect run_after_agm([held("AGM", "10:20", "12:10"), job]) == CommandResult { stdout: expected }
+  })
+}
+
+test "someone who's replaced on the day is called off with no notice" {
+  file = club_file(
+    [ailsa(travel_notice_hours: 3), cara],
+    [book("Class", "10:00", "11:30"), plus(held("Class", "10:00", "12:00"), `"team": ["Cara"]`)],
+  )
+
+  expect price(file) == """
+    As things stand: £255.50
+      Ailsa is owed £156.50
+        Sat 13 Mar 2027 10:00 to 13:00  Class  released, 0m notice  3h  100%  £144.00
+        Sat 13 Mar 2027 10:00           Class  wasted travel                   £12.50
+      Cara is owed £99.00
+        Sat 13 Mar 2027 10:00 to 12:00  Class  working  2h  100%  £90.00
+        Sat 13 Mar 2027 10:00           Class  travel              £9.00
+
+    """
+}
+
+test "a session can't be held at another time, or canceled once it's held" with scenarios {
+  with_demo(() => {
+    expect run_after_agm([held("AGM", "14:00", "16:00")])
+      == refusal("the real times of AGM don't overlap the booked ones")
+    expect run_after_agm([held("AGM", "10:00", "14:00"), cancel("AGM", "2027-03-13 09:00")])
+      == refusal("AGM is already recorded as held, which is final")
   })
 }

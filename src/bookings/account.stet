@@ -1,7 +1,7 @@
 // All of one interpreter's dealings with the club, across its sessions.
 part account_cost
 
-import ./call_out { CallOut, Release, keeps_the_past }
+import ./call_out { CallOut, Release, keeps_the_past, notice_given }
 import ./problem { Problem }
 import ./pull_out { PullOut, standing_parts, stands_at }
 import ./span { Minute, Span, last_minute }
@@ -42,13 +42,15 @@ pub fn Account.new(take terms: Terms) -> Account {
 pub fn Account.work(self, session: Str) -> Span? { @call_outs.get(session)?.work }
 
 // Whether this is what `before` becomes when the interpreter hears, at `told`, that their part in a
-// session is now `work`, or that they have none.
+// session is now `work`, or that they have none. With `is_held`, that's how the session went, and
+// they had no notice.
 pub spec fn Account.follows_news(
   self,
   before: Account,
   session: Str,
   work: Span?,
   told: Minute,
+  is_held: Bool,
 ) -> Bool {
   if not @differs_only_in(before, session) or @pull_outs != before.pull_outs { return false }
 
@@ -60,11 +62,12 @@ pub spec fn Account.follows_news(
       and @wasted_trips == before.wasted_trips
 
   // Earlier releases and wasted trips stand as they were, and each release keeps its notice.
-  is_wasted = was.is_called_off(now) and was.work.start - told < before.terms.travel_notice
+  notice = if is_held { 0 } else { was.work.start - told }
+  is_wasted = was.is_called_off(now) and notice < before.terms.travel_notice
   trip = Trip { session, due: was.work.start, is_wasted }
   now == work.map(span => was.moved_to(span, minimum))
     and before.releases.is_prefix_of(@releases)
-    and was.gives_up(@releases[before.releases.size..], session, now, told)
+    and was.gives_up(@releases[before.releases.size..], session, now, told, is_held)
     and @wasted_trips == if is_wasted { before.wasted_trips + [trip] } else { before.wasted_trips }
 }
 
@@ -81,22 +84,26 @@ spec fn Account.differs_only_in(self, before: Account, session: Str) -> Bool {
 
 pub fn Account.book(edit self, session: Str, work: Span) {
   require not @call_outs.has(session)
-  claim every told: Minute { @follows_news(old self, session, work, told) }
+  claim every told: Minute {
+    every is_held: Bool { @follows_news(old self, session, work, told, is_held) }
+  }
 
   @call_outs[session] = CallOut.new(work, @terms.minimum_call_out)
 }
 
 // Gives the interpreter new times for a session that they're booked for, or none to call them off.
-pub fn Account.change(edit self, session: Str, work: Span?, told: Minute) {
-  require @work(session) is some(span) and keeps_the_past(span, work, told)
-  claim @follows_news(old self, session, work, told)
+// With `is_held`, that's how the session really went, so it may alter time that has passed.
+pub fn Account.change(edit self, session: Str, work: Span?, told: Minute, is_held: Bool = false) {
+  require @work(session) is some(span) and (is_held or keeps_the_past(span, work, told))
+  claim @follows_news(old self, session, work, told, is_held)
 
   before = @call_outs.get(session) else panic("the interpreter is booked for the session")
   after = work.map(span => before.moved_to(span, @terms.minimum_call_out))
-  @releases.append(before.releases(session, after, told))
+  @releases.append(before.releases(session, after, told, is_held))
   if after is some(next) { @call_outs[session] = next } else { _ = @call_outs.swap_remove(session) }
 
-  if not before.goes_on_as(after) and before.work.start - told < @terms.travel_notice {
+  notice = notice_given(before.work.start, told, is_held)
+  if not before.goes_on_as(after) and notice < @terms.travel_notice {
     @wasted_trips.push(Trip { session, due: before.work.start, is_wasted: true })
   }
 }
@@ -375,12 +382,13 @@ pub proof fn each_late_trip_is_paid_once(
   session: Str,
   work: Span?,
   told: Minute,
+  is_held: Bool,
 ) {
-  require after.follows_news(before, session, work, told)
+  require after.follows_news(before, session, work, told, is_held)
   claim every trip: Trip {
     is_new = before.call_outs.get(session) is some(was)
       and was.is_called_off(after.call_outs.get(session))
-      and was.work.start - told < before.terms.travel_notice
+      and (if is_held { 0 } else { was.work.start - told }) < before.terms.travel_notice
       and trip == Trip { session, due: was.work.start, is_wasted: true }
     if trip.is_wasted {
       after.statement().trips.count_of(trip)

@@ -13,13 +13,14 @@ pub data Quote { name: Text, outcome: Outcome }
 pub data Comparison { current: Bill, quotes: List<Quote> }
 
 // Whether a price is the whole bill for the diary after just these events, or a refusal has a
-// reason.
+// reason. Nothing that's only proposed can have been held.
 pub spec fn is_outcome(
   outcome: Outcome,
   diary: Diary,
   events: [Event],
   current_total: Pounds,
 ) -> Bool {
+  if any event in events { event is :held(_) } { return outcome is :refused(:held_in_alternative) }
   match outcome {
     :priced(bill, extra) => extra.units == bill.total.units - current_total.units
       and any changed: Diary {
@@ -59,6 +60,7 @@ pub fn compare(diary: Diary, alternatives: [Alternative]) -> Comparison fails Pr
 fn try_out(diary: Diary, events: [Event], current_total: Pounds) -> Outcome {
   claim is_outcome(result, diary, events, current_total)
 
+  if events.any(event => event is :held(_)) { return :refused(:held_in_alternative) }
   bill = diary.after(events).bill() catch problem { return :refused(problem) }
   :priced(bill, bill.total - current_total)
 }

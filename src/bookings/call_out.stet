@@ -90,6 +90,7 @@ pub spec fn CallOut.gives_up(
   session: Str,
   after: CallOut?,
   told: Minute,
+  is_held: Bool,
 ) -> Bool {
   // The time that's given up is released, and no other.
   has_the_time = every minute: Int {
@@ -101,24 +102,37 @@ pub spec fn CallOut.gives_up(
       }
   }
 
-  // Each stretch has its own notice, which runs until the work in it would have begun.
+  // Each stretch has its own notice, which runs until the work in it would have begun. What's found
+  // out only as the session is held has none.
   has_the_time and every release in releases {
     release.session == session
       and release.told == told
-      and release.notice == stretch_start(@work, after, release.span.start) - told
+      and release.notice
+        == if is_held { 0 } else { stretch_start(@work, after, release.span.start) - told }
   }
+}
+
+// The record of how a session was held gives no notice of anything.
+pub fn notice_given(due: Minute, told: Minute, is_held: Bool) -> Int {
+  if is_held { 0 } else { due - told }
 }
 
 // Returns what's released when the interpreter is told that this call-out is now `after`. If the
 // visit is called off, that's all of its paid time, so the fee is a share of the minimum call-out.
-pub fn CallOut.releases(self, session: Str, after: CallOut?, told: Minute) -> List<Release> {
-  require keeps_the_past(@work, after?.work, told)
-  claim @gives_up(result, session, after, told)
+pub fn CallOut.releases(
+  self,
+  session: Str,
+  after: CallOut?,
+  told: Minute,
+  is_held: Bool = false,
+) -> List<Release> {
+  require is_held or keeps_the_past(@work, after?.work, told)
+  claim @gives_up(result, session, after, told, is_held)
 
   if after is some(next) and @goes_on_as(after) {
     return @work.without(next.work)
-      .map(span => Release { session, span, notice: span.start - told, told })
+      .map(span => Release { session, span, notice: notice_given(span.start, told, is_held), told })
   }
 
-  [Release { session, span: @paid, notice: @work.start - told, told }]
+  [Release { session, span: @paid, notice: notice_given(@work.start, told, is_held), told }]
 }

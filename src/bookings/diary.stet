@@ -12,7 +12,12 @@ import ./terms { Pounds, Terms }
 
 pub data Interpreter { name: Text, terms: Terms }
 
-pub type Event = book(Booking) | change(Change) | cancel(Cancellation) | other_work(OtherWork)
+pub type Event =
+  | book(Booking)
+  | change(Change)
+  | cancel(Cancellation)
+  | held(Held)
+  | other_work(OtherWork)
 
 pub data Booking { session: Text, span: Span, team: List<Text> }
 
@@ -27,6 +32,9 @@ pub data Change {
 }
 
 pub data Cancellation { session: Text, told: Minute, pulled_out: List<Text> = [] }
+
+// How a session really went. With no team, everyone who didn't pull out was there throughout.
+pub data Held { session: Text, span: Span, team: List<Text>? = none, pulled_out: List<Text> = [] }
 
 // Work for another client. More work for the club is just another Booking.
 pub data OtherWork { interpreter: Text, span: Span }
@@ -128,7 +136,7 @@ fn Diary.record(edit self, event: Event) fails Problem {
     }
     :change(change) => {
       Change { session: name, told, span, team, pulled_out } = change
-      before = @sessions.get(name) else fail :unknown_session(name)
+      before = @open_session(name)
       staying = if pulled_out.is_empty() {
         before.team_for(span, told, @solo_limit)
       } else {
@@ -143,16 +151,35 @@ fn Diary.record(edit self, event: Event) fails Problem {
     }
     :cancel(cancellation) => {
       Cancellation { session: name, told, pulled_out } = cancellation
-      before = @sessions.get(name) else fail :unknown_session(name)
+      before = @open_session(name)
       before.check_pull_outs(name, pulled_out, none)
       before.check_timing(name, none, told)
       @put(name, none, told, pulled_out)
+    }
+    :held(held) => {
+      Held { session: name, span, team, pulled_out } = held
+      before = @open_session(name)
+      after = Session { span, team: team else before.team_without(pulled_out), is_held: true }
+      before.check_pull_outs(name, pulled_out, after)
+      if not span.overlaps(before.span) { fail :no_overlap(name) }
+      @check_team(name, after)
+      @put(name, after, told: span.end, pulled_out)
     }
     :other_work(job) => {
       edit account = @accounts.get(job.interpreter) else fail :unknown_interpreter(job.interpreter)
       account.add_other_work(job.span)
     }
   }
+}
+
+// Returns a session that can still be changed, canceled or recorded as held.
+fn Diary.open_session(self, name: Str) -> Session fails Problem {
+  claim succeeds == (@sessions.get(name) is some(session) and not session.is_held)
+  claim if succeeds { @sessions.get(name) == result }
+
+  session = @sessions.get(name) else fail :unknown_session(name)
+  if session.is_held { fail :already_held(name) }
+  session
 }
 
 fn Diary.check_team(self, name: Str, session: Session) fails Problem {
@@ -178,6 +205,7 @@ fn Diary.put(edit self, name: Str, session: Session?, told: Minute, pulled_out: 
   claim @solo_limit == old @solo_limit and @accounts.keys() == (old @accounts).keys()
   claim @follows_news(old self, name, session, told, pulled_out)
 
+  is_held = session is some(next) and next.is_held
   for interpreter, edit account in @accounts {
     invariant every other, kept in @accounts {
       (old @accounts).get(other) is some(was)
@@ -186,7 +214,7 @@ fn Diary.put(edit self, name: Str, session: Session?, told: Minute, pulled_out: 
         } else if pulled_out.has(other) {
           kept.follows_pull_out(was, name, told)
         } else {
-          kept.follows_news(was, name, work_for(other, session), told)
+          kept.follows_news(was, name, work_for(other, session), told, is_held)
         }
     }
 
@@ -202,7 +230,7 @@ fn Diary.put(edit self, name: Str, session: Session?, told: Minute, pulled_out: 
     if pulled_out.has(interpreter) {
       account.pull_out(name, told)
     } else if account.call_outs.has(name) {
-      account.change(name, work, told)
+      account.change(name, work, told, is_held)
     } else if work is some(span) {
       account.book(name, span)
     }

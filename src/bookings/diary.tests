@@ -1,4 +1,4 @@
-import ./samples { at, book, cancel, change, club, day, hours, other_work, usual_terms }
+import ./samples { at, book, cancel, change, club, day, held, hours, other_work, usual_terms }
 import ./span { last_minute }
 import ./terms { NoticeBand }
 
@@ -144,4 +144,43 @@ test "a pull-out is compared with a release by when each was told, and not as th
   class = [book("Class", hours(10, 12), ["Ben"]), cancel("Class", at(0), pulled_out: ["Ben"])]
   quiz = [book("Quiz", hours(10, 12), ["Ben"]), cancel("Quiz", told)]
   expect club().after(each(class[..] + quiz, quiz[..] + class)).owed() == [0, owed, 0]
+}
+
+test "a session that's held for less time keeps its pair, and one that overruns pays for it" {
+  expect agm().after([held("AGM", hours(11, 12))]).owed() == [250, 250, 0]
+  expect agm().after([held("AGM", hours(9, 15))]).owed() == [370, 370, 0]
+}
+
+test "how a session went can be recorded whenever its last change was told" {
+  lengthened = agm().after([change("AGM", hours(10, 15), at(14))])
+  expect lengthened.after([held("AGM", hours(10, 13))]).owed() == [310, 310, 0]
+}
+
+test "a held session is final, and still can't clash" {
+  diary = agm().after([held("AGM", hours(10, 14))])
+  again = each(
+    held("AGM", hours(10, 14)),
+    change("AGM", hours(10, 14), at(0)),
+    cancel("AGM", at(0), ["Cara"]),
+  )
+  expect diary.after([again]) fails :already_held("AGM")
+  expect diary.after([book("AGM", hours(16, 17), ["Ben"])]) fails :same_session("AGM")
+  expect agm()
+    .after([other_work("Ben", hours(14, 16)), held("AGM", hours(10, 15))]) fails :busy_elsewhere(
+      "Ben",
+      "AGM",
+    )
+}
+
+test "what a held session releases counts as told at its end" {
+  (told, owed) = each((at(12), Pounds(190)), (at(12) - 1, Pounds(250)))
+  class = [book("Class", hours(13, 14), ["Ben"]), cancel("Class", told, pulled_out: ["Ben"])]
+  expect agm().after([held("AGM", hours(10, 12))] + class[..]).owed() == [250, owed, 0]
+}
+
+test "so does a pull-out from it" {
+  (told, owed) = each((at(12), Pounds(70)), (at(12) + 1, Pounds(130)))
+  class = [book("Class", hours(13, 14), ["Ben"]), cancel("Class", told)]
+  absent = held("AGM", hours(10, 12), pulled_out: ["Ben"])
+  expect agm().after(class[..] + [absent]).owed() == [250, owed, 0]
 }

@@ -32,12 +32,19 @@ pub spec fn Diary.allows(self, event: Event) -> Bool {
     :book(Booking { session, span, team }) =>
       not @sessions.has(session) and @can_staff(Session { span, team })
     :change(change) => @sessions.get(change.session) is some(was)
+      and not was.is_held
       and was.can_lose(change.pulled_out, @changed(was, change))
       and was.can_become(@changed(was, change), change.told)
       and @can_staff(@changed(was, change))
     :cancel(Cancellation { session, told, pulled_out }) => @sessions.get(session) is some(was)
+      and not was.is_held
       and was.can_lose(pulled_out, none)
       and was.can_become(none, told)
+    :held(held) => @sessions.get(held.session) is some(was)
+      and not was.is_held
+      and was.can_lose(held.pulled_out, as_held(was, held))
+      and was.span.overlaps(held.span)
+      and @can_staff(as_held(was, held))
     :other_work(job) => @accounts.has(job.interpreter)
   }
 }
@@ -60,6 +67,11 @@ spec fn Diary.changed(self, was: Session, change: Change) -> Session {
   Session { span, team: team else staying, last_told: told }
 }
 
+// The session as it really went. Nobody is released just because it turned out to be short.
+spec fn as_held(was: Session, held: Held) -> Session {
+  Session { span: held.span, team: held.team else was.team_without(held.pulled_out), is_held: true }
+}
+
 // Whether this is what `before` becomes after the event.
 pub spec fn Diary.follows_event(self, before: Diary, event: Event) -> Bool {
   @solo_limit == before.solo_limit and @accounts.keys() == before.accounts.keys() and match event {
@@ -75,6 +87,8 @@ pub spec fn Diary.follows_event(self, before: Diary, event: Event) -> Bool {
       )
     :cancel(Cancellation { session, told, pulled_out }) =>
       @follows_news(before, session, none, told, pulled_out)
+    :held(held) => before.sessions.get(held.session) is some(was)
+      and @follows_news(before, held.session, as_held(was, held), held.span.end, held.pulled_out)
     :other_work(job) => @follows_other_work(before, job)
   }
 }
@@ -89,6 +103,7 @@ spec fn Diary.follows_news(
   told: Minute,
   pulled_out: [Text],
 ) -> Bool {
+  is_held = session is some(next) and next.is_held
   @sessions.get(name) == session
     and (every other: Text {
       other == name or @sessions.get(other) == before.sessions.get(other)
@@ -98,7 +113,7 @@ spec fn Diary.follows_news(
         and if pulled_out.has(interpreter) {
           account.follows_pull_out(was, name, told)
         } else {
-          account.follows_news(was, name, work_for(interpreter, session), told)
+          account.follows_news(was, name, work_for(interpreter, session), told, is_held)
         }
     }
 }

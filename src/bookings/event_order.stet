@@ -12,6 +12,7 @@ pub spec fn is_about(event: Event, session: Str) -> Bool {
     :book(booking) => booking.session == session
     :change(change) => change.session == session
     :cancel(cancellation) => cancellation.session == session
+    :held(held) => held.session == session
     :other_work(_) => false
   }
 }
@@ -196,10 +197,20 @@ proof fn its_own_event_does_the_same(
     told = match event {
       :change(change) => change.told
       :cancel(cancellation) => cancellation.told
+      :held(held) => held.span.end
       :book(_) | :other_work(_) => 0
     }
 
-    the_same_news_does_the_same(account, twin, next, next_twin, session, next.work(session), told)
+    the_same_news_does_the_same(
+      account,
+      twin,
+      next,
+      next_twin,
+      session,
+      next.work(session),
+      told,
+      event is :held(_),
+    )
   }
 }
 
@@ -211,17 +222,34 @@ proof fn the_same_news_does_the_same(
   session: Str,
   work: Span?,
   told: Minute,
+  is_held: Bool,
 ) {
-  require next.follows_news(account, session, work, told)
-  require next_twin.follows_news(twin, session, work, told)
+  require next.follows_news(account, session, work, told, is_held)
+  require next_twin.follows_news(twin, session, work, told, is_held)
   require accounts_agree(account, twin, session)
   claim accounts_agree(next, next_twin, session)
 
   if account.call_outs.get(session) is some(was) {
     added = next.releases[account.releases.size..]
     twin_added = next_twin.releases[twin.releases.size..]
-    a_minute_has_one_notice(was, added, twin_added, session, next.call_outs.get(session), told)
-    a_minute_has_one_notice(was, twin_added, added, session, next.call_outs.get(session), told)
+    a_minute_has_one_notice(
+      was,
+      added,
+      twin_added,
+      session,
+      next.call_outs.get(session),
+      told,
+      is_held,
+    )
+    a_minute_has_one_notice(
+      was,
+      twin_added,
+      added,
+      session,
+      next.call_outs.get(session),
+      told,
+      is_held,
+    )
     prove next.releases == account.releases + added
     prove next_twin.releases == twin.releases + twin_added
   }
@@ -235,8 +263,10 @@ proof fn a_minute_has_one_notice(
   session: Str,
   now: CallOut?,
   told: Minute,
+  is_held: Bool,
 ) {
-  require was.gives_up(releases, session, now, told), was.gives_up(others, session, now, told)
+  require was.gives_up(releases, session, now, told, is_held),
+    was.gives_up(others, session, now, told, is_held)
   claim every release in releases {
     every minute in release.span.start..release.span.end {
       any other in others { other.span.has(minute) and other.notice == release.notice }

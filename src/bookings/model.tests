@@ -476,6 +476,7 @@ fn session_in(event: Event) -> Text? {
     :book(booking) => booking.session
     :change(news) => news.session
     :cancel(news) => news.session
+    :held(record) => record.session
     :other_work(_) => none
   }
 }

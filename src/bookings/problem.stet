@@ -12,6 +12,9 @@ pub type Problem =
   | pull_out_not_in_team(session: Text, interpreter: Text)
   | pull_out_twice(session: Text, interpreter: Text)
   | pull_out_stays(session: Text, interpreter: Text)
+  | already_held(Text)
+  | no_overlap(Text)
+  | held_in_alternative
   | double_booked(interpreter: Text, session: Text, other_session: Text)
   | busy_elsewhere(interpreter: Text, session: Text)
   | too_much
@@ -33,6 +36,9 @@ pub Problem is Shown {
         "{name} isn't in the team for {session}, so can't pull out"
       :pull_out_twice(session, name) => "{name} is listed twice as pulling out of {session}"
       :pull_out_stays(session, name) => "{name} can't both pull out of {session} and be in its team"
+      :already_held(session) => "{session} is already recorded as held, which is final"
+      :no_overlap(session) => "the real times of {session} don't overlap the booked ones"
+      :held_in_alternative => "only what has happened can be recorded as held"
       :double_booked(name, session, other) => "{name} can't do both {session} and {other}"
       :busy_elsewhere(name, session) => "{name} has other work during {session}"
       :too_much => "the total is too large to work out"

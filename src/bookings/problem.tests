@@ -1,6 +1,6 @@
 // The coordinator has only these words to find a mistake by, so each comes from a real refusal.
 import ./diary { Diary, Event, Interpreter }
-import ./samples { at, book, cancel, change, club, day, hours, other_work, usual_terms }
+import ./samples { at, book, cancel, change, club, day, held, hours, other_work, usual_terms }
 import ./terms { NoticeBand }
 
 // Returns why these events are refused, when Ailsa and Ben are booked for the AGM from 10 to 14.
@@ -34,6 +34,17 @@ test "a pull-out has to be in the team, be listed once and not stay" {
     == "Ben is listed twice as pulling out of AGM"
   expect reason([change("AGM", hours(10, 14), at(0), ["Ailsa", "Ben"], pulled_out: ["Ben"])])
     == "Ben can't both pull out of AGM and be in its team"
+}
+
+test "a held session has to overlap its booking, have somebody and come last" {
+  expect reason([held("AGM", each(hours(8, 10), hours(14, 16)))])
+    == "the real times of AGM don't overlap the booked ones"
+  expect reason([held("AGM", hours(10, 11), pulled_out: ["Ailsa", "Ben"])])
+    == "AGM needs 1 interpreter"
+  expect reason([held("AGM", hours(10, 11), ["Ben"], pulled_out: ["Ben"])])
+    == "Ben can't both pull out of AGM and be in its team"
+  expect reason([held("AGM", hours(10, 14)), cancel("AGM", at(0))])
+    == "AGM is already recorded as held, which is final"
 }
 
 fn reason_for_list(interpreters: [Interpreter]) -> Text {

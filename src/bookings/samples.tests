@@ -1,5 +1,5 @@
 // Values that the library's tests share.
-import ./diary { Booking, Cancellation, Change, Diary, Event, Interpreter, OtherWork }
+import ./diary { Booking, Cancellation, Change, Diary, Event, Held, Interpreter, OtherWork }
 import ./span { Minute, Span }
 import ./terms { NoticeBand, Terms }
 
@@ -47,6 +47,10 @@ pub fn change(
 
 pub fn cancel(session: Str, told: Minute, pulled_out: [Text] = []) -> Event {
   :cancel(Cancellation { session, told, pulled_out })
+}
+
+pub fn held(session: Str, span: Span, team: List<Text>? = none, pulled_out: [Text] = []) -> Event {
+  :held(Held { session, span, team, pulled_out })
 }
 
 pub fn other_work(interpreter: Str, span: Span) -> Event {

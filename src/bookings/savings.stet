@@ -12,6 +12,9 @@ pub spec fn is_cut(diary: Diary, event: Event) -> Bool {
     :change(change) => diary.sessions.get(change.session) is some(was)
       and was.span.contains(change.span)
       and every member in change.team else [] { was.team.has(member) }
+    :held(held) => diary.sessions.get(held.session) is some(was)
+      and was.span.contains(held.span)
+      and every member in held.team else [] { was.team.has(member) }
     :book(_) | :other_work(_) => false
   }
 }
@@ -53,14 +56,29 @@ proof fn nobody_is_owed_more(diary: Diary, cut: Diary, event: Event, interpreter
   if diary.accounts.get(interpreter) is some(before)
       and cut.accounts.get(interpreter) is some(after) {
     match event {
-      :cancel(cancellation) =>
-        less_work_costs_no_more(before, after, cancellation.session, none, cancellation.told)
+      :cancel(cancellation) => less_work_costs_no_more(
+        before,
+        after,
+        cancellation.session,
+        none,
+        cancellation.told,
+        is_held: false,
+      )
       :change(change) => less_work_costs_no_more(
         before,
         after,
         change.session,
         after.work(change.session),
         change.told,
+        is_held: false,
+      )
+      :held(held) => less_work_costs_no_more(
+        before,
+        after,
+        held.session,
+        after.work(held.session),
+        held.span.end,
+        is_held: true,
       )
       :book(_) | :other_work(_) => {}
     }
@@ -74,8 +92,9 @@ spec fn has_less_work(
   session: Str,
   work: Span?,
   told: Minute,
+  is_held: Bool,
 ) -> Bool {
-  after.follows_news(before, session, work, told)
+  after.follows_news(before, session, work, told, is_held)
     and if work is some(rest) { before.work(session) is some(whole) and whole.contains(rest) }
 }
 
@@ -85,15 +104,16 @@ proof fn less_work_costs_no_more(
   session: Str,
   work: Span?,
   told: Minute,
+  is_held: Bool,
 ) {
-  require has_less_work(before, after, session, work, told)
+  require has_less_work(before, after, session, work, told, is_held)
   claim after.pence_owed() <= before.pence_owed()
 
   prove every minute in range_list(0, last_minute) {
     after.percent_at(minute) <= before.percent_at(minute)
   } by {
     // The prover can do without this, but it's the reason that the rule holds.
-    no_minute_costs_more(before, after, session, work, told, minute)
+    no_minute_costs_more(before, after, session, work, told, is_held, minute)
   }
 
   // Calling off saves the call-out's own fare, and wastes one trip at most. Shortening wastes none.
@@ -107,9 +127,10 @@ proof fn no_minute_costs_more(
   session: Str,
   work: Span?,
   told: Minute,
+  is_held: Bool,
   minute: Minute,
 ) {
-  require has_less_work(before, after, session, work, told)
+  require has_less_work(before, after, session, work, told, is_held)
   claim after.percent_at(minute) <= before.percent_at(minute)
 
   if not any _, call_out in before.call_outs { call_out.paid.has(minute) } {

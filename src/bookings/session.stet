@@ -7,6 +7,7 @@ pub data Session {
   span: Span,
   team: List<Text>,       // The last is the first to be released.
   last_told: Minute = 0,  // when the team last heard of a change
+  is_held: Bool = false,  // whether this is how it really went, which is final
 }
 
 // `solo_limit` is the longest session that one interpreter may do alone.
