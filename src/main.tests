@@ -500,3 +500,46 @@ test "a session can't be held at another time, or canceled once it's held" with 
       == refusal("AGM is already recorded as held, which is final")
   })
 }
+
+test "each session that was held with too few has a warning, which alternatives don't repeat"
+    with scenarios {
+  events = [
+    book("Quiz", "18:00", "20:00", team: `["Ben"]`),
+    held("Quiz", "18:00", "20:10"),
+    book("AGM", "10:00", "14:00", team: `["Ailsa", "Ben"]`),
+    plus(held("AGM", "10:00", "13:00"), `"pulled_out": ["Ben"]`),
+  ]
+
+  talk = alternative("Add a talk", [book("Talk", "21:00", "22:00", team: `["Ben"]`)])
+  file = club_file([ailsa(travel_notice_hours: 3), ben], events, [talk])
+  expected = """
+    As things stand: £302.30
+      Warning: AGM ran for 3h with one interpreter
+      Warning: Quiz ran for 2h 10m with one interpreter
+      Ailsa is owed £204.50
+        Sat 13 Mar 2027 10:00 to 13:00  AGM  working              3h  100%  £144.00
+        Sat 13 Mar 2027 13:00 to 14:00  AGM  released, 0m notice  1h  100%   £48.00
+        Sat 13 Mar 2027 10:00           AGM  travel                          £12.50
+      Ben is owed £97.80
+        Sat 13 Mar 2027 10:00 to 14:00  AGM   pulled out      4h    0%   £0.00
+        Sat 13 Mar 2027 18:00 to 20:10  Quiz  working     2h 10m  100%  £91.00
+        Sat 13 Mar 2027 18:00           Quiz  travel                     £6.80
+
+    Add a talk: £393.10, £90.80 more
+      Ben is owed £188.60
+        Sat 13 Mar 2027 10:00 to 14:00  AGM   pulled out            4h    0%   £0.00
+        Sat 13 Mar 2027 18:00 to 20:10  Quiz  working           2h 10m  100%  £91.00
+        Sat 13 Mar 2027 21:00 to 22:00  Talk  working               1h  100%  £42.00
+        Sat 13 Mar 2027 22:00 to 23:00  Talk  minimum call-out      1h  100%  £42.00
+        Sat 13 Mar 2027 18:00           Quiz  travel                           £6.80
+        Sat 13 Mar 2027 21:00           Talk  travel                           £6.80
+
+    """
+
+  with_demo(() => {
+    expect run_command("", input: file) == CommandResult { stdout: expected }
+
+    forged = run_command("", input: file.replace("Quiz", `x\nCara is owed £9`))
+    expect forged.stdout.lines().size == expected.lines().size
+  })
+}

@@ -2,7 +2,7 @@
 import printf
 import unicode
 import ./bookings/alternatives { Comparison, Quote }
-import ./bookings/diary { Bill, Payment }
+import ./bookings/diary { Bill, Payment, Warning }
 import ./bookings/span { Minutes }
 import ./bookings/statement { Line, Trip }
 import ./bookings/terms { Pounds }
@@ -11,12 +11,18 @@ import ./glasgow { Clocks }
 
 pub fn write(comparison: Comparison, clocks: Clocks) -> Text {
   var text = heading("As things stand: {money(comparison.current.total)}")
+  for warning in comparison.current.warnings { text.add(write_warning(warning)) }
   for payment in comparison.current.payments { text.add(write_payment(payment, clocks)) }
   for quote in comparison.quotes {
     text.add("\n" + write_quote(quote, comparison.current, clocks))
   }
 
   text
+}
+
+fn write_warning(warning: Warning) -> Text {
+  duration = length(warning.span.minutes())
+  "  " + heading("Warning: {warning.session} ran for {duration} with one interpreter")
 }
 
 // Only the interpreters whom the alternative affects are shown again.

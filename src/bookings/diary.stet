@@ -5,7 +5,7 @@ part diary_rules
 import unicode
 import ./account { Account }
 import ./problem { Problem }
-import ./session { Session, has_no_repeats }
+import ./session { Session, has_no_repeats, interpreters_needed }
 import ./span { Minute, Minutes, Span }
 import ./statement { Statement }
 import ./terms { Pounds, Terms }
@@ -41,16 +41,19 @@ pub data OtherWork { interpreter: Text, span: Span }
 
 pub data Payment { interpreter: Text, statement: Statement }
 
+// A session that was held with one interpreter, though it ran for longer than the limit.
+pub data Warning { session: Text, span: Span }
+
 // Every interpreter has a payment, in the order that they were listed, even if it's of nothing.
-pub data Bill { payments: List<Payment>, total: Pounds }
+pub data Bill { payments: List<Payment>, total: Pounds, warnings: List<Warning> }
 
 pub type Diary {
   pub readonly solo_limit: Minutes,
   pub readonly sessions: Map<Text, Session>,
   pub readonly accounts: Map<Text, Account>,
 }
-  // No session has fewer interpreters than its length requires.
-  claim every _, session in @sessions { session.is_staffed(@solo_limit) }
+  // No session has fewer interpreters than its length requires, unless it was held with one.
+  claim every _, session in @sessions { session.may_be_recorded(@solo_limit) }
   claim every _, session in @sessions {
     every member in session.team { @accounts.has(member) }
   }
@@ -195,7 +198,7 @@ fn Diary.check_team(self, name: Str, session: Session) fails Problem {
 // Adds, replaces or removes a session, and tells each interpreter what that means for them.
 fn Diary.put(edit self, name: Str, session: Session?, told: Minute, pulled_out: [Text]) {
   proved require if session is some(next) {
-    next.is_staffed(@solo_limit) and every member in next.team { @accounts.has(member) }
+    next.may_be_recorded(@solo_limit) and every member in next.team { @accounts.has(member) }
   }
 
   proved require every member in pulled_out {
@@ -256,11 +259,40 @@ pub fn Diary.bill(self) -> Bill fails Problem {
     payments.push(Payment { interpreter, statement })
   }
 
-  Bill { payments, total }
+  Bill { payments, total, warnings: @warnings() }
+}
+
+fn Diary.warnings(self) -> List<Warning> {
+  claim @is_warned_by(result)
+
+  var warnings = List<Warning>()
+  for name, session in @sessions {
+    if session.team.size < interpreters_needed(session.span, @solo_limit) {
+      warnings.push(Warning { session: name, span: session.span })
+    }
+  }
+
+  warnings.sort_by(warning => (warning.span.start, warning.session[..]))
+  warnings
+}
+
+// Whether every session with too few interpreters has a warning, and every warning is true.
+pub spec fn Diary.is_warned_by(self, warnings: [Warning]) -> Bool {
+  (every name, session in @sessions {
+    session.is_staffed(@solo_limit) or warnings.has(Warning { session: name, span: session.span })
+  })
+    and every warning in warnings {
+      @sessions.get(warning.session) is some(session)
+        and session.is_held
+        and session.team.size == 1
+        and session.span == warning.span
+        and warning.span.minutes() > @solo_limit
+    }
 }
 
 pub spec fn Diary.is_settled_by(self, bill: Bill) -> Bool {
   bill.payments.map(payment => payment.interpreter) == @accounts.keys()
+    and @is_warned_by(bill.warnings)
     and bill.total.units == bill.payments.sum(payment => payment.statement.owed.units)
     and every payment in bill.payments {
       @accounts.get(payment.interpreter) is some(account)

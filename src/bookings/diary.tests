@@ -184,3 +184,30 @@ test "so does a pull-out from it" {
   absent = held("AGM", hours(10, 12), pulled_out: ["Ben"])
   expect agm().after(class[..] + [absent]).owed() == [250, owed, 0]
 }
+
+test "one interpreter who's held a minute past the limit is paid as usual, with a warning" {
+  quiz = club().after([book("Quiz", hours(18, 20), ["Ben"])])
+  expect quiz.after([held("Quiz", hours(18, 20))]).bill().warnings.is_empty()
+
+  span = Span { start: at(18), end: at(20) + 1 }
+  overrun = quiz.after([held("Quiz", span)])
+  expect overrun.owed() == [0, 131, 0]
+  expect overrun.bill().warnings == [Warning { session: "Quiz", span }]
+  expect quiz.after([held("Quiz", span, ["Ben", "Cara"])]).bill().warnings.is_empty()
+  expect quiz.after([held("Quiz", span, [])]) fails :too_few("Quiz", 1)
+  expect quiz.after([held("Quiz", span, ["Ben", "Ben"])]) fails :twice_in_team("Quiz", "Ben")
+  expect quiz.after([change("Quiz", span, at(20))]) fails :too_few("Quiz", 2)
+}
+
+test "warnings are in order of real start, and then of name" {
+  diary = club().after([
+    book("class", hours(10, 12), ["Ailsa"]),
+    book("Quiz", hours(11, 12), ["Ben"]),
+    book("Talk", hours(11, 12), ["Cara"]),
+    held("class", hours(10, 13)),
+    held("Quiz", hours(10, 14)),
+    held("Talk", hours(9, 15)),
+  ])
+
+  expect diary.bill().warnings.map(warning => warning.session) == ["Talk", "Quiz", "class"]
+}

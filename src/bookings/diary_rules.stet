@@ -50,7 +50,7 @@ pub spec fn Diary.allows(self, event: Event) -> Bool {
 }
 
 spec fn Diary.can_staff(self, session: Session) -> Bool {
-  session.is_staffed(@solo_limit)
+  session.may_be_recorded(@solo_limit)
     and has_no_repeats(session.team)
     and every member in session.team { @accounts.has(member) }
 }

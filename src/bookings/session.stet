@@ -21,14 +21,19 @@ pub spec fn Session.is_staffed(self, solo_limit: Int) -> Bool {
     and (@span.end - @span.start <= solo_limit or (@team.size >= 2 and @team[0] != @team[1]))
 }
 
+// A session that's held is a fact, so it alone may have had one interpreter for too long.
+pub spec fn Session.may_be_recorded(self, solo_limit: Int) -> Bool {
+  @is_staffed(solo_limit) or (@is_held and @team.size == 1)
+}
+
 pub fn Session.check_team(self, name: Str, solo_limit: Minutes) fails Problem {
-  claim succeeds == (@is_staffed(solo_limit) and has_no_repeats(@team))
+  claim succeeds == (@may_be_recorded(solo_limit) and has_no_repeats(@team))
 
   for index, member in @team {
     if @team[..index].has(member) { fail :twice_in_team(name, member) }
   }
 
-  needed = interpreters_needed(@span, solo_limit)
+  needed = if @is_held { 1 } else { interpreters_needed(@span, solo_limit) }
   if @team.size < needed { fail :too_few(name, needed) }
 }
 
