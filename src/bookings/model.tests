@@ -2,8 +2,8 @@
 // after another, which is written from NOTES.md and calls nothing of the library's. A slot is an
 // hour in one club, and a minute in the generated ones.
 import random
-import ./diary { Diary, Event, Interpreter }
-import ./samples { at, book, cancel, change, hour, other_work }
+import ./diary { Bill, Diary, Event, Interpreter, Warning }
+import ./samples { at, book, cancel, change, held, hour, other_work }
 import ./span { Minute, Span }
 import ./statement { Statement, Trip }
 import ./terms { NoticeBand, Percent, Price, Terms }
@@ -31,6 +31,7 @@ type Step =
   | cancel(Meeting)
   | pull_out(Meeting, Team, Start, Length, Team?)  // with the new times and team
   | pull_out_and_cancel(Meeting, Team)
+  | held(Meeting, Start, Length, Team?, Team?)  // with the real team, and who pulled out
   | other_work(Person, Start, Length)
   | wait(Wait)
 
@@ -106,7 +107,7 @@ fn Club.interpreter(self, person: Person) -> Interpreter {
 
 fn each_slot(from: Int, length: Int) -> List<Int> { List.filled_by(length, index => from + index) }
 
-data Plan { slots: List<Int>, team: List<Person> }
+data Plan { slots: List<Int>, team: List<Person>, is_final: Bool = false }
 
 // A trip that was called off too late.
 data Journey { person: Person, meeting: Meeting, due: Int }
@@ -135,13 +136,13 @@ fn Model.work(self, person: Person, meeting: Meeting) -> List<Int> {
 }
 
 // Tries each place for the call-out, latest first, and keeps the first that reuses the most time.
-fn slots_to_hold(work: [Int], minimum: Int, held: [Int]) -> List<Int> {
+fn slots_to_hold(work: [Int], minimum: Int, holding: [Int]) -> List<Int> {
   if work.is_empty() { return [] }
   length = max(work.size, minimum)
   var best = each_slot(work[0], length)
   for early in 0..=length - work.size {
     tried = each_slot(work[0] - early, length)
-    if tried.count(it => held.has(it)) > best.count(it => held.has(it)) { best = tried }
+    if tried.count(it => holding.has(it)) > best.count(it => holding.has(it)) { best = tried }
   }
 
   best
@@ -149,34 +150,35 @@ fn slots_to_hold(work: [Int], minimum: Int, held: [Int]) -> List<Int> {
 
 fn Model.replan(edit self, meeting: Meeting, plan: Plan?, leavers: [Person]) {
   before = self
+  ended = if plan is some(next) and next.is_final { next.slots[0] + next.slots.size } else { none }
+  told = ended else @now
   if plan is some(next) { @plans[meeting] = next } else { _ = @plans.swap_remove(meeting) }
   for person in Person.all {
     old_work = before.work(person, meeting)
     old_held = before.held.get((person, meeting)) else []
     work = @work(person, meeting)
     is_past_it = work.all(slot => old_held.all(it => it < slot))
-    held = slots_to_hold(work, @club.scale(person).minimum, if is_past_it { [] } else { old_held })
-    @held[(person, meeting)] = held
+    holding =
+      slots_to_hold(work, @club.scale(person).minimum, if is_past_it { [] } else { old_held })
+    @held[(person, meeting)] = holding
 
     if leavers.has(person) {
-      for slot in old_work {
-        @absences.push(Absence { person, meeting, slot, told: @now })
-      }
-    } else if meet(old_held, held) {
+      for slot in old_work { @absences.push(Absence { person, meeting, slot, told }) }
+    } else if meet(old_held, holding) {
       lost = old_work.filter(it => not work.has(it))
       for lost_slot in lost {
         var first = lost_slot
         while lost.has(first - 1) { first -= 1 }
-        @released.push(Loss { person, meeting, slot: lost_slot, notice: first - @now, told: @now })
+        notice = if ended is none { first - told } else { 0 }
+        @released.push(Loss { person, meeting, slot: lost_slot, notice, told })
       }
     } else if old_work.first() is some(due) {
+      notice = if ended is none { due - told } else { 0 }
       for lost_slot in old_held {
-        @released.push(Loss { person, meeting, slot: lost_slot, notice: due - @now, told: @now })
+        @released.push(Loss { person, meeting, slot: lost_slot, notice, told })
       }
 
-      if due - @now < @club.scale(person).travel_notice {
-        @late.push(Journey { person, meeting, due })
-      }
+      if notice < @club.scale(person).travel_notice { @late.push(Journey { person, meeting, due }) }
     }
   }
 }
@@ -189,6 +191,13 @@ fn Model.may_leave(self, meeting: Meeting, plan: Plan?, leavers: [Person]) -> Bo
 
 fn Model.may_replan(self, meeting: Meeting, plan: Plan?, leavers: [Person]) -> Bool {
   if not @may_leave(meeting, plan, leavers) { return false }
+  if @plans.get(meeting) is some(was) and was.is_final { return false }
+  if plan is some(real) and real.is_final {
+    return not real.team.is_empty()
+      and @plans.get(meeting) is some(was)
+      and meet(was.slots, real.slots)
+  }
+
   if plan is some(next) and next.team.size < 1 + Int(next.slots.size > @club.solo_limit) {
     return false
   }
@@ -263,6 +272,21 @@ fn Model.trips(self, person: Person) -> List<Trip> {
   (made + wasted).sorted_by(trip => trip.due)
 }
 
+fn Model.warnings(self) -> List<Warning> {
+  var warnings = List<Warning>()
+  for from in 0..=12 {
+    // The meetings are declared in order of name.
+    for meeting in Meeting.all {
+      plan = @plans.get(meeting) else continue
+      if plan.slots[0] == from and plan.team.size == 1 and plan.slots.size > @club.solo_limit {
+        warnings.push(Warning { session: meeting.name, span: @club.span(from, plan.slots.size) })
+      }
+    }
+  }
+
+  warnings
+}
+
 fn Model.check_statement(self, person: Person, statement: Statement) {
   var minutes = 0, percent_minutes = 0
   for slot in -5..25 {
@@ -308,6 +332,16 @@ fn Model.take_step(edit self, step: Step) -> (Event, Bool)? {
     :pull_out(meeting, leavers, from, length, team) => {
       if not @plans.has(meeting) { return none }
       @set(meeting, from, length, team, leavers.people)
+    }
+    :held(meeting, from, length, named, absent) => {
+      leavers = absent.map(it => it.people) else []
+      came = (try @plans.get(meeting)).team.filter(person => not leavers.has(person))
+      team = named.map(it => it.people) else came
+      plan = Plan { slots: each_slot(from, length), team, is_final: true }
+      is_allowed = @may_replan(meeting, plan, leavers)
+      @replan(meeting, plan, leavers)
+      span = @club.span(from, length)
+      (held(meeting.name, span, named.map(it => names(it.people)), names(leavers)), is_allowed)
     }
     :set_end(meeting, length) => @set(meeting, (try @plans.get(meeting)).slots[0], length, none)
     :set(meeting, from, length, team) => @set(meeting, from, length, team)
@@ -367,7 +401,8 @@ fn replay(club: Club, steps: [Step]) -> (Diary, Model) {
     }
 
     model = next
-    payments = diary.bill().payments
+    Bill { payments, warnings, .. } = diary.bill()
+    expect warnings == model.warnings()
     expect payments.map(payment => payment.interpreter) == names(Person.all)
     for person in Person.all {
       model.check_statement(person, payments[Int(person)].statement)
@@ -428,6 +463,29 @@ test "every three steps around a pull-out agree with the model" {
   }
 }
 
+// Nor do they often record real times that overlap the booked ones.
+test "every way that a session can go agrees with the model" {
+  booking = Step.set(:agm, 4, each(1, 4), :ailsa_ben)
+  absent = each(none, some(Team.ailsa_alone), some(Team.ailsa_ben))
+
+  // The class has time that the meeting had, and is given up just as that ends, or an hour later.
+  waits = List.filled(each(13, 14), Step.wait(1))
+  class = [
+    Step.set(:class, 7, 1, :ailsa_alone),
+    each(Step.cancel(:class), :pull_out_and_cancel(:class, :ailsa_alone)),
+  ]
+  for team in [none, some(Team.cara_alone), some(Team.ben_cara), some(Team.everyone)] {
+    for from in 2..=8 {
+      for length in [1, 2, 4] {
+        _ = replay(
+          hourly_club(),
+          [booking, Step.held(:agm, from, length, team, absent)] + waits + class,
+        )
+      }
+    }
+  }
+}
+
 test "canceling or shortening never costs more than going ahead" (
   steps: List<Step>,
   late_start: Percent,
@@ -441,8 +499,13 @@ test "canceling or shortening never costs more than going ahead" (
     start = session.span.start + (session.span.minutes() - 1) * late_start / 100
     end = session.span.end - (session.span.end - start - 1) * early_end / 100
     for event in [cancel(name, told), change(name, Span { start, end }, told)] {
-      after = diary.after([event]) catch :in_the_past(_) {
-        expect told > session.span.start
+      after = diary.after([event]) catch problem {
+        if session.is_held {
+          expect problem == :already_held(name)
+        } else {
+          expect problem == :in_the_past(name) and told > session.span.start
+        }
+
         continue
       }
 
@@ -461,7 +524,7 @@ test "pulling out never pays more than going ahead, or than being released" (
   (diary, model) = replay(club, steps)
   told = club.time(model.now)
   for name, session in diary.sessions {
-    if session.span.start < told { continue }
+    if session.is_held or session.span.start < told { continue }
     pulled_out = diary.after([cancel(name, told, session.team)]).bill()
     for other in [diary.bill(), diary.after([cancel(name, told)]).bill()] {
       for index, payment in pulled_out.payments {
