@@ -3,7 +3,7 @@ part account_cost
 
 import ./call_out { CallOut, Release, keeps_the_past, notice_given }
 import ./problem { Problem }
-import ./pull_out { PullOut, standing_parts, stands_at }
+import ./pull_out { PullOut, is_part_of, standing_parts, stands_at, stands_for }
 import ./span { Minute, Span, last_minute }
 import ./statement { Line, Statement, Trip, adds_up, exact_fee, price }
 import ./terms { Terms }
@@ -171,23 +171,16 @@ pub spec fn Account.supports(self, entry: Entry) -> Bool {
     :worked => @call_outs.get(entry.session) is some(own) and own.work.contains(entry.span)
     :call_out => @call_outs.get(entry.session) is some(own) and own.paid.contains(entry.span)
     :filled => (any job in @other_work { job.contains(entry.span) }) and any release in @releases {
-      release.session == entry.session and @stands_for(release, entry.span)
+      release.session == entry.session and stands_for(release, entry.span, @pull_outs)
     }
     :released(notice) => any release in @releases {
       release.session == entry.session
-        and @stands_for(release, entry.span)
+        and stands_for(release, entry.span, @pull_outs)
         and release.notice == notice
     }
     :pulled_out => any pull_out in @pull_outs {
       pull_out.session == entry.session and pull_out.span.contains(entry.span)
     }
-  }
-}
-
-// Whether the release has all of these minutes, and none of them is lost to a pull-out.
-pub spec fn Account.stands_for(self, release: Release, span: Span) -> Bool {
-  release.span.contains(span) and every pull_out in @pull_outs {
-    pull_out.told < release.told or not pull_out.span.overlaps(span)
   }
 }
 
@@ -250,11 +243,27 @@ fn rank(use: Use) -> Int {
 // Returns the releases without the minutes that are lost to pull-outs. That's left until now, since
 // the two may be recorded in either order.
 fn Account.standing_releases(self) -> List<Release> {
+  claim @all_stand(result)
+  claim every release in @releases {
+    every minute: Int {
+      if stands_at(release, minute, @pull_outs) {
+        any part in result { part.span.has(minute) and part.notice == release.notice }
+      }
+    }
+  }
+
   @releases.flat_map(release => standing_parts(release, @pull_outs))
+}
+
+spec fn Account.all_stand(self, parts: [Release]) -> Bool {
+  every part in parts {
+    any release in @releases { is_part_of(part, release, @pull_outs) }
+  }
 }
 
 // Returns the released time that other work fills.
 fn Account.filled_time(self, releases: [Release]) -> List<Entry> {
+  proved require @all_stand(releases)
   claim every entry in result { @supports(entry) }
   claim @has_filled_time(releases, result)
 
@@ -275,6 +284,7 @@ spec fn Account.has_filled_time(self, releases: [Release], entries: [Entry]) -> 
 
 // Returns every reason to put a minute on the timesheet, strongest first.
 fn Account.candidates(self, releases: [Release]) -> List<Entry> {
+  proved require @all_stand(releases)
   claim every entry in result { @supports(entry) }
   claim every later in 0..result.size {
     every earlier in 0..later { rank(result[earlier].use) <= rank(result[later].use) }
@@ -300,23 +310,16 @@ fn Account.candidates(self, releases: [Release]) -> List<Entry> {
 
   claim @has_filled_time(releases, result)
 
-  var entries = @filled_time(releases)
-  for session, call_out in @call_outs {
-    entries.push(Entry { span: call_out.work, session, use: :worked })
-    entries.push(Entry { span: call_out.paid, session, use: :call_out })
-  }
-
-  for release in releases {
-    Release { session, span, notice, .. } = release
-    entries.push(Entry { span, session, use: :released(notice) })
-  }
-
-  for pull_out in @pull_outs {
-    entries.push(Entry { span: pull_out.span, session: pull_out.session, use: :pulled_out })
-  }
-
-  entries.sort_by(entry => rank(entry.use))
-  entries
+  worked =
+    @call_outs.map((session, call_out) => Entry { span: call_out.work, session, use: :worked })
+  paid =
+    @call_outs.map((session, call_out) => Entry { span: call_out.paid, session, use: :call_out })
+  released =
+    releases.map(it => Entry { span: it.span, session: it.session, use: :released(it.notice) })
+  pulled_out = @pull_outs.map(it => Entry { span: it.span, session: it.session, use: :pulled_out })
+  (worked + paid + @filled_time(releases) + released + pulled_out).sorted_by(
+    entry => rank(entry.use)
+  )
 }
 
 spec fn Account.is_timesheet(self, entries: [Entry]) -> Bool {

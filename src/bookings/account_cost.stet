@@ -87,25 +87,32 @@ proof fn prices_the_minute(account: Account, statement: Statement, minute: Minut
   }
 }
 
-pub spec fn Account.has_released(self, session: Str, minute: Int, notice: Int) -> Bool {
+pub spec fn Account.has_released(self, session: Str, minute: Int, notice: Int, told: Int) -> Bool {
   any release in @releases {
-    release.session == session and release.span.has(minute) and release.notice == notice
+    release.session == session
+      and release.span.has(minute)
+      and release.notice == notice
+      and release.told == told
   }
 }
 
-// Whether two accounts have the same terms, call-outs, other work and released minutes, in any
-// order.
+// Whether two accounts have the same terms, call-outs, other work, pull-outs and released minutes,
+// in any order.
 pub spec fn Account.has_same_time_as(self, other: Account) -> Bool {
   @terms == other.terms
     and (every session: Text { @call_outs.get(session) == other.call_outs.get(session) })
     and (every job: Span { @other_work.has(job) == other.other_work.has(job) })
+    and (every pull_out: PullOut { @pull_outs.has(pull_out) == other.pull_outs.has(pull_out) })
     and every session: Text { @has_same_releases_as(other, session) }
 }
 
 pub spec fn Account.has_same_releases_as(self, other: Account, session: Str) -> Bool {
   every minute: Int {
     every notice: Int {
-      @has_released(session, minute, notice) == other.has_released(session, minute, notice)
+      every told: Int {
+        @has_released(session, minute, notice, told)
+          == other.has_released(session, minute, notice, told)
+      }
     }
   }
 }
@@ -118,11 +125,15 @@ pub proof fn the_same_time_costs_the_same(first: Account, second: Account) {
     first.percent_at(minute) == second.percent_at(minute)
   } by {
     prove every release in first.releases {
-      if release.span.has(minute) { second.has_released(release.session, minute, release.notice) }
+      if release.span.has(minute) {
+        second.has_released(release.session, minute, release.notice, release.told)
+      }
     }
 
     prove every release in second.releases {
-      if release.span.has(minute) { first.has_released(release.session, minute, release.notice) }
+      if release.span.has(minute) {
+        first.has_released(release.session, minute, release.notice, release.told)
+      }
     }
   }
 

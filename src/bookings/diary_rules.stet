@@ -129,3 +129,32 @@ spec fn Diary.follows_other_work(self, before: Diary, job: OtherWork) -> Bool {
       }
   }
 }
+
+pub spec fn Event.session(self) -> Text? {
+  match self {
+    :book(booking) => booking.session
+    :change(change) => change.session
+    :cancel(cancellation) => cancellation.session
+    :held(held) => held.session
+    :other_work(_) => none
+  }
+}
+
+pub spec fn Event.pulled_out(self) -> [Text] {
+  match self {
+    :change(change) => change.pulled_out
+    :cancel(cancellation) => cancellation.pulled_out
+    :held(held) => held.pulled_out
+    :book(_) | :other_work(_) => []
+  }
+}
+
+// When the event counts as told. That doesn't matter for one that releases nothing.
+pub spec fn Event.told(self) -> Minute {
+  match self {
+    :change(change) => change.told
+    :cancel(cancellation) => cancellation.told
+    :held(held) => held.span.end
+    :book(_) | :other_work(_) => 0
+  }
+}

@@ -4,17 +4,12 @@
 import ./account { Account, the_same_time_costs_the_same }
 import ./call_out { CallOut, Release }
 import ./diary { Diary, Event, OtherWork }
+import ./pull_out { PullOut }
 import ./span { Minute, Span }
 import ./statement { Trip }
 
 pub spec fn is_about(event: Event, session: Str) -> Bool {
-  match event {
-    :book(booking) => booking.session == session
-    :change(change) => change.session == session
-    :cancel(cancellation) => cancellation.session == session
-    :held(held) => held.session == session
-    :other_work(_) => false
-  }
+  event.session() is some(own) and own == session
 }
 
 // Whether both lists have just the same events for this session, in the same order.
@@ -84,6 +79,12 @@ proof fn is_owed_the_same(
       prove diaries_agree(one, other, name, trip.session)
     }
 
+    prove every pull_out: PullOut {
+      account.pull_outs.has(pull_out) == twin.pull_outs.has(pull_out)
+    } by {
+      prove diaries_agree(one, other, name, pull_out.session)
+    }
+
     permutation_size(account.wasted_trips, twin.wasted_trips)
     the_same_time_costs_the_same(account, twin)
   }
@@ -94,6 +95,9 @@ spec fn accounts_agree(account: Account, twin: Account, session: Str) -> Bool {
   account.terms == twin.terms
     and account.call_outs.get(session) == twin.call_outs.get(session)
     and account.has_same_releases_as(twin, session)
+    and (every pull_out: PullOut {
+      pull_out.session != session or account.pull_outs.has(pull_out) == twin.pull_outs.has(pull_out)
+    })
     and every trip: Trip {
       trip.session != session
         or account.wasted_trips.count_of(trip) == twin.wasted_trips.count_of(trip)
@@ -194,24 +198,37 @@ proof fn its_own_event_does_the_same(
       and other_before.accounts.get(name) is some(twin)
       and after.accounts.get(name) is some(next)
       and other_after.accounts.get(name) is some(next_twin) {
-    told = match event {
-      :change(change) => change.told
-      :cancel(cancellation) => cancellation.told
-      :held(held) => held.span.end
-      :book(_) | :other_work(_) => 0
+    told = event.told()
+    if event.pulled_out().has(name) {
+      the_same_pull_out_does_the_same(account, twin, next, next_twin, session, told)
+    } else {
+      work = next.work(session)
+      the_same_news_does_the_same(
+        account,
+        twin,
+        next,
+        next_twin,
+        session,
+        work,
+        told,
+        event is :held(_),
+      )
     }
-
-    the_same_news_does_the_same(
-      account,
-      twin,
-      next,
-      next_twin,
-      session,
-      next.work(session),
-      told,
-      event is :held(_),
-    )
   }
+}
+
+proof fn the_same_pull_out_does_the_same(
+  account: Account,
+  twin: Account,
+  next: Account,
+  next_twin: Account,
+  session: Str,
+  told: Minute,
+) {
+  require next.follows_pull_out(account, session, told)
+  require next_twin.follows_pull_out(twin, session, told)
+  require accounts_agree(account, twin, session)
+  claim accounts_agree(next, next_twin, session)
 }
 
 proof fn the_same_news_does_the_same(

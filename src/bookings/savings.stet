@@ -54,34 +54,24 @@ proof fn nobody_is_owed_more(diary: Diary, cut: Diary, event: Event, interpreter
   claim cut.pence_owed_to(interpreter) <= diary.pence_owed_to(interpreter)
 
   if diary.accounts.get(interpreter) is some(before)
-      and cut.accounts.get(interpreter) is some(after) {
-    match event {
-      :cancel(cancellation) => less_work_costs_no_more(
-        before,
-        after,
-        cancellation.session,
-        none,
-        cancellation.told,
-        is_held: false,
-      )
-      :change(change) => less_work_costs_no_more(
-        before,
-        after,
-        change.session,
-        after.work(change.session),
-        change.told,
-        is_held: false,
-      )
-      :held(held) => less_work_costs_no_more(
-        before,
-        after,
-        held.session,
-        after.work(held.session),
-        held.span.end,
-        is_held: true,
-      )
-      :book(_) | :other_work(_) => {}
+      and cut.accounts.get(interpreter) is some(after)
+      and event.session() is some(session) {
+    if event.pulled_out().has(interpreter) {
+      a_pull_out_costs_no_more(before, after, session, event.told())
+    } else {
+      work = after.work(session)
+      less_work_costs_no_more(before, after, session, work, event.told(), event is :held(_))
     }
+  }
+}
+
+// Only minutes of the lost call-out can change, and those were paid in full.
+proof fn a_pull_out_costs_no_more(before: Account, after: Account, session: Str, told: Minute) {
+  require after.follows_pull_out(before, session, told)
+  claim after.pence_owed() <= before.pence_owed()
+
+  prove every minute in range_list(0, last_minute) {
+    after.percent_at(minute) <= before.percent_at(minute)
   }
 }
 
