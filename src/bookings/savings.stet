@@ -1,5 +1,5 @@
-// Proves that canceling or shortening a session never costs more than going ahead, on any terms and
-// after any history. None of this is ever run.
+// Proves that canceling, shortening or pulling out of a session never costs more than going ahead,
+// on any terms and after any history. None of this is ever run.
 import ./account { Account }
 import ./diary { Diary, Event }
 import ./span { Minute, Span, last_minute }
@@ -62,6 +62,49 @@ proof fn nobody_is_owed_more(diary: Diary, cut: Diary, event: Event, interpreter
       work = after.work(session)
       less_work_costs_no_more(before, after, session, work, event.told(), event is :held(_))
     }
+  }
+}
+
+// The harm to the club: an interpreter gains by pulling out. They don't, whatever else the event
+// does.
+pub proof fn pulling_out_never_pays_more(diary: Diary, event: Event, interpreter: Str) {
+  require event.pulled_out().has(interpreter)
+  claim if diary.after([event]) returns left
+      and diary.bill() returns before
+      and left.bill() returns after {
+    after.payments.size == before.payments.size and every index, payment in after.payments {
+      payment.interpreter == before.payments[index].interpreter
+        and if payment.interpreter == interpreter {
+          payment.statement.owed <= before.payments[index].statement.owed
+        }
+    }
+  }
+
+  if diary.after([event]) returns left {
+    prove left.follows_event(diary, event)
+    if diary.accounts.get(interpreter) is some(before)
+        and left.accounts.get(interpreter) is some(after)
+        and event.session() is some(session) {
+      a_pull_out_costs_no_more(before, after, session, event.told())
+    }
+  }
+}
+
+// Nor do they get more than if the club had called them off, with any notice or none.
+pub proof fn pulling_out_never_beats_a_release(
+  before: Account,
+  left: Account,
+  released: Account,
+  session: Str,
+  told: Minute,
+  is_held: Bool,
+) {
+  require left.follows_pull_out(before, session, told)
+  require released.follows_news(before, session, none, told, is_held)
+  claim left.pence_owed() <= released.pence_owed()
+
+  prove every minute in range_list(0, last_minute) {
+    left.percent_at(minute) <= released.percent_at(minute)
   }
 }
 
