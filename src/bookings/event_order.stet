@@ -137,6 +137,7 @@ proof fn the_same_story_ends_the_same(
     } by {
       the_same_story_ends_the_same(diary, previous, other, rest, second, name, session)
       another_event_leaves_it_alone(previous, one, last, name, session)
+      agree_through(previous, one, other, name, session)
     }
   } else if second.last() is some(last) and not is_about(last, session) {
     rest = second[..second.size - 1]
@@ -147,6 +148,7 @@ proof fn the_same_story_ends_the_same(
     } by {
       the_same_story_ends_the_same(diary, one, previous, first, rest, name, session)
       another_event_leaves_it_alone(previous, other, last, name, session)
+      agree_through(previous, one, other, name, session)
     }
   } else if first.last() is some(last) {
     prove second.last() == last
@@ -167,6 +169,12 @@ proof fn the_same_story_ends_the_same(
       its_own_event_does_the_same(previous, other_previous, one, other, last, name, session)
     }
   }
+}
+
+proof fn agree_through(middle: Diary, one: Diary, other: Diary, name: Str, session: Str) {
+  require diaries_agree(middle, one, name, session) or diaries_agree(one, middle, name, session)
+  require diaries_agree(middle, other, name, session)
+  claim diaries_agree(one, other, name, session)
 }
 
 proof fn another_event_leaves_it_alone(
