@@ -46,7 +46,7 @@
 - Trips are listed by time. At the same time, "travel" comes first, and then wasted trips in the order of their events.
 
 **Changes**
-- A change can't alter minutes that have passed. Once a session has begun, it keeps its team and only its end can move. Once it's over, it can't change.
+- A change can't alter minutes that have passed. Once a session has begun, it keeps its team and only its end can move. Once it's over, it can only be recorded as `held`.
 - One session's changes have to be listed in the order that they were told.
 - Different sessions' events can be listed in any order, whenever they were told.
 - Clashes are looked for after a whole list of events, so two sessions can swap places.

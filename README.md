@@ -32,8 +32,9 @@ Start your own file from [demo/club.json](demo/club.json). Fields in brackets ma
 | An event's `type` | Its fields |
 |-|-|
 | `book` | `session`, a name that no other booked session has, `from`, `to` and `team` |
-| `change` | `session`, `told`, the new `from` and `to`, and [`team`] |
-| `cancel` | `session` and `told` |
+| `change` | `session`, `told`, the new `from` and `to`, [`team`] and [`pulled_out`] |
+| `cancel` | `session`, `told` and [`pulled_out`] |
+| `held` | `session`, the real `from` and `to`, [`team`] and [`pulled_out`] |
 | `other_work` | `interpreter`, `from` and `to`, for work with another client |
 
 `told` is when the interpreters heard. Times such as `2027-03-13 10:00` are Glasgow's. One may end in either of Glasgow's offsets, `+00:00` (or `Z`) or `+01:00`, in any season. Any other offset is a mistake, even `-00:00`, so a range such as `09:00-10:00` or `23:00-00:00` is refused. A time that happens twice, as the clocks go back in October, needs its offset, and the report prints it with one, as in `01:30+01:00 to 01:15+00:00`.
@@ -42,8 +43,17 @@ Start your own file from [demo/club.json](demo/club.json). Fields in brackets ma
 
 **Record a replacement meeting as a `change`** to the one that it replaces. If you cancel the old one too late and book the new one, the club pays a wasted fare and a new one, though the interpreter may make just one journey. A change avoids that for an interpreter who stays in the team, as long as the session starts before their old call-out ends and their new call-out overlaps it.
 
+**List anyone who withdrew or didn't come in `pulled_out`,** and name any cover in `team`. With no `team`, everyone else stays. Whoever pulls out gets nothing for that call-out. They also lose any fee for those minutes of work, from any session, if its release was told at or before their pull-out. Someone who can't make a time that the club moved to hasn't pulled out: just leave them out of the `team`, and they're paid by their notice.
+
+**Record how a session really went as `held`.** It's priced as a change with no notice, and its times have to overlap the booked ones. It's final, and can't be part of an alternative. A session that never began is a `cancel`, told at its start. One person's late arrival can't be recorded, since the whole team has the session's times.
+
+Only a held session may have one interpreter for longer than the limit. They're paid as usual and the exit code is 0, but the report has a warning:
+
+    As things stand: £97.80
+      Warning: Quiz ran for 2h 10m with one interpreter
+
 ## The library
-It's in src/bookings/, and reads no file or clock. Start from diary.stet and alternatives.stet. Times are whole minutes since 1970 (UTC). In a file in src/:
+It's in src/bookings/, and reads no file or clock. Start from diary.stet and alternatives.stet. Times are whole minutes since 1970 (UTC), and the warnings are in each `Bill`. In a file in src/:
 
 ```stet
 import ./bookings/alternatives { Alternative, compare }
@@ -72,17 +82,20 @@ These hold of the library, for any terms and any history.
 **From events to accounts** (diary.stet, in the terms of diary_rules.stet)
 - Each interpreter starts with an empty account on their own terms, and those never change.
 - Events are applied in order. Each changes only what it names, and reaches each interpreter's account with its own times, `told` and other work.
-- A list of events is refused if one of them isn't valid in its turn, or if it leaves an interpreter in two sessions at once, or in one during their recorded other work. It's refused for no other reason. A change isn't valid if it was told before that session's last one, or would alter time that has passed.
-- No diary has a session with nobody, or a session over the limit without two different interpreters.
-- When an interpreter's part in a session changes, just the work that's given up is released, or the whole call-out if they're called off or moved clear of it. Each stretch is recorded with the notice from when they were told until its work would have begun.
+- A list of events is refused if one of them isn't valid in its turn, or if it leaves an interpreter in two sessions at once, or in one during their recorded other work. It's refused for no other reason. A change isn't valid if it was told before that session's last one, or would alter time that has passed. Nor is a pull-out by someone who isn't in the team, is listed twice or stays in it, or a `held` that doesn't overlap the booked times.
+- No diary has a session with nobody, or a session over the limit without two different interpreters, unless it was held with one. Each of those has a warning on the bill, and no other session does.
+- No event changes a session that's been held, and no booking, change or alternative leaves a session with too few (staffing.stet).
+- When an interpreter's part in a session changes, just the work that's given up is released, or the whole call-out if they're called off or moved clear of it. Each stretch is recorded with the notice from when they were told until its work would have begun, or with none if it comes from a `held`, which counts as told at its end.
+- Whoever pulls out loses that call-out, and gets no release or wasted trip for it.
 - A move to start at or after the end of an interpreter's call-out pays them just what canceling and booking again would. After any other change, their minimum call-out reuses as much as it can of the time that was held.
-- A change adds a wasted trip if it calls off an interpreter's call-out with less than their travel notice, and nothing else adds or removes one.
+- A change, a cancellation or a `held` adds a wasted trip if it calls off an interpreter's call-out with less than their travel notice, and nothing else adds or removes one.
 
 **From an account to its statement** (account.stet and account_cost.stet)
 - No minute is on an interpreter's statement twice, and no cancellation fee is charged for a minute that they work for the club, that makes up a minimum call-out, or that's filled with their recorded other work.
 - Every minute that an interpreter is booked for is listed as work and paid at their full rate. The rest of their minimum call-out is paid at that rate too.
-- Every released minute that's left empty is charged at their terms for its notice, or for the shortest if it was released twice. More notice never means a higher percentage.
-- Each line names a session that its minutes belong to: the one that they're worked in, held for or released from.
+- Every released minute that's left empty is charged at their terms for its notice, or for the shortest if it was released twice. A release doesn't count for minutes of work that they pulled out of, if it was told at or before the pull-out. More notice never means a higher percentage.
+- Work that they pulled out of is listed as that, at 0%, unless it's booked again, makes up a minimum call-out or has a release that still counts.
+- Each line names a session that its minutes belong to: the one that they're worked in, kept for, released from or pulled out of.
 - A statement has a trip for each session that's booked, one for each time that a trip was wasted, and no other. Each has its own session and the time that its work was due.
 - What each interpreter is owed is the exact sum for their minutes, to the nearest penny, and their fare for each of those trips. The total is the sum of those, and is refused only if it's too large to hold.
 
@@ -90,19 +103,20 @@ These hold of the library, for any terms and any history.
 - Two lists of the same events, in which each session's own are in the same order, pay every interpreter the same. It's only tested that both are accepted if one is.
 
 **Choosing between alternatives** (alternatives.stet and savings.stet)
-- Each alternative's price is the whole bill for the diary after just its own events, and its difference is from the current total. One is refused only if its events would be, or its total is too large.
-- Canceling a session, or shortening it without adding anyone to its team, never costs more than going ahead, in all or for any one interpreter.
+- Each alternative's price is the whole bill for the diary after just its own events, and its difference is from the current total. One with a `held` is always refused. Any other is refused only if its events would be, or its total is too large.
+- Canceling a session, or shortening it without adding anyone to its team, never costs more than going ahead, in all or for any one interpreter. That's so with pull-outs too, and for a session that's held within its booked times with nobody added.
+- An event in which someone pulls out never raises what they're owed, or pays them more than calling them off at that time would.
 
 ## Where the proofs stop
 - They begin at the library's `Interpreter` and `Event` values, and end at its `Bill` and `Comparison`.
 - They're about calls that return. Nothing proves that a call can't panic, or how long it takes.
-- They say when something is refused, but not which reason is given.
+- They say when something is refused, but not which reason is given, except for a `held` in an alternative.
 - If two sessions have an equal claim to a minute, they don't say which one its line names.
 - Whether two interpreters' names count as the same is left to Stet's `unicode.name_key`.
-- Code that uses an `Account` or a `CallOut` directly is checked at run time, and panics if it books a session twice, or changes one that isn't booked or whose time has passed.
+- Code that uses an `Account` or a `CallOut` directly is checked at run time, and panics if it books a session twice, changes or pulls out of one that isn't booked, or changes time that has passed without `is_held`.
 
 ## What's only tested
-- That the proved rules are the ones in NOTES.md. A separate model checks every line and trip of generated histories, to the minute and on generated terms.
-- The reason that's given for a refusal, and the order of a statement's trips.
+- That the proved rules are the ones in NOTES.md. A separate model checks every line, trip and warning of generated histories, to the minute and on generated terms.
+- The reason that's given for a refusal, the order of a statement's trips, and that warnings are in order and listed once.
 - Reading the file, Glasgow's clock changes, the printed report and the exit codes.
-- That the built program prices ten years of daily meetings.
+- That the built program prices ten years of daily meetings, with and without pull-outs.

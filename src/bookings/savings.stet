@@ -4,8 +4,8 @@ import ./account { Account }
 import ./diary { Diary, Event }
 import ./span { Minute, Span, last_minute }
 
-// Whether the event cancels a session, or keeps it within its old times and adds nobody to its
-// team.
+// Whether the event cancels a session, or changes or holds it within its old times and adds nobody
+// to its team.
 pub spec fn is_cut(diary: Diary, event: Event) -> Bool {
   match event {
     :cancel(_) => true
