@@ -128,6 +128,9 @@ proof fn the_same_story_ends_the_same(
   claim diaries_agree(one, other, name, session)
   decreases first.size + second.size
 
+  // The prover can do without these, but then it has a long search.
+  has_a_last_step(diary, one, first)
+  has_a_last_step(diary, other, second)
   if first.last() is some(last) and not is_about(last, session) {
     rest = first[..first.size - 1]
     prove every previous: Diary {
@@ -168,6 +171,17 @@ proof fn the_same_story_ends_the_same(
       the_same_story_ends_the_same(diary, previous, other_previous, rest, other_rest, name, session)
       its_own_event_does_the_same(previous, other_previous, one, other, last, name, session)
     }
+  }
+}
+
+proof fn has_a_last_step(before: Diary, after: Diary, events: [Event]) {
+  require after.follows(before, events)
+  claim if events.last() is some(last) {
+    any previous: Diary {
+      previous.follows(before, events[..events.size - 1]) and after.follows_event(previous, last)
+    }
+  } else {
+    identical(after, before)
   }
 }
 
