@@ -139,8 +139,9 @@ proof fn the_same_story_ends_the_same(
       }
     } by {
       the_same_story_ends_the_same(diary, previous, other, rest, second, name, session)
+
+      // This is why the event that was taken off makes no difference.
       another_event_leaves_it_alone(previous, one, last, name, session)
-      agree_through(previous, one, other, name, session)
     }
   } else if second.last() is some(last) and not is_about(last, session) {
     rest = second[..second.size - 1]
@@ -151,13 +152,11 @@ proof fn the_same_story_ends_the_same(
     } by {
       the_same_story_ends_the_same(diary, one, previous, first, rest, name, session)
       another_event_leaves_it_alone(previous, other, last, name, session)
-      agree_through(previous, one, other, name, session)
     }
   } else if first.last() is some(last) {
     prove second.last() == last
     rest = first[..first.size - 1]
     other_rest = second[..second.size - 1]
-    prove tell_the_same_story(rest, other_rest, session)
     prove every previous: Diary {
       every other_previous: Diary {
         if previous.follows(diary, rest)
@@ -183,12 +182,6 @@ proof fn has_a_last_step(before: Diary, after: Diary, events: [Event]) {
   } else {
     identical(after, before)
   }
-}
-
-proof fn agree_through(middle: Diary, one: Diary, other: Diary, name: Str, session: Str) {
-  require diaries_agree(middle, one, name, session) or diaries_agree(one, middle, name, session)
-  require diaries_agree(middle, other, name, session)
-  claim diaries_agree(one, other, name, session)
 }
 
 proof fn another_event_leaves_it_alone(
