@@ -1,7 +1,8 @@
 # Notes
 
 ## Open questions
-1. **Which line should a minute have if its release is lost to a pull-out, but had no fee anyway?** That happens when it's filled with other work, or was released with plenty of notice. It's listed as "pulled out" here, like any other lost release. It costs nothing either way.
+1. **Where should the extra minutes of a block go when a session is shortened from its start?** The ticket runs them on past the end, but that can break rule 6. With hour blocks, cutting 10:00 to 13:00 down to 10:10 to 13:00 at short notice would pay a fee for ten minutes, and three hours until 13:10. Rule 6 is kept here: the call-out is as long as the ticket says, but stops at 13:00, and 10:00 to 10:10 is "rounded up" in place of its fee.
+   That's done whatever the notice, even in a file where running on would have cost no more than going ahead. Whether it would depends on the interpreter's other sessions, which may be listed later (rule 9). Such a file lists those minutes earlier than the ticket would, and loses any fee that they had.
 
 ## Rules that must always hold
 1. The club never pays both a cancellation fee and a working fee for the same interpreter's minute. No minute is paid twice in any other way either.
@@ -14,6 +15,8 @@
 8. An interpreter gets one fare for each session that they're booked for, one for each trip that's called off too late, and no other.
 9. What anyone is owed never depends on the order in which different sessions' events are listed.
 10. Pulling out never raises what that interpreter is owed.
+11. Every call-out is exactly as long as the interpreter's minimum or their work rounded up to whole blocks, whichever is longer.
+12. Blocks of one minute change nothing: a file in which nobody has a longer one is priced to the minute, and has no "rounded up" line.
 
 ## Other rules
 **Notice**
@@ -32,6 +35,15 @@
 - If it isn't called off, only the work that's given up is released. Time that just made up the old minimum has no fee, since the new one is paid in full.
 - Two sessions in a row are two visits. Each has its own travel and its own minimum call-out, though a minute that's in both call-outs is paid once.
 - Other work never reduces a minimum call-out, and may overlap the part that isn't worked.
+
+**Billing blocks**
+- An interpreter's work in each session, at its latest times, is rounded up to whole blocks, which are counted from its start.
+- If that's no longer than their minimum call-out, the minimum applies. The minimum is never rounded, and nor is a fee.
+- Otherwise the session is paid as if it ran on to the end of its last block, and all the extra minutes are "rounded up", at 100%.
+- After a change or a `held` that stays within the old times, the call-out never ends later than it did. Extra minutes that don't fit after the work go just before it (question 1).
+- The extra minutes are part of the call-out, so they count in whether it's called off, and in the fee if it is. After any other change, the old ones have no fee.
+- They aren't work. They don't count towards needing two interpreters, and other work may overlap them without reducing them.
+- One that's worked in another session is paid once, as work. One that also makes up another session's minimum is paid once, as "rounded up".
 
 **Teams**
 - The rule for two people is one rule for the whole club: a session that's longer than the limit needs two throughout.
@@ -53,9 +65,10 @@
 
 **Pulling out**
 - Whoever pulls out has to be in the session's team, be listed once, and not be in the event's team. With no team named, everyone else stays. Cover is paid as a new booking.
-- They get nothing for that call-out: no fee, minimum, fare or wasted fare. Their booked work is listed as "pulled out", at 0%, wherever no other line has those minutes.
+- They get nothing for that call-out: no fee, minimum, extra minutes, fare or wasted fare. Their booked work is listed as "pulled out", at 0%, wherever no other line has those minutes.
 - They also lose any fee for those minutes of work, from any session and whatever its notice, if its release was told at or before the pull-out. A release that's told later counts as usual.
-- All their other fees and wasted fares stand. That includes a fee for time that only made up the lost call-out's minimum, even from the same session.
+- A lost release is listed as "pulled out" even if it had no fee anyway.
+- All their other fees and wasted fares stand. That includes a fee for time that only made up the lost call-out's minimum or its last block, even from the same session.
 
 **How a session went**
 - `held` is priced as a change to its times and team, but whatever it releases or calls off has no notice. So someone who's called off by it gets a wasted fare, unless their travel notice is 0.
@@ -68,6 +81,7 @@
 **Money and time**
 - Each interpreter's fees are added up exactly and rounded once, with half a penny going up. A line may be a penny from its own rounded price, so that the lines add up.
 - A rate or a fare can be up to £100,000, and times run from 1970 to 9999, which keeps the arithmetic exact.
+- A call-out that would run off the end of that calendar starts earlier instead. A session is refused if its whole blocks are longer than the calendar itself.
 - A local time that's skipped or repeated when the clocks change is refused, unless it has an offset.
 - `-00:00` is a wrong offset however it's spelled, so the range "23:00-00:00" is refused.
 - An ending that isn't an offset at all, as in "22:00-24:00" or "09:00 - 10:00", is refused as not being a time.
