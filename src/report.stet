@@ -73,6 +73,7 @@ fn describe(use: Use) -> Text {
   match use {
     :worked => "working"
     :call_out => "minimum call-out"
+    :rounded_up => "rounded up"
     :filled => "released, and filled"
     :released(notice) => "released, {length(notice)} notice"
     :pulled_out => "pulled out"

@@ -18,7 +18,7 @@ pub type Account {
   pub readonly wasted_trips: List<Trip> = [],  // in the order that they were called off
 }
   claim every _, call_out in @call_outs {
-    call_out.paid.minutes() == max(call_out.work.minutes(), @terms.minimum_call_out)
+    call_out.paid.minutes() == max(@terms.in_whole_blocks(call_out.work), @terms.minimum_call_out)
   }
 
   claim every trip in @wasted_trips { trip.is_wasted }
@@ -55,9 +55,8 @@ pub spec fn Account.follows_news(
   if not @differs_only_in(before, session) or @pull_outs != before.pull_outs { return false }
 
   now = @call_outs.get(session)
-  minimum = before.terms.minimum_call_out
   was = before.call_outs.get(session)
-    else return now == work.map(span => CallOut.new(span, minimum))
+    else return now == work.map(span => CallOut.new(span, before.terms))
       and @releases == before.releases
       and @wasted_trips == before.wasted_trips
 
@@ -65,7 +64,7 @@ pub spec fn Account.follows_news(
   notice = if is_held { 0 } else { was.work.start - told }
   is_wasted = was.is_called_off(now) and notice < before.terms.travel_notice
   trip = Trip { session, due: was.work.start, is_wasted }
-  now == work.map(span => was.moved_to(span, minimum))
+  now == work.map(span => was.moved_to(span, before.terms))
     and before.releases.is_prefix_of(@releases)
     and was.gives_up(@releases[before.releases.size..], session, now, told, is_held)
     and @wasted_trips == if is_wasted { before.wasted_trips + [trip] } else { before.wasted_trips }
@@ -88,7 +87,7 @@ pub fn Account.book(edit self, session: Str, work: Span) {
     every is_held: Bool { @follows_news(old self, session, work, told, is_held) }
   }
 
-  @call_outs[session] = CallOut.new(work, @terms.minimum_call_out)
+  @call_outs[session] = CallOut.new(work, @terms)
 }
 
 // Gives the interpreter new times for a session that they're booked for, or none to call them off.
@@ -98,7 +97,7 @@ pub fn Account.change(edit self, session: Str, work: Span?, told: Minute, is_hel
   claim @follows_news(old self, session, work, told, is_held)
 
   before = @call_outs.get(session) else panic("the interpreter is booked for the session")
-  after = work.map(span => before.moved_to(span, @terms.minimum_call_out))
+  after = work.map(span => before.moved_to(span, @terms))
   @releases.append(before.releases(session, after, told, is_held))
   if after is some(next) { @call_outs[session] = next } else { _ = @call_outs.swap_remove(session) }
 
@@ -139,7 +138,7 @@ pub fn Account.add_other_work(edit self, job: Span) {
 }
 
 // Whether the interpreter never has to be in two places at once. Only the work itself counts, and
-// not the rest of a minimum call-out.
+// not the rest of a call-out.
 pub spec fn Account.has_no_clash(self) -> Bool {
   every session, call_out in @call_outs {
     (every job in @other_work { not job.overlaps(call_out.work) })
@@ -169,7 +168,9 @@ pub fn Account.check_clashes(self, interpreter: Str) fails Problem {
 pub spec fn Account.supports(self, entry: Entry) -> Bool {
   match entry.use {
     :worked => @call_outs.get(entry.session) is some(own) and own.work.contains(entry.span)
-    :call_out => @call_outs.get(entry.session) is some(own) and own.paid.contains(entry.span)
+    :call_out | :rounded_up => @call_outs.get(entry.session) is some(own)
+      and own.paid.contains(entry.span)
+      and (entry.use is :rounded_up) == @terms.bills_in_blocks(own.work)
     :filled => (any job in @other_work { job.contains(entry.span) }) and any release in @releases {
       release.session == entry.session and stands_for(release, entry.span, @pull_outs)
     }
@@ -213,7 +214,9 @@ pub spec fn Account.is_fair_pull_out(self, entry: Entry) -> Bool {
 pub spec fn Account.is_all_in(self, entries: [Entry]) -> Bool {
   (every _, call_out in @call_outs {
     every minute in call_out.paid.start..call_out.paid.end {
-      any entry in entries { entry.span.has(minute) and entry.use is :worked | :call_out }
+      any entry in entries {
+        entry.span.has(minute) and entry.use is :worked | :call_out | :rounded_up
+      }
     }
   })
     and (every release in @releases {
@@ -232,7 +235,8 @@ pub spec fn Account.is_all_in(self, entries: [Entry]) -> Bool {
 // notice counts, so booking it again and canceling can't shrink a fee.
 fn rank(use: Use) -> Int {
   match use {
-    :worked => -3
+    :worked => -4
+    :rounded_up => -3
     :call_out => -2
     :filled => -1
     :released(notice) => notice
@@ -295,7 +299,9 @@ fn Account.candidates(self, releases: [Release]) -> List<Entry> {
   }
 
   claim every _, call_out in @call_outs {
-    any entry in result { entry.span == call_out.paid and entry.use is :call_out }
+    any entry in result {
+      entry.span == call_out.paid and entry.use is :call_out | :rounded_up
+    }
   }
 
   claim every release in releases {
@@ -312,8 +318,12 @@ fn Account.candidates(self, releases: [Release]) -> List<Entry> {
 
   worked =
     @call_outs.map((session, call_out) => Entry { span: call_out.work, session, use: :worked })
-  paid =
-    @call_outs.map((session, call_out) => Entry { span: call_out.paid, session, use: :call_out })
+  paid = @call_outs.map((session, call_out) => Entry {
+    span: call_out.paid,
+    session,
+    use: if @terms.bills_in_blocks(call_out.work) { :rounded_up } else { :call_out },
+  })
+
   released =
     releases.map(it => Entry { span: it.span, session: it.session, use: :released(it.notice) })
   pulled_out = @pull_outs.map(it => Entry { span: it.span, session: it.session, use: :pulled_out })

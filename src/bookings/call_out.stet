@@ -1,18 +1,19 @@
 // One interpreter's part in one session, and the time that's released when it changes.
 import ./span { Minute, Minutes, Span, last_minute }
+import ./terms { Terms }
 
-// `paid` is the work, and any time around it that makes up the minimum call-out.
+// `paid` is the work, and any time around it that makes up the minimum call-out or the last block.
 pub data CallOut { work: Span, paid: Span } where paid.contains(work)
 
 // Time that an interpreter was holding for a session, and no longer needs to.
 pub data Release { session: Text, span: Span, notice: Minutes, told: Minute }
 
-// The minimum runs on from the start of the work.
-pub fn CallOut.new(work: Span, minimum: Minutes) -> CallOut {
-  claim result.work == work and result.paid.minutes() == max(work.minutes(), minimum)
+// The minimum and the blocks both run on from the start of the work.
+pub fn CallOut.new(work: Span, terms: Terms) -> CallOut {
+  claim result.work == work and result.paid.minutes() == terms.call_out_minutes(work)
   claim result.paid.start == work.start or result.paid.end == last_minute
 
-  length = max(work.minutes(), minimum)
+  length = terms.call_out_minutes(work)
   start = min(work.start, last_minute - length)  // It can't run off the end of the calendar.
   CallOut { work, paid: Span { start, end: start + length } }
 }
@@ -20,22 +21,29 @@ pub fn CallOut.new(work: Span, minimum: Minutes) -> CallOut {
 // Returns the call-out for the session's new times. Its minimum is made up from time that's already
 // held, where it can be. Otherwise a later start would add paid time to the end, on top of the fee
 // for the beginning, and a shorter session could cost more. Work that starts once this call-out is
-// over is a new booking, and reuses none of it.
-pub fn CallOut.moved_to(self, work: Span, minimum: Minutes) -> CallOut {
-  claim result.work == work and result.paid.minutes() == max(work.minutes(), minimum)
-  claim if @work.contains(work) and minimum <= @paid.minutes() { @paid.contains(result.paid) }
-  claim if @paid.end <= work.start { result == CallOut.new(work, minimum) }
+// over is a new booking, and reuses none of it. Blocks just run on from the new start.
+pub fn CallOut.moved_to(self, work: Span, terms: Terms) -> CallOut {
+  spec minimum = terms.minimum_call_out
+  spec runs_on = terms.bills_in_blocks(work)
+  claim result.work == work and result.paid.minutes() == terms.call_out_minutes(work)
+  claim if @work.contains(work) and terms.call_out_minutes(@work) <= @paid.minutes() {
+    @paid.contains(result.paid)
+  }
+
+  claim if @paid.end <= work.start or runs_on { result == CallOut.new(work, terms) }
 
   // Otherwise no other place for the minimum reuses more time, and none that's as good is later.
   claim every other: CallOut {
     is_possible = other.work == work and other.paid.minutes() == result.paid.minutes()
-    if is_possible and work.start < @paid.end and minimum <= @paid.minutes() {
+    if is_possible and not runs_on and work.start < @paid.end and minimum <= @paid.minutes() {
       (@minutes_shared_with(other), other.paid.start)
         <= (@minutes_shared_with(result), result.paid.start)
     }
   }
 
-  fresh = CallOut.new(work, minimum)
+  fresh = CallOut.new(work, terms)
+  if terms.bills_in_blocks(work) { return fresh }
+
   length = fresh.paid.minutes()
   earliest = max(work.end - length, 0)
   start = (@paid.end - length).clamp(earliest, fresh.paid.start)

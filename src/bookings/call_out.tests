@@ -1,12 +1,13 @@
-import ./samples { at, hour, hours }
+import ./samples { at, hour, hours, usual_terms }
 
-const minimum = 2 * hour
+const usual = usual_terms()
+const minimum = usual.minimum_call_out
 
-fn booked(from: Int, to: Int) -> CallOut { CallOut.new(hours(from, to), minimum) }
+fn booked(from: Int, to: Int) -> CallOut { CallOut.new(hours(from, to), usual) }
 
 // Returns each released span with its notice in hours, for a change that's made at midnight.
 fn released(before: CallOut, work: Span?) -> List<(Span, Int)> {
-  after = work.map(span => before.moved_to(span, minimum))
+  after = work.map(span => before.moved_to(span, usual))
   before.releases("AGM", after, at(0)).map(release => (release.span, release.notice / hour))
 }
 
@@ -15,23 +16,23 @@ test "a short session is made up to the minimum" {
   expect booked(10, 13).paid == hours(10, 13)
 
   last = Span { start: last_minute - 1, end: last_minute }
-  expect CallOut.new(last, minimum).paid == Span { start: last_minute - minimum, end: last_minute }
+  expect CallOut.new(last, usual).paid == Span { start: last_minute - minimum, end: last_minute }
 }
 
 test "the minimum is made up from time that's already held" {
-  expect booked(10, 13).moved_to(hours(10, 11), minimum).paid == hours(10, 12)
-  expect booked(10, 13).moved_to(hours(12, 13), minimum).paid == hours(11, 13)
-  expect booked(10, 13).moved_to(hours(14, 15), minimum).paid == hours(14, 16)
+  expect booked(10, 13).moved_to(hours(10, 11), usual).paid == hours(10, 12)
+  expect booked(10, 13).moved_to(hours(12, 13), usual).paid == hours(11, 13)
+  expect booked(10, 13).moved_to(hours(14, 15), usual).paid == hours(14, 16)
 }
 
 test "work that starts as the call-out ends is a new booking" {
-  expect booked(10, 13).moved_to(hours(13, 14), minimum).paid == hours(13, 15)
+  expect booked(10, 13).moved_to(hours(13, 14), usual).paid == hours(13, 15)
   expect released(booked(10, 11), hours(12, 13)) == [(hours(10, 12), 10)]
 }
 
 test "so it is at the end of the calendar, where the new minimum has to reach back over the old" {
-  before = CallOut.new(Span { start: last_minute - 3 * hour, end: last_minute - hour }, minimum)
-  after = before.moved_to(Span { start: last_minute - hour, end: last_minute }, minimum)
+  before = CallOut.new(Span { start: last_minute - 3 * hour, end: last_minute - hour }, usual)
+  after = before.moved_to(Span { start: last_minute - hour, end: last_minute }, usual)
   expect after.paid.overlaps(before.paid) and not before.goes_on_as(after)
 }
 
@@ -48,7 +49,7 @@ test "a move releases only what isn't kept" {
 test "a visit that's called off releases the whole minimum call-out" {
   expect released(booked(10, 11), each(none, some(hours(34, 35)))) == [(hours(10, 12), 10)]
 
-  late_start = booked(10, 13).moved_to(hours(12, 13), minimum)
+  late_start = booked(10, 13).moved_to(hours(12, 13), usual)
   expect released(late_start, none) == [(hours(11, 13), 12)]
 }
 

@@ -2,7 +2,7 @@
 import ./call_out { Release }
 import ./span { Minute, Span }
 
-// `span` is the work that they were booked for, without the rest of its minimum call-out.
+// `span` is the work that they were booked for, without the rest of its call-out.
 pub data PullOut { session: Text, span: Span, told: Minute }
 
 // Whether the release has this minute, and it isn't lost to a pull-out that was told then or later.

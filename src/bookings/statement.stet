@@ -21,12 +21,12 @@ pub data Statement {
 
 // Returns the share of the hourly rate that's paid for time that was used in this way.
 pub fn percent_for(terms: Terms, use: Use) -> Percent {
-  claim if use is :worked | :call_out { result == 100 }
+  claim if use is :worked | :call_out | :rounded_up { result == 100 }
   claim if use is :filled | :pulled_out { result == 0 }
   claim if use is :released(notice) { result == terms.fee_percent(notice) }
 
   match use {
-    :worked | :call_out => 100
+    :worked | :call_out | :rounded_up => 100
     :filled | :pulled_out => 0
     :released(notice) => terms.fee_percent(notice)
   }

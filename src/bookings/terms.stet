@@ -1,5 +1,5 @@
 // What an interpreter charges.
-import ./span { Minutes }
+import ./span { Minutes, Span }
 
 pub type Pounds = Decimal(2)
 
@@ -7,6 +7,8 @@ pub type Pounds = Decimal(2)
 pub type Price = Pounds where 0 <= it <= 100_000
 
 pub type Percent = Int where 0 <= it <= 100
+
+pub type BlockMinutes = Int where 1 <= it <= 1440
 
 // With less notice than `under`, this share of the fee is still owed.
 pub data NoticeBand { under: Minutes, percent: Percent }
@@ -17,6 +19,28 @@ pub data Terms {
   minimum_call_out: Minutes = 0,
   travel: Price = 0,           // for each session
   travel_notice: Minutes = 0,  // With less notice than this, a wasted trip is still paid for.
+  billing_block: BlockMinutes = 1,
+}
+
+// Returns the length of the work in minutes, once it's rounded up to whole blocks.
+pub fn Terms.in_whole_blocks(self, work: Span) -> Int {
+  claim result % @billing_block == 0
+  claim work.minutes() <= result < work.minutes() + @billing_block
+
+  work.minutes().round_up(@billing_block)
+}
+
+// Whether the work is paid by the block. Otherwise the minimum call-out applies.
+pub fn Terms.bills_in_blocks(self, work: Span) -> Bool {
+  claim result == (@in_whole_blocks(work) > @minimum_call_out)
+
+  @in_whole_blocks(work) > @minimum_call_out
+}
+
+pub fn Terms.call_out_minutes(self, work: Span) -> Int {
+  claim result == max(@in_whole_blocks(work), @minimum_call_out)
+
+  max(@in_whole_blocks(work), @minimum_call_out)
 }
 
 // Returns the share of the fee that's owed for time that was released with this much notice.

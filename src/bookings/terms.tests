@@ -24,3 +24,10 @@ test "bands conflict if shorter notice is cheaper, or one length has two prices"
   terms.notice.push(NoticeBand { under: each(day, 7 * day), percent: 75 })
   expect terms.has_conflicting_bands()
 }
+
+test "work is rounded up to whole blocks, but the minimum isn't" {
+  terms = Terms { ..usual_terms(), billing_block: 45 }
+  work = [1, 90, 91, 135, 136].map(minutes => Span { start: 7, end: 7 + minutes })
+  expect work.map(it => terms.in_whole_blocks(it)) == [45, 90, 135, 135, 180]
+  expect work.map(it => terms.call_out_minutes(it)) == [120, 120, 135, 135, 180]
+}

@@ -5,6 +5,7 @@ import ./span { Minute, Minutes, Span, last_minute }
 pub type Use =
   | worked
   | call_out           // not worked, but paid to make up the minimum call-out
+  | rounded_up         // not worked, but paid to make up the last billing block
   | filled             // released, and filled with work for somebody else
   | released(Minutes)  // released with this much notice, and left empty
   | pulled_out         // booked as work, but the interpreter withdrew or didn't come
