@@ -326,3 +326,38 @@ test "pulling out pays nothing for the extra minutes, but an earlier fee for the
   expect account.uses_of_time()
     == [(clock(1000, 1210), :pulled_out), (clock(1210, 1230), :released(4 * hour + 10))]
 }
+
+test "a later start can't push the last block past the old call-out, and so cost more" {
+  var account = booked_in_blocks(60, clock(1000, 1300))
+  before = account.statement().owed
+  account.change("AGM", clock(1010, 1300), at(9), is_held: each(false, true))
+  expect account.statement().owed <= before
+  expect account.uses_of_time() == [(clock(1000, 1010), :rounded_up), (clock(1010, 1300), :worked)]
+}
+
+test "only the extra minutes that don't fit after the work go before it" {
+  var account = booked_in_blocks(60, clock(1000, 1250))
+  account.change("AGM", clock(1020, 1240), at(9))
+  expect account.uses_of_time() == [
+    (clock(1000, 1020), :rounded_up),
+    (clock(1020, 1240), :worked),
+    (clock(1240, 1300), :rounded_up),
+  ]
+
+  account = booked_in_blocks(60, clock(1000, 1410))
+  account.change("AGM", clock(1020, 1410), at(9))
+  expect account.uses_of_time() == [
+    (clock(1000, 1020), :released(hour)),
+    (clock(1020, 1410), :worked),
+    (clock(1410, 1420), :rounded_up),
+  ]
+}
+
+// The class's minimum is still paid for the time that's given up, so nothing would be saved there.
+test "a later start could cost more even with no fee, so notice makes no difference" {
+  var account = booked_in_blocks(60, clock(1000, 1300))
+  account.book("Class", clock(900, 1000))
+  before = account.statement().owed
+  account.change("AGM", clock(1010, 1300), at(10) - 30 * day)
+  expect account.statement().owed == before
+}

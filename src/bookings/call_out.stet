@@ -21,10 +21,14 @@ pub fn CallOut.new(work: Span, terms: Terms) -> CallOut {
 // Returns the call-out for the session's new times. Its minimum is made up from time that's already
 // held, where it can be. Otherwise a later start would add paid time to the end, on top of the fee
 // for the beginning, and a shorter session could cost more. Work that starts once this call-out is
-// over is a new booking, and reuses none of it. Blocks just run on from the new start.
+// over is a new booking, and reuses none of it.
+//
+// Blocks run on from the new start, unless the work is within its old times. Then they stop where
+// this call-out does, for the same reason. That can't depend on the notice, since another session
+// may still pay for the time that's given up.
 pub fn CallOut.moved_to(self, work: Span, terms: Terms) -> CallOut {
   spec minimum = terms.minimum_call_out
-  spec runs_on = terms.bills_in_blocks(work)
+  spec runs_on = terms.bills_in_blocks(work) and not @work.contains(work)
   claim result.work == work and result.paid.minutes() == terms.call_out_minutes(work)
   claim if @work.contains(work) and terms.call_out_minutes(@work) <= @paid.minutes() {
     @paid.contains(result.paid)
@@ -32,7 +36,14 @@ pub fn CallOut.moved_to(self, work: Span, terms: Terms) -> CallOut {
 
   claim if @paid.end <= work.start or runs_on { result == CallOut.new(work, terms) }
 
-  // Otherwise no other place for the minimum reuses more time, and none that's as good is later.
+  // Within the old times, blocks move back no further than they have to.
+  claim if terms.bills_in_blocks(work) and @work.contains(work) {
+    if terms.call_out_minutes(@work) <= @paid.minutes() {
+      result.paid.end == min(work.start + terms.in_whole_blocks(work), @paid.end)
+    }
+  }
+
+  // No other place for the minimum reuses more time, and none that's as good is later.
   claim every other: CallOut {
     is_possible = other.work == work and other.paid.minutes() == result.paid.minutes()
     if is_possible and not runs_on and work.start < @paid.end and minimum <= @paid.minutes() {
@@ -42,7 +53,7 @@ pub fn CallOut.moved_to(self, work: Span, terms: Terms) -> CallOut {
   }
 
   fresh = CallOut.new(work, terms)
-  if terms.bills_in_blocks(work) { return fresh }
+  if terms.bills_in_blocks(work) and not @work.contains(work) { return fresh }
 
   length = fresh.paid.minutes()
   earliest = max(work.end - length, 0)
