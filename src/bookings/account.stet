@@ -53,6 +53,7 @@ pub spec fn Account.follows_news(
   is_held: Bool,
 ) -> Bool {
   if not @differs_only_in(before, session) or @pull_outs != before.pull_outs { return false }
+  if work is some(span) and not before.terms.can_bill(span) { return false }
 
   now = @call_outs.get(session)
   was = before.call_outs.get(session)

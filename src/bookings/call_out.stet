@@ -10,6 +10,7 @@ pub data Release { session: Text, span: Span, notice: Minutes, told: Minute }
 
 // The minimum and the blocks both run on from the start of the work.
 pub fn CallOut.new(work: Span, terms: Terms) -> CallOut {
+  require terms.can_bill(work)
   claim result.work == work and result.paid.minutes() == terms.call_out_minutes(work)
   claim result.paid.start == work.start or result.paid.end == last_minute
 
@@ -27,6 +28,7 @@ pub fn CallOut.new(work: Span, terms: Terms) -> CallOut {
 // this call-out does, for the same reason. That can't depend on the notice, since another session
 // may still pay for the time that's given up.
 pub fn CallOut.moved_to(self, work: Span, terms: Terms) -> CallOut {
+  require terms.can_bill(work)
   spec minimum = terms.minimum_call_out
   spec runs_on = terms.bills_in_blocks(work) and not @work.contains(work)
   claim result.work == work and result.paid.minutes() == terms.call_out_minutes(work)

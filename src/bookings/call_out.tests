@@ -36,6 +36,12 @@ test "so it is at the end of the calendar, where the new minimum has to reach ba
   expect after.paid.overlaps(before.paid) and not before.goes_on_as(after)
 }
 
+test "a last block that would run off the end of the calendar starts earlier" {
+  work = Span { start: last_minute - 130, end: last_minute }
+  expect CallOut.new(work, Terms { ..usual, billing_block: 60 }).paid
+    == Span { start: last_minute - 180, end: last_minute }
+}
+
 test "trimming both ends releases two stretches, each with its own notice" {
   expect released(booked(9, 17), hours(11, 15)) == [(hours(9, 11), 9), (hours(15, 17), 15)]
 }

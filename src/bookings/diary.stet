@@ -189,7 +189,8 @@ fn Diary.check_team(self, name: Str, session: Session) fails Problem {
   claim succeeds == @can_staff(session)
 
   for member in session.team {
-    if not @accounts.has(member) { fail :unknown_interpreter(member) }
+    account = @accounts.get(member) else fail :unknown_interpreter(member)
+    if not account.terms.can_bill(session.span) { fail :too_long(name, member) }
   }
 
   session.check_team(name, @solo_limit)

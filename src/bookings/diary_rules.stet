@@ -52,7 +52,9 @@ pub spec fn Diary.allows(self, event: Event) -> Bool {
 spec fn Diary.can_staff(self, session: Session) -> Bool {
   session.may_be_recorded(@solo_limit)
     and has_no_repeats(session.team)
-    and every member in session.team { @accounts.has(member) }
+    and every member in session.team {
+      @accounts.get(member) is some(account) and account.terms.can_bill(session.span)
+    }
 }
 
 // The session that a change asks for.

@@ -7,6 +7,7 @@ pub type Problem =
   | unknown_session(Text)
   | too_few(session: Text, needed: Int)
   | twice_in_team(session: Text, interpreter: Text)
+  | too_long(session: Text, interpreter: Text)
   | out_of_order(Text)
   | in_the_past(Text)
   | pull_out_not_in_team(session: Text, interpreter: Text)
@@ -30,6 +31,7 @@ pub Problem is Shown {
       :too_few(session, needed) =>
         "{session} needs {needed.with_noun("interpreter", "interpreters")}"
       :twice_in_team(session, name) => "{name} is in the team for {session} twice"
+      :too_long(session, name) => "{session} is too long to round up to {name}'s billing blocks"
       :out_of_order(session) => "the changes to {session} aren't in the order that they were told"
       :in_the_past(session) => "the change to {session} would alter time that has already passed"
       :pull_out_not_in_team(session, name) =>

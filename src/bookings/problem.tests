@@ -1,7 +1,8 @@
 // The coordinator has only these words to find a mistake by, so each comes from a real refusal.
 import ./diary { Diary, Event, Interpreter }
 import ./samples { at, book, cancel, change, club, day, held, hours, other_work, usual_terms }
-import ./terms { NoticeBand }
+import ./span { Span, last_minute }
+import ./terms { NoticeBand, Terms }
 
 // Returns why these events are refused, when Ailsa and Ben are booked for the AGM from 10 to 14.
 fn reason(events: [Event]) -> Text {
@@ -45,6 +46,17 @@ test "a held session has to overlap its booking, have somebody and come last" {
     == "Ben can't both pull out of AGM and be in its team"
   expect reason([held("AGM", hours(10, 14)), cancel("AGM", at(0))])
     == "AGM is already recorded as held, which is final"
+}
+
+test "a session is refused if its blocks are longer than the calendar, and not if they just fit" {
+  ben = Interpreter { name: "Ben", terms: Terms { ..usual_terms(), billing_block: 1439 } }
+  longest = last_minute - last_minute % 1439
+  diary =
+    Diary.new(last_minute, [ben]).after([book("AGM", Span { start: 0, end: longest }, ["Ben"])])
+  span = Span { start: 0, end: longest + 1 }
+  event = each(book("Quiz", span, ["Ben"]), change("AGM", span, 0), held("AGM", span))
+  expect diary.after([event]) fails :too_long(_, "Ben")
+  expect "{Problem.too_long("AGM", "Ben")}" == "AGM is too long to round up to Ben's billing blocks"
 }
 
 fn reason_for_list(interpreters: [Interpreter]) -> Text {

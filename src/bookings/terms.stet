@@ -1,5 +1,5 @@
 // What an interpreter charges.
-import ./span { Minutes, Span }
+import ./span { Minutes, Span, last_minute }
 
 pub type Pounds = Decimal(2)
 
@@ -42,6 +42,9 @@ pub fn Terms.call_out_minutes(self, work: Span) -> Int {
 
   max(@in_whole_blocks(work), @minimum_call_out)
 }
+
+// Whether the call-out fits in the calendar. Only some 8,000 years of work can be rounded past it.
+pub fn Terms.can_bill(self, work: Span) -> Bool { @in_whole_blocks(work) <= last_minute }
 
 // Returns the share of the fee that's owed for time that was released with this much notice.
 pub fn Terms.fee_percent(self, notice: Minutes) -> Percent {
