@@ -5,7 +5,7 @@ import ./bookings/diary {
   Booking, Cancellation, Change, Diary, Event, Held, Interpreter, OtherWork,
 }
 import ./bookings/span { Minutes, Span, last_minute }
-import ./bookings/terms { NoticeBand, Percent, Price, Terms }
+import ./bookings/terms { BlockMinutes, NoticeBand, Percent, Price, Terms }
 import ./glasgow { Clocks }
 
 type Name = Text where not it.is_blank(), "can't be blank"
@@ -25,6 +25,7 @@ data WrittenTerms {
   minimum_call_out_minutes: Minutes = 0,
   travel: Price = 0,
   travel_notice_hours: Hours = 0,
+  billing_block_minutes: BlockMinutes = 1,
 }
 
 data WrittenBand { under_hours: Hours, percent: Percent }
@@ -93,6 +94,7 @@ fn read_interpreter(written: WrittenTerms) -> Interpreter {
     minimum_call_out: written.minimum_call_out_minutes,
     travel: written.travel,
     travel_notice: written.travel_notice_hours * 60,
+    billing_block: written.billing_block_minutes,
   }
 
   Interpreter { name: written.name, terms }

@@ -65,6 +65,19 @@ test "a value that's out of range is refused" {
   expect read_demo("16:00", each("10:00", "09:00")) fails Backward { .. }
 }
 
+fn read_block(written: Str) -> Int {
+  input = read_demo(`"name": "Ben"`, `"name": "Ben", "billing_block_minutes": ` + written)
+  input.diary.accounts["Ben"].terms.billing_block
+}
+
+test "a billing block is a whole number from 1 to 1440, and 1 if it's left out" {
+  expect read_demo().diary.accounts["Ben"].terms.billing_block == 1
+  expect read_block("1") == 1 and read_block("1440") == 1440
+
+  wrong = each("0", "-30", "1441", "7.5", `"30"`, "null", "true", "[30]", "99999999999999999999")
+  expect read_block(wrong) fails json.Error { path: "interpreters[1].billing_block_minutes", .. }
+}
+
 test "a damaged file is read or refused, and never causes a panic" (position: u16, byte: u8) {
   var damaged = copy demo
   damaged[Int(position) % demo.size] = byte
