@@ -47,6 +47,14 @@ data Scale {
   minimum: Limit,
   fare: Price,
   travel_notice: Notice,
+  block: Length? = none,  // With none, they bill by the minute.
+}
+
+fn Scale.rounded(self, slots: Int) -> Int {
+  block = @block else return slots
+  var rounded = 0
+  while rounded < slots { rounded += block }
+  rounded
 }
 
 data Club { slot_minutes: Int, solo_limit: Limit, scales: List<Scale> }
@@ -57,6 +65,13 @@ fn hourly_club() -> Club {
   ben = Scale { ..ailsa, rate: 50, minimum: 3, fare: 11 }
   cara = Scale { ..ailsa, rate: 60, minimum: 0, fare: 13 }
   Club { slot_minutes: hour, solo_limit: 3, scales: [ailsa, ben, cara] }
+}
+
+// Ailsa's minimum is a whole block, Ben's isn't, and Cara has none.
+fn block_club() -> Club {
+  var club = hourly_club()
+  for index, block in [2, 2, 3] { club.scales[index].block = block }
+  club
 }
 
 data DrawnClub { solo_limit: Limit, scales: [Scale; 3] }
@@ -100,6 +115,7 @@ fn Club.interpreter(self, person: Person) -> Interpreter {
     minimum_call_out: scale.minimum * @slot_minutes,
     travel: scale.fare,
     travel_notice: scale.travel_notice * @slot_minutes,
+    billing_block: scale.block.map(block => block * @slot_minutes) else 1,
   }
 
   Interpreter { name: person.name, terms }
@@ -148,6 +164,16 @@ fn slots_to_hold(work: [Int], minimum: Int, holding: [Int]) -> List<Int> {
   best
 }
 
+// Blocks run on from the start of the work, but a cut can't make them end later than they did.
+fn blocks_to_hold(work: [Int], rounded: Int, old_work: [Int], old_held: [Int]) -> List<Int> {
+  var slots = each_slot(work[0], rounded)
+  if work.all(it => old_work.has(it)) {
+    while not old_held.has(slots[rounded - 1]) { slots = slots.map(it => it - 1) }
+  }
+
+  slots
+}
+
 fn Model.replan(edit self, meeting: Meeting, plan: Plan?, leavers: [Person]) {
   before = self
   ended = if plan is some(next) and next.is_final { next.slots[0] + next.slots.size } else { none }
@@ -158,8 +184,14 @@ fn Model.replan(edit self, meeting: Meeting, plan: Plan?, leavers: [Person]) {
     old_held = before.held.get((person, meeting)) else []
     work = @work(person, meeting)
     is_past_it = work.all(slot => old_held.all(it => it < slot))
-    holding =
-      slots_to_hold(work, @club.scale(person).minimum, if is_past_it { [] } else { old_held })
+    scale = @club.scale(person)
+    rounded = scale.rounded(work.size)
+    holding = if rounded > scale.minimum {
+      blocks_to_hold(work, rounded, old_work, old_held)
+    } else {
+      slots_to_hold(work, scale.minimum, if is_past_it { [] } else { old_held })
+    }
+
     @held[(person, meeting)] = holding
 
     if leavers.has(person) {
@@ -178,7 +210,7 @@ fn Model.replan(edit self, meeting: Meeting, plan: Plan?, leavers: [Person]) {
         @released.push(Loss { person, meeting, slot: lost_slot, notice, told })
       }
 
-      if notice < @club.scale(person).travel_notice { @late.push(Journey { person, meeting, due }) }
+      if notice < scale.travel_notice { @late.push(Journey { person, meeting, due }) }
     }
   }
 }
@@ -231,6 +263,12 @@ fn Model.charge(self, person: Person, slot: Int) -> Charge? {
   }
 
   holding = Meeting.all.filter(meeting => (@held.get((person, meeting)) else []).has(slot))
+  scale = @club.scale(person)
+  rounding = holding.filter(meeting => scale.rounded(@work(person, meeting).size) > scale.minimum)
+  if not rounding.is_empty() {
+    return Charge { use: :rounded_up, percent: 100, meetings: rounding }
+  }
+
   if not holding.is_empty() {
     return Charge { use: :call_out, percent: 100, meetings: holding }
   }
@@ -249,7 +287,7 @@ fn Model.charge(self, person: Person, slot: Int) -> Charge? {
     return Charge { use: :filled, percent: 0, meetings: losses.map(loss => loss.meeting) }
   }
 
-  fitting = @club.scale(person).bands.filter(band => notice < band.0)
+  fitting = scale.bands.filter(band => notice < band.0)
   Charge {
     use: :released(notice * @club.slot_minutes),
     percent: fitting.min_by(band => band.0).map(band => band.1) else 0,
@@ -413,7 +451,7 @@ fn replay(club: Club, steps: [Step]) -> (Diary, Model) {
 }
 
 test "the library accepts, refuses and pays what the model does" (steps: List<Step>) {
-  _ = replay(hourly_club(), steps)
+  _ = replay(each(hourly_club(), block_club()), steps)
 }
 
 test "it does so to the minute, on any terms" (drawn: DrawnClub, steps: List<Step>) {
@@ -433,6 +471,21 @@ test "every two changes to a booking agree with the model" {
   for first in changes {
     for second in changes {
       _ = replay(hourly_club(), [booking] + waits + [first, second])
+    }
+  }
+}
+
+// They seldom trim a meeting twice, so that its blocks have to move back and then on again.
+test "every two changes to a booking in blocks agree with the model" {
+  var changes: List<Step> = [:cancel(:agm), :pull_out_and_cancel(:agm, :ailsa_alone)]
+  for from in [1, 4, 5, 6, 9] {
+    for length in [1, 3, 4] { changes.push(:set(:agm, from, length, :everyone)) }
+  }
+
+  booking = Step.set(:agm, 4, each(3, 4, 5), :everyone)
+  for first in changes {
+    for second in changes + [Step.held(:agm, 5, 3, none, none)] {
+      _ = replay(block_club(), [booking, first, second])
     }
   }
 }
@@ -491,7 +544,7 @@ test "canceling or shortening never costs more than going ahead" (
   late_start: Percent,
   early_end: Percent,
 ) {
-  club = hourly_club()
+  club = each(hourly_club(), block_club())
   (diary, model) = replay(club, steps)
   before = diary.bill()
   for name, session in diary.sessions {
