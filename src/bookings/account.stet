@@ -410,3 +410,14 @@ pub proof fn each_late_trip_is_paid_once(
     }
   }
 }
+
+// The harm to those who bill by the minute: blocks change their pay. They're kept for just their
+// work or their minimum, and nothing of theirs is listed as rounded up.
+pub proof fn a_block_of_a_minute_adds_nothing(account: Account) {
+  require account.terms.billing_block == 1
+  claim every _, call_out in account.call_outs {
+    call_out.paid.minutes() == max(call_out.work.minutes(), account.terms.minimum_call_out)
+  }
+
+  claim every line in account.statement().lines { line.entry.use is not :rounded_up }
+}

@@ -29,26 +29,23 @@ pub fn CallOut.new(work: Span, terms: Terms) -> CallOut {
 // may still pay for the time that's given up.
 pub fn CallOut.moved_to(self, work: Span, terms: Terms) -> CallOut {
   require terms.can_bill(work)
-  spec minimum = terms.minimum_call_out
-  spec runs_on = terms.bills_in_blocks(work) and not @work.contains(work)
+  spec is_in_blocks = terms.bills_in_blocks(work)
+  spec is_cut = @work.contains(work) and terms.call_out_minutes(@work) <= @paid.minutes()
   claim result.work == work and result.paid.minutes() == terms.call_out_minutes(work)
-  claim if @work.contains(work) and terms.call_out_minutes(@work) <= @paid.minutes() {
-    @paid.contains(result.paid)
-  }
+  claim if is_cut { @paid.contains(result.paid) }
+  claim if @paid.end <= work.start { result == CallOut.new(work, terms) }
 
-  claim if @paid.end <= work.start or runs_on { result == CallOut.new(work, terms) }
-
-  // Within the old times, blocks move back no further than they have to.
-  claim if terms.bills_in_blocks(work) and @work.contains(work) {
-    if terms.call_out_minutes(@work) <= @paid.minutes() {
-      result.paid.end == min(work.start + terms.in_whole_blocks(work), @paid.end)
-    }
+  // Blocks move back only for a cut, and no further than they have to.
+  claim if is_in_blocks and not @work.contains(work) { result == CallOut.new(work, terms) }
+  claim if is_in_blocks and is_cut {
+    result.paid.end == min(work.start + terms.in_whole_blocks(work), @paid.end)
   }
 
   // No other place for the minimum reuses more time, and none that's as good is later.
   claim every other: CallOut {
-    is_possible = other.work == work and other.paid.minutes() == result.paid.minutes()
-    if is_possible and not runs_on and work.start < @paid.end and minimum <= @paid.minutes() {
+    is_possible = other.work == work and other.paid.minutes() == terms.minimum_call_out
+    can_reuse = work.start < @paid.end and terms.minimum_call_out <= @paid.minutes()
+    if is_possible and can_reuse and not is_in_blocks {
       (@minutes_shared_with(other), other.paid.start)
         <= (@minutes_shared_with(result), result.paid.start)
     }
