@@ -24,8 +24,9 @@ Start your own file from [demo/club.json](demo/club.json). Fields in brackets ma
 | Field | What it holds |
 |-|-|
 | `solo_limit_minutes` | A session that's longer than this needs two interpreters. |
-| `interpreters` | For each: `name`, `hourly_rate` in pounds, `notice`, [`minimum_call_out_minutes`], [`travel`] in pounds for each session, and [`travel_notice_hours`], under which a trip that's called off is still paid for. |
+| `interpreters` | For each: `name`, `hourly_rate` in pounds, `notice`, [`minimum_call_out_minutes`], [`billing_block_minutes`], [`travel`] in pounds for each session, and [`travel_notice_hours`], under which a trip that's called off is still paid for. |
 | `notice` | Bands such as `{"under_hours": 168, "percent": 100}`: with less than a week's notice, the whole fee is owed. The shortest band that fits applies, and if none does there's no fee. |
+| `billing_block_minutes` | A whole number from 1 to 1440, or 1 if it's left out. The interpreter's work in each session is rounded up to whole blocks of this length. |
 | `events` | What has happened, in order. Each has one of the types below. |
 | [`alternatives`] | For each: a `name`, and the further `events` that are proposed. |
 
@@ -38,6 +39,13 @@ Start your own file from [demo/club.json](demo/club.json). Fields in brackets ma
 | `other_work` | `interpreter`, `from` and `to`, for work with another client |
 
 `told` is when the interpreters heard. Times such as `2027-03-13 10:00` are Glasgow's. One may end in either of Glasgow's offsets, `+00:00` (or `Z`) or `+01:00`, in any season. Any other offset is a mistake, even `-00:00`, so a range such as `09:00-10:00` or `23:00-00:00` is refused. A time that happens twice, as the clocks go back in October, needs its offset, and the report prints it with one, as in `01:30+01:00 to 01:15+00:00`.
+
+**Blocks are counted from the start of the work,** and not by the clock. If the whole blocks are no longer than the interpreter's minimum call-out, the minimum applies. Otherwise the session is paid as if it ran on to the end of its last block, as here with half-hour blocks:
+
+    Sat 13 Mar 2027 10:05 to 13:15  AGM  working     3h 10m  100%  £133.00
+    Sat 13 Mar 2027 13:15 to 13:35  AGM  rounded up     20m  100%   £14.00
+
+The extra minutes are part of the call-out, so they have a fee if it's called off. They aren't work, so they don't count towards needing two interpreters, and other work may overlap them. Shortening a session never costs more, so if a later start would push the last block past the end of the old call-out, the minutes that don't fit are listed before the work.
 
 **Enter one piece of news as one event,** since splitting it can underpay. Notice runs to the start of each stretch that an event releases. At £60 an hour, with the whole fee due under 24 hours, canceling 10:00 to 16:00 with 23 hours' notice costs £360. Shortening it to start at 11:00, and canceling that in the same minute, pays only £60.
 
@@ -53,7 +61,7 @@ Only a held session may have one interpreter for longer than the limit. They're 
       Warning: Quiz ran for 2h 10m with one interpreter
 
 ## The library
-It's in src/bookings/, and reads no file or clock. Start from diary.stet and alternatives.stet. Times are whole minutes since 1970 (UTC), and the warnings are in each `Bill`. In a file in src/:
+It's in src/bookings/, and reads no file or clock. Start from diary.stet and alternatives.stet. Times are whole minutes since 1970 (UTC), an interpreter's block is `Terms.billing_block`, and the warnings are in each `Bill`. In a file in src/:
 
 ```stet
 import ./bookings/alternatives { Alternative, compare }
@@ -82,19 +90,22 @@ These hold of the library, for any terms and any history.
 **From events to accounts** (diary.stet, in the terms of diary_rules.stet)
 - Each interpreter starts with an empty account on their own terms, and those never change.
 - Events are applied in order. Each changes only what it names, and reaches each interpreter's account with its own times, `told` and other work.
-- A list of events is refused if one of them isn't valid in its turn, or if it leaves an interpreter in two sessions at once, or in one during their recorded other work. It's refused for no other reason. A change isn't valid if it was told before that session's last one, or would alter time that has passed. Nor is a pull-out by someone who isn't in the team, is listed twice or stays in it, or a `held` that doesn't overlap the booked times.
+- A list of events is refused if one of them isn't valid in its turn, or if it leaves an interpreter in two sessions at once, or in one during their recorded other work. It's refused for no other reason. A change isn't valid if it was told before that session's last one, or would alter time that has passed. Nor is a pull-out by someone who isn't in the team, is listed twice or stays in it, a `held` that doesn't overlap the booked times, or a session whose whole blocks are longer than the calendar, which ends in 9999.
 - No diary has a session with nobody, or a session over the limit without two different interpreters, unless it was held with one. Each of those has a warning on the bill, and no other session does.
 - No event changes a session that's been held, and no booking, change or alternative leaves a session with too few (staffing.stet).
+- Every call-out is exactly as long as the interpreter's minimum or their work rounded up to whole blocks, whichever is longer.
+- Blocks that are longer than the minimum run on from the start of the work. They start earlier only by as much as keeps them inside the calendar or, after a change within the old times, inside the old call-out.
 - When an interpreter's part in a session changes, just the work that's given up is released, or the whole call-out if they're called off or moved clear of it. Each stretch is recorded with the notice from when they were told until its work would have begun, or with none if it comes from a `held`, which counts as told at its end.
 - Whoever pulls out loses that call-out, and gets no release or wasted trip for it.
-- A move to start at or after the end of an interpreter's call-out pays them just what canceling and booking again would. After any other change, their minimum call-out reuses as much as it can of the time that was held.
+- A move to start at or after the end of an interpreter's call-out pays them just what canceling and booking again would. After any other change, a minimum call-out that applies reuses as much as it can of the time that was held.
 - A change, a cancellation or a `held` adds a wasted trip if it calls off an interpreter's call-out with less than their travel notice, and nothing else adds or removes one.
 
 **From an account to its statement** (account.stet and account_cost.stet)
-- No minute is on an interpreter's statement twice, and no cancellation fee is charged for a minute that they work for the club, that makes up a minimum call-out, or that's filled with their recorded other work.
-- Every minute that an interpreter is booked for is listed as work and paid at their full rate. The rest of their minimum call-out is paid at that rate too.
+- No minute is on an interpreter's statement twice, and no cancellation fee is charged for a minute that they work for the club, that makes up a minimum call-out or a block, or that's filled with their recorded other work.
+- Every minute that an interpreter is booked for is listed as work and paid at their full rate. The rest of their call-out is paid at that rate too, as "rounded up" if its blocks are longer than the minimum, and otherwise as the minimum.
+- With blocks of one minute, a call-out is as long as its work or the minimum, and nothing is listed as rounded up.
 - Every released minute that's left empty is charged at their terms for its notice, or for the shortest if it was released twice. A release doesn't count for minutes of work that they pulled out of, if it was told at or before the pull-out. More notice never means a higher percentage.
-- Work that they pulled out of is listed as that, at 0%, unless it's booked again, makes up a minimum call-out or has a release that still counts.
+- Work that they pulled out of is listed as that, at 0%, unless it's booked again, makes up a minimum call-out or a block, or has a release that still counts.
 - Each line names a session that its minutes belong to: the one that they're worked in, kept for, released from or pulled out of.
 - A statement has a trip for each session that's booked, one for each time that a trip was wasted, and no other. Each has its own session and the time that its work was due.
 - What each interpreter is owed is the exact sum for their minutes, to the nearest penny, and their fare for each of those trips. The total is the sum of those, and is refused only if it's too large to hold.
@@ -111,12 +122,13 @@ These hold of the library, for any terms and any history.
 - They begin at the library's `Interpreter` and `Event` values, and end at its `Bill` and `Comparison`.
 - They're about calls that return. Nothing proves that a call can't panic, or how long it takes.
 - They say when something is refused, but not which reason is given, except for a `held` in an alternative.
-- If two sessions have an equal claim to a minute, they don't say which one its line names.
+- If two sessions have an equal claim to a minute, they don't say which one its line names. Nor do they choose between one's extra minutes and another's minimum.
 - Whether two interpreters' names count as the same is left to Stet's `unicode.name_key`.
-- Code that uses an `Account` or a `CallOut` directly is checked at run time, and panics if it books a session twice, changes or pulls out of one that isn't booked, or changes time that has passed without `is_held`.
+- Code that uses an `Account` or a `CallOut` directly is checked at run time, and panics if it books a session twice, changes or pulls out of one that isn't booked, gives one blocks that are longer than the calendar, or changes time that has passed without `is_held`.
 
 ## What's only tested
 - That the proved rules are the ones in NOTES.md. A separate model checks every line, trip and warning of generated histories, to the minute and on generated terms.
 - The reason that's given for a refusal, the order of a statement's trips, and that warnings are in order and listed once.
 - Reading the file, Glasgow's clock changes, the printed report and the exit codes.
-- That the built program prices ten years of daily meetings, with and without pull-outs.
+- That a file with no blocks prints what it did before there were any.
+- That the built program prices ten years of daily meetings, with and without pull-outs or blocks.
