@@ -1,0 +1,45 @@
+# Reviews
+
+## 7 January 2027, at 02da05b
+One bug, and some named gaps for the owner to decide. Times are on Sat 13 March 2027 unless they have a date.
+
+### What was tried
+- 20,000 random histories over the spring clock change, with blocks, minimums, pull-outs, `held` and other work, against a new minute-by-minute model. Each was also run with its last events as an alternative. Every sum agreed. The model counts notice as the program does, so it says nothing about the bug below.
+- Odd times and offsets, repeated, misplaced and out-of-range fields, control characters in names, a file cut short, a link, a folder, a full disk, the report as input, and README.md's library example. Nothing panicked or was mispriced.
+- The largest rate, block and session are priced exactly. Ten years of daily meetings for two people, each with a change, other work and a `held`, take 2 s, or 18 s with ten alternatives.
+
+### Bug: a stretch that begins before the work is credited with too much notice
+This is the demo's Ben. His quiz is shortened from its start, so he's still held from 19:00, and then it's canceled.
+
+```json
+{"solo_limit_minutes": 120,
+ "interpreters": [{"name": "Ben", "hourly_rate": 42, "minimum_call_out_minutes": 120,
+   "notice": [{"under_hours": 48, "percent": 100}, {"under_hours": 336, "percent": 50}]}],
+ "events": [
+  {"type": "book", "session": "Quiz", "from": "2027-03-13 19:00", "to": "2027-03-13 21:00", "team": ["Ben"]},
+  {"type": "change", "session": "Quiz", "told": "2027-02-01 09:00", "from": "2027-03-13 20:30", "to": "2027-03-13 21:00"},
+  {"type": "cancel", "session": "Quiz", "told": "2027-03-11 20:00"}]}
+```
+
+**The right answer is £84.00.** The cancellation releases 19:00 to 21:00, and was told 47 hours before 19:00, which is in his 100% band. NOTES.md says that notice "runs to the stretch's start", as the owner's ticket in e8c80f3 settled, and README.md that it "runs to the start of each stretch that an event releases". Without the `change`, the same stretch with the same `told` does pay £84.00.
+
+**The program pays £42.00,** and prints a notice that runs to 20:30:
+
+    Sat 13 Mar 2027 19:00 to 21:00  Quiz  released, 2d 30m notice  2h  50%  £42.00
+
+Blocks do it too. For an interpreter at £60 with hour blocks, no minimum and the same bands, shorten 10:00-13:00 to 10:50-13:00 on 1 February, and cancel it on 11 March at 10:30. That releases 10:00 to 13:00 with "2d 20m notice" and pays £90. It's 47h 30m, and £180.
+
+README.md's list of what's proved does describe this behavior ("until its work would have begun"), so the two disagree. If the owner prefers it, NOTES.md's rule has to say so.
+
+### For the owner to decide
+Each of these follows NOTES.md or README.md, but could hurt someone. The rate is £60 an hour, with the bands above.
+
+1. **A later start can lose the whole of the rounding** (question 1 in NOTES.md). With hour blocks, shorten 10:00-13:00 to 10:50-13:00 on 1 February, when there's no fee, and book a class for 09:50-10:50. The ticket pays until 13:50, £240 in all, and so does the program if those times are booked directly. After the change it pays **£190, with no "rounded up" line**, so the coordinator is again short of the invoice. NOTES.md only warns that the minutes are listed earlier and lose their fee.
+   - It can overpay too. With the class at 13:00-14:00, the ticket gives £190 and the program £240.
+   - It loses a fee where the ticket's answer would have kept rule 6. Shortening 10:00-14:00 to 11:40-14:00 at 50% is £230 by the ticket, against £240 for going ahead. The program pays £210.
+   - One minute can be worth £50. For 10:00-13:00, `held` 10:50-13:00 pays £180, and `held` 10:50-13:01 pays £230.
+2. **Sessions in a row get less than their blocks or minimums,** since no minute is paid twice. With hour blocks, 10:00-10:40 and 10:40-11:20 pay £100, where an invoice for two blocks is £120. With a two-hour minimum, two half hours in a row pay £150 and not £240.
+3. **Someone who pulls out can still be paid for most of the lost call-out.** With a three-hour minimum, shorten 10:00-16:00 to 10:00-10:30 at 08:00, and have them pull out at 09:00. They get £330, of which £150 is for 10:30 to 13:00, inside the call-out that they left. Likewise with hour blocks, 10:00-13:00 shortened to end at 12:10 leaves them £50 for the extra minutes, though the ticket says that they get nothing for those.
+4. **A true overrun can't be recorded if it runs into other work.** Book 10:00-12:00, with other work from 12:00, and record it as `held` until 12:10. The whole file is refused until the other work's times are edited. The message says why.
+
+These also behave as documented, and the owner's tickets have settled them: splitting one piece of news in two underpays (£60 for £360), and canceling and booking again pays two fares for one journey.
