@@ -85,24 +85,30 @@ test "canceling a day ahead saves half" {
 Ten years of daily meetings take about half a second. The time grows with the square of one interpreter's bookings, so a hundred years take a minute. Each alternative takes about as long again.
 
 ## What's proved
-These hold of the library, for any terms and any history.
+These hold of the library, for any terms and any history. An interpreter's *call-out* is the time that they're kept for one session: the work, and whatever makes up their minimum or their last block. Their *account* is the record of their call-outs, released time, pull-outs, wasted trips and other work.
 
 **From events to accounts** (diary.stet, in the terms of diary_rules.stet)
 - Each interpreter starts with an empty account on their own terms, and those never change.
 - Events are applied in order. Each changes only what it names, and reaches each interpreter's account with its own times, `told` and other work.
-- A list of events is refused if one of them isn't valid in its turn, or if it leaves an interpreter in two sessions at once, or in one during their recorded other work. It's refused for no other reason. A change isn't valid if it was told before that session's last one, or would alter time that has passed. Nor is a pull-out by someone who isn't in the team, is listed twice or stays in it, a `held` that doesn't overlap the booked times, or a session whose whole blocks are longer than the calendar, which ends in 9999.
-- No diary has a session with nobody, or a session over the limit without two different interpreters, unless it was held with one. Each of those has a warning on the bill, and no other session does.
+- A list of events is refused if one of them isn't valid in its turn, or if it leaves an interpreter in two sessions at once, or in one during their recorded other work. It's refused for no other reason. Among the events that aren't valid are:
+  - a change that was told before that session's last one, or would alter time that has passed
+  - a pull-out by someone who isn't in the team, is listed twice or stays in it
+  - a `held` that doesn't overlap the booked times
+  - a session whose whole blocks are longer than the calendar, which ends in 9999.
+- Every session has an interpreter. One that's over the limit has two different ones, unless it was held with just one. Then it has a warning on the bill, and no other session does.
 - No event changes a session that's been held, and no booking, change or alternative leaves a session with too few (staffing.stet).
 - Every call-out is exactly as long as the interpreter's minimum or their work rounded up to whole blocks, whichever is longer.
 - Blocks that are longer than the minimum run on from the start of the work. They start earlier only by as much as keeps them inside the calendar or, after a change within the old times, inside the old call-out.
-- When an interpreter's part in a session changes, just the work that's given up is released, or the whole call-out if they're called off or moved clear of it. Each stretch is recorded with the notice from when they were told until its work would have begun, or with none if it comes from a `held`, which counts as told at its end.
-- Whoever pulls out loses that call-out, and gets no release or wasted trip for it.
+- When an interpreter's part in a session changes, just the work that's given up is released, or the whole call-out if they're called off or moved clear of it.
+- A released stretch's notice runs from when they were told until its work would have begun. That's later than the stretch's start if a call-out that begins before its work is called off, so the fee can be lower than NOTES.md's rule gives (see REVIEWS.md). A `held` gives no notice, and counts as told at its end.
+- Whoever pulls out loses that call-out, and gets no new fee or wasted trip for it. An earlier fee for the part of it that wasn't work still stands.
 - A move to start at or after the end of an interpreter's call-out pays them just what canceling and booking again would. After any other change, a minimum call-out that applies reuses as much as it can of the time that was held.
 - A change, a cancellation or a `held` adds a wasted trip if it calls off an interpreter's call-out with less than their travel notice, and nothing else adds or removes one.
 
 **From an account to its statement** (account.stet and account_cost.stet)
 - No minute is on an interpreter's statement twice, and no cancellation fee is charged for a minute that they work for the club, that makes up a minimum call-out or a block, or that's filled with their recorded other work.
 - Every minute that an interpreter is booked for is listed as work and paid at their full rate. The rest of their call-out is paid at that rate too, as "rounded up" if its blocks are longer than the minimum, and otherwise as the minimum.
+- A minute that's in two call-outs is paid once, as work if it's worked in either. So sessions that are close together can pay less than their minimums or blocks add up to.
 - With blocks of one minute, a call-out is as long as its work or the minimum, and nothing is listed as rounded up.
 - Every released minute that's left empty is charged at their terms for its notice, or for the shortest if it was released twice. A release doesn't count for minutes of work that they pulled out of, if it was told at or before the pull-out. More notice never means a higher percentage.
 - Work that they pulled out of is listed as that, at 0%, unless it's booked again, makes up a minimum call-out or a block, or has a release that still counts.
@@ -115,8 +121,8 @@ These hold of the library, for any terms and any history.
 
 **Choosing between alternatives** (alternatives.stet and savings.stet)
 - Each alternative's price is the whole bill for the diary after just its own events, and its difference is from the current total. One with a `held` is always refused. Any other is refused only if its events would be, or its total is too large.
-- Canceling a session, or shortening it without adding anyone to its team, never costs more than going ahead, in all or for any one interpreter. That's so with pull-outs too, and for a session that's held within its booked times with nobody added.
-- An event in which someone pulls out never raises what they're owed, or pays them more than calling them off at that time would.
+- Canceling or shortening a session, or recording it as held within its booked times, never costs more than going ahead, in all or for any one interpreter. That's so even if someone pulls out, as long as nobody is added to the team, not even as cover.
+- Pulling out never raises what that interpreter is owed. Nor does it pay them more than if the club had called them off at that time.
 
 ## Where the proofs stop
 - They begin at the library's `Interpreter` and `Event` values, and end at its `Bill` and `Comparison`.
