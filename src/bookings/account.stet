@@ -23,6 +23,9 @@ pub type Account {
 
   claim every trip in @wasted_trips { trip.is_wasted }
 
+  // Nobody is credited with more notice than they had of any minute that they lost.
+  claim every release in @releases { release.notice <= max(0, release.span.start - release.told) }
+
 pub spec fn Account.is_new(self, terms: Terms) -> Bool {
   @terms == terms
     and @call_outs.is_empty()

@@ -92,15 +92,6 @@ pub fn keeps_the_past(before: Span, after: Span?, told: Minute) -> Bool {
   next.start == before.start and told <= min(before.end, next.end)
 }
 
-// Where the released stretch that holds this minute begins. Only new work can cut the old in two.
-spec fn stretch_start(before: Span, after: CallOut?, minute: Int) -> Int {
-  if after is some(next) and before.start < next.work.end <= minute {
-    next.work.end
-  } else {
-    before.start
-  }
-}
-
 // Whether these are the releases for telling the interpreter that this call-out is now `after`.
 pub spec fn CallOut.gives_up(
   self,
@@ -120,13 +111,13 @@ pub spec fn CallOut.gives_up(
       }
   }
 
-  // Each stretch has its own notice, which runs until the work in it would have begun. What's found
-  // out only as the session is held has none.
+  // Each release begins a stretch, and its notice runs to that start. There's none if that has
+  // passed, or if it's found out only as the session is held.
   has_the_time and every release in releases {
     release.session == session
       and release.told == told
-      and release.notice
-        == if is_held { 0 } else { stretch_start(@work, after, release.span.start) - told }
+      and not releases.any(other => other.span.has(release.span.start - 1))
+      and release.notice == if is_held { 0 } else { max(0, release.span.start - told) }
   }
 }
 

@@ -196,20 +196,20 @@ fn Model.replan(edit self, meeting: Meeting, plan: Plan?, leavers: [Person]) {
 
     if leavers.has(person) {
       for slot in old_work { @absences.push(Absence { person, meeting, slot, told }) }
-    } else if meet(old_held, holding) {
-      lost = old_work.filter(it => not work.has(it))
-      for lost_slot in lost {
-        var first = lost_slot
-        while lost.has(first - 1) { first -= 1 }
-        notice = if ended is none { first - told } else { 0 }
-        @released.push(Loss { person, meeting, slot: lost_slot, notice, told })
-      }
-    } else if old_work.first() is some(due) {
-      notice = if ended is none { due - told } else { 0 }
-      for lost_slot in old_held {
-        @released.push(Loss { person, meeting, slot: lost_slot, notice, told })
-      }
+      continue
+    }
 
+    is_called_off = not meet(old_held, holding)
+    lost = old_held.filter(it => is_called_off or (old_work.has(it) and not work.has(it)))
+    for lost_slot in lost {
+      var first = lost_slot
+      while lost.has(first - 1) { first -= 1 }
+      notice = if ended is none and told < first { first - told } else { 0 }
+      @released.push(Loss { person, meeting, slot: lost_slot, notice, told })
+    }
+
+    if is_called_off and old_work.first() is some(due) {
+      notice = if ended is none { due - told } else { 0 }
       if notice < scale.travel_notice { @late.push(Journey { person, meeting, due }) }
     }
   }
