@@ -7,7 +7,7 @@
 ## Rules that must always hold
 1. The club never pays both a cancellation fee and a working fee for the same interpreter's minute. No minute is paid twice in any other way either.
 2. No booking, change or alternative leaves a session with fewer interpreters than its length requires, and every session that was held with too few has a warning.
-3. Each released stretch is charged by the notice given for that stretch, apart from minutes whose fee the interpreter lost by pulling out.
+3. Each released stretch is charged by the notice from when it was told to its own start, apart from a `held`, which gives none, and minutes whose fee the interpreter lost by pulling out.
 4. An interpreter is paid in full for every minute that they work, and for their minimum call-out.
 5. The club pays no fee for released time that's filled with other work.
 6. Canceling or shortening a session never costs more than going ahead with it.
@@ -21,6 +21,7 @@
 ## Other rules
 **Notice**
 - Notice is the time that really passes, weekends and holidays included, from when the interpreter is told until the released stretch would have begun. It runs to the stretch's start, and not to each of its minutes, because interpreters' terms are written that way.
+- That's so even if the stretch begins with minimum or rounded-up time. If they're told after its start, the notice is "0m".
 - A stretch is an unbroken run of minutes that one change releases from one interpreter. Trimming both ends of a session makes two.
 - Notice of exactly a band's length is outside that band.
 - Terms under which less notice would cost less are refused as a mistake.

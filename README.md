@@ -100,10 +100,10 @@ These hold of the library, for any terms and any history. An interpreter's *call
 - Every call-out is exactly as long as the interpreter's minimum or their work rounded up to whole blocks, whichever is longer.
 - Blocks that are longer than the minimum run on from the start of the work. They start earlier only by as much as keeps them inside the calendar or, after a change within the old times, inside the old call-out.
 - When an interpreter's part in a session changes, just the work that's given up is released, or the whole call-out if they're called off or moved clear of it.
-- A released stretch's notice runs from when they were told until its work would have begun. That's later than the stretch's start if a call-out that begins before its work is called off, so the fee can be lower than NOTES.md's rule gives (see REVIEWS.md). A `held` gives no notice, and counts as told at its end.
+- A released stretch's notice runs from when they were told to its own start, even if it begins with minimum or rounded-up time. There's none if that start has passed. A `held` gives no notice, and counts as told at its end.
 - Whoever pulls out loses that call-out, and gets no new fee or wasted trip for it. An earlier fee for the part of it that wasn't work still stands.
 - A move to start at or after the end of an interpreter's call-out pays them just what canceling and booking again would. After any other change, a minimum call-out that applies reuses as much as it can of the time that was held.
-- A change, a cancellation or a `held` adds a wasted trip if it calls off an interpreter's call-out with less than their travel notice, and nothing else adds or removes one.
+- A change, a cancellation or a `held` adds a wasted trip if it calls off an interpreter's call-out with less than their travel notice, which runs until their work was due, and nothing else adds or removes one.
 
 **From an account to its statement** (account.stet and account_cost.stet)
 - No minute is on an interpreter's statement twice, and no cancellation fee is charged for a minute that they work for the club, that makes up a minimum call-out or a block, or that's filled with their recorded other work.

@@ -121,9 +121,10 @@ pub spec fn CallOut.gives_up(
   }
 }
 
-// The record of how a session was held gives no notice of anything.
-pub fn notice_given(due: Minute, told: Minute, is_held: Bool) -> Int {
-  if is_held { 0 } else { due - told }
+// There's no notice of a time that has passed, and the record of how a session was held gives none
+// of anything.
+pub fn notice_given(due: Minute, told: Minute, is_held: Bool) -> Minutes {
+  if is_held { 0 } else { max(0, due - told) }
 }
 
 // Returns what's released when the interpreter is told that this call-out is now `after`. If the
@@ -138,10 +139,16 @@ pub fn CallOut.releases(
   require is_held or keeps_the_past(@work, after?.work, told)
   claim @gives_up(result, session, after, told, is_held)
 
-  if after is some(next) and @goes_on_as(after) {
-    return @work.without(next.work)
-      .map(span => Release { session, span, notice: notice_given(span.start, told, is_held), told })
+  stretches: List<Span> = if after is some(next) and @goes_on_as(after) {
+    @work.without(next.work)
+  } else {
+    [@paid]
   }
 
-  [Release { session, span: @paid, notice: notice_given(@work.start, told, is_held), told }]
+  stretches.map(span => Release {
+    session,
+    span,
+    notice: notice_given(span.start, told, is_held),
+    told,
+  })
 }

@@ -56,7 +56,7 @@ test "a visit that's called off releases the whole minimum call-out" {
   expect released(booked(10, 11), each(none, some(hours(34, 35)))) == [(hours(10, 12), 10)]
 
   late_start = booked(10, 13).moved_to(hours(12, 13), usual)
-  expect released(late_start, none) == [(hours(11, 13), 12)]
+  expect released(late_start, none) == [(hours(11, 13), 11)]
 }
 
 test "minutes that have passed can't be changed" {
