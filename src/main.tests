@@ -766,3 +766,80 @@ test "notice runs to the start of a stretch that begins with rounded-up time" {
 
     """
 }
+
+test "blocks stay inside the old call-out when a later start is partly undone" {
+  file = club_file(
+    [ailsa(travel_notice_hours: 3), in_blocks(ben, 60)],
+    [
+      book("AGM", "10:00", "14:00", team: `["Ailsa", "Ben"]`),
+      change("AGM", "10:30", "14:00", "2027-03-12 12:00"),
+      held("AGM", "10:15", "14:00"),
+    ],
+  )
+
+  expect price(file) == """
+    As things stand: £379.30
+      Ailsa is owed £204.50
+        Sat 13 Mar 2027 10:00 to 10:15  AGM  released, 22h notice     15m  100%   £12.00
+        Sat 13 Mar 2027 10:15 to 14:00  AGM  working               3h 45m  100%  £180.00
+        Sat 13 Mar 2027 10:15           AGM  travel                               £12.50
+      Ben is owed £174.80
+        Sat 13 Mar 2027 10:00 to 10:15  AGM  rounded up     15m  100%   £10.50
+        Sat 13 Mar 2027 10:15 to 14:00  AGM  working     3h 45m  100%  £157.50
+        Sat 13 Mar 2027 10:15           AGM  travel                      £6.80
+
+    """
+}
+
+fn cara_with_minimum(minutes: Int) -> Text { cara.replace("120", "{minutes}") }
+
+test "blocks run on only if the work leaves the old call-out, or they don't fit in it" {
+  told = "2027-03-12 12:00"
+  file = club_file(
+    [in_blocks(ben, 60), in_blocks(cara_with_minimum(150), 60)],
+    [
+      book("Class", "10:00", "12:10", team: `["Ben"]`),
+      book("Quiz", "10:00", "11:00", team: `["Cara"]`),
+    ],
+    [
+      alternative("Inside", [change("Class", "10:30", "12:40", told)]),
+      alternative("Past the end", [change("Class", "10:51", "13:01", told)]),
+      alternative("Too long to fit", [change("Quiz", "10:20", "12:30", told)]),
+    ],
+    solo_limit: 240,
+  )
+
+  expect price(file) == """
+    As things stand: £254.30
+      Ben is owed £132.80
+        Sat 13 Mar 2027 10:00 to 12:10  Class  working     2h 10m  100%  £91.00
+        Sat 13 Mar 2027 12:10 to 13:00  Class  rounded up     50m  100%  £35.00
+        Sat 13 Mar 2027 10:00           Class  travel                     £6.80
+      Cara is owed £121.50
+        Sat 13 Mar 2027 10:00 to 11:00  Quiz  working               1h  100%  £45.00
+        Sat 13 Mar 2027 11:00 to 12:30  Quiz  minimum call-out  1h 30m  100%  £67.50
+        Sat 13 Mar 2027 10:00           Quiz  travel                           £9.00
+
+    Inside: £254.30, the same
+      Ben is owed £132.80
+        Sat 13 Mar 2027 10:00 to 10:30  Class  rounded up     30m  100%  £21.00
+        Sat 13 Mar 2027 10:30 to 12:40  Class  working     2h 10m  100%  £91.00
+        Sat 13 Mar 2027 12:40 to 13:00  Class  rounded up     20m  100%  £14.00
+        Sat 13 Mar 2027 10:30           Class  travel                     £6.80
+
+    Past the end: £290.00, £35.70 more
+      Ben is owed £168.50
+        Sat 13 Mar 2027 10:00 to 10:51  Class  released, 22h notice     51m  100%  £35.70
+        Sat 13 Mar 2027 10:51 to 13:01  Class  working               2h 10m  100%  £91.00
+        Sat 13 Mar 2027 13:01 to 13:51  Class  rounded up               50m  100%  £35.00
+        Sat 13 Mar 2027 10:51           Class  travel                               £6.80
+
+    Too long to fit: £291.80, £37.50 more
+      Cara is owed £159.00
+        Sat 13 Mar 2027 10:00 to 10:20  Quiz  released, 22h notice     20m  100%  £15.00
+        Sat 13 Mar 2027 10:20 to 12:30  Quiz  working               2h 10m  100%  £97.50
+        Sat 13 Mar 2027 12:30 to 13:20  Quiz  rounded up               50m  100%  £37.50
+        Sat 13 Mar 2027 10:20           Quiz  travel                               £9.00
+
+    """
+}
