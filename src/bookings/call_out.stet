@@ -30,14 +30,14 @@ pub fn CallOut.new(work: Span, terms: Terms) -> CallOut {
 pub fn CallOut.moved_to(self, work: Span, terms: Terms) -> CallOut {
   require terms.can_bill(work)
   spec is_in_blocks = terms.bills_in_blocks(work)
-  spec is_cut = @work.contains(work) and terms.call_out_minutes(@work) <= @paid.minutes()
+  spec fits = @paid.contains(work) and terms.call_out_minutes(work) <= @paid.minutes()
   claim result.work == work and result.paid.minutes() == terms.call_out_minutes(work)
-  claim if is_cut { @paid.contains(result.paid) }
+  claim if fits { @paid.contains(result.paid) }
   claim if @paid.end <= work.start { result == CallOut.new(work, terms) }
 
-  // Blocks move back only for a cut, and no further than they have to.
-  claim if is_in_blocks and not @work.contains(work) { result == CallOut.new(work, terms) }
-  claim if is_in_blocks and is_cut {
+  // Blocks move back only if they fit, and no further than they have to.
+  claim if is_in_blocks and not fits { result == CallOut.new(work, terms) }
+  claim if is_in_blocks and fits {
     result.paid.end == min(work.start + terms.in_whole_blocks(work), @paid.end)
   }
 

@@ -164,10 +164,10 @@ fn slots_to_hold(work: [Int], minimum: Int, holding: [Int]) -> List<Int> {
   best
 }
 
-// Blocks run on from the start of the work, but a cut can't make them end later than they did.
-fn blocks_to_hold(work: [Int], rounded: Int, old_work: [Int], old_held: [Int]) -> List<Int> {
+// Blocks run on from the start of the work, but stay inside the old call-out if they fit there.
+fn blocks_to_hold(work: [Int], rounded: Int, old_held: [Int]) -> List<Int> {
   var slots = each_slot(work[0], rounded)
-  if work.all(it => old_work.has(it)) {
+  if work.all(it => old_held.has(it)) and rounded <= old_held.size {
     while not old_held.has(slots[rounded - 1]) { slots = slots.map(it => it - 1) }
   }
 
@@ -187,7 +187,7 @@ fn Model.replan(edit self, meeting: Meeting, plan: Plan?, leavers: [Person]) {
     scale = @club.scale(person)
     rounded = scale.rounded(work.size)
     holding = if rounded > scale.minimum {
-      blocks_to_hold(work, rounded, old_work, old_held)
+      blocks_to_hold(work, rounded, old_held)
     } else {
       slots_to_hold(work, scale.minimum, if is_past_it { [] } else { old_held })
     }

@@ -1,5 +1,6 @@
 // Proves that canceling, shortening or pulling out of a session never costs more than going ahead,
-// on any terms and after any history. None of this is ever run.
+// and nor does any change that fits in the old call-out, on any terms and after any history. None
+// of this is ever run.
 import ./account { Account }
 import ./diary { Diary, Event }
 import ./span { Minute, Span, last_minute }
@@ -60,7 +61,33 @@ proof fn nobody_is_owed_more(diary: Diary, cut: Diary, event: Event, interpreter
       a_pull_out_costs_no_more(before, after, session, event.told())
     } else {
       work = after.work(session)
-      less_work_costs_no_more(before, after, session, work, event.told(), event is :held(_))
+      no_more_time_costs_no_more(before, after, session, work, event.told(), event is :held(_))
+    }
+  }
+}
+
+// The harm to the club: it pays more for work that fits in time that it was already paying for. It
+// doesn't, whatever the event does to the rest of the team.
+pub proof fn work_that_fits_never_costs_more(diary: Diary, event: Event, interpreter: Str) {
+  claim if diary.after([event]) returns changed
+      and event.session() is some(session)
+      and diary.accounts.get(interpreter) is some(before)
+      and changed.accounts.get(interpreter) is some(after)
+      and before.call_outs.get(session) is some(was)
+      and after.call_outs.get(session) is some(now)
+      and was.paid.contains(now.work)
+      and now.paid.minutes() <= was.paid.minutes() {
+    was.paid.contains(now.paid) and after.statement().owed <= before.statement().owed
+  }
+
+  if diary.after([event]) returns changed
+      and event.session() is some(session)
+      and diary.accounts.get(interpreter) is some(before)
+      and changed.accounts.get(interpreter) is some(after) {
+    prove changed.follows_event(diary, event)
+    work = after.work(session)
+    if needs_no_more_time(before, after, session, work, event.told(), event is :held(_)) {
+      no_more_time_costs_no_more(before, after, session, work, event.told(), event is :held(_))
     }
   }
 }
@@ -118,8 +145,9 @@ proof fn a_pull_out_costs_no_more(before: Account, after: Account, session: Str,
   }
 }
 
-// Whether the interpreter has heard that they have only part of their work in a session, or none.
-spec fn has_less_work(
+// Whether the interpreter has heard that they have no work in a session, or work that lies within
+// their old call-out and needs one that's no longer.
+spec fn needs_no_more_time(
   before: Account,
   after: Account,
   session: Str,
@@ -128,10 +156,14 @@ spec fn has_less_work(
   is_held: Bool,
 ) -> Bool {
   after.follows_news(before, session, work, told, is_held)
-    and if work is some(rest) { before.work(session) is some(whole) and whole.contains(rest) }
+    and if work is some(span) {
+      before.call_outs.get(session) is some(was)
+        and was.paid.contains(span)
+        and before.terms.call_out_minutes(span) <= was.paid.minutes()
+    }
 }
 
-proof fn less_work_costs_no_more(
+proof fn no_more_time_costs_no_more(
   before: Account,
   after: Account,
   session: Str,
@@ -139,7 +171,7 @@ proof fn less_work_costs_no_more(
   told: Minute,
   is_held: Bool,
 ) {
-  require has_less_work(before, after, session, work, told, is_held)
+  require needs_no_more_time(before, after, session, work, told, is_held)
   claim after.pence_owed() <= before.pence_owed()
 
   prove every minute in range_list(0, last_minute) {
@@ -149,7 +181,8 @@ proof fn less_work_costs_no_more(
     no_minute_costs_more(before, after, session, work, told, is_held, minute)
   }
 
-  // Calling off saves the call-out's own fare, and wastes one trip at most. Shortening wastes none.
+  // Calling off saves the call-out's own fare, and wastes one trip at most. Work that fits wastes
+  // none.
   prove after.fares() <= before.fares()
 }
 
@@ -163,7 +196,7 @@ proof fn no_minute_costs_more(
   is_held: Bool,
   minute: Minute,
 ) {
-  require has_less_work(before, after, session, work, told, is_held)
+  require needs_no_more_time(before, after, session, work, told, is_held)
   claim after.percent_at(minute) <= before.percent_at(minute)
 
   if not any _, call_out in before.call_outs { call_out.paid.has(minute) } {
