@@ -1,8 +1,7 @@
 # Notes
 
 ## Open questions
-1. **Where should the extra minutes of a block go when a session is shortened from its start?** The ticket runs them on past the end, but that can break rule 6. With hour blocks, cutting 10:00 to 13:00 down to 10:10 to 13:00 at short notice would pay a fee for ten minutes, and three hours until 13:10. Rule 6 is kept here: the call-out is as long as the ticket says, but stops at 13:00, and 10:00 to 10:10 is "rounded up" in place of its fee.
-   That's done whatever the notice, even in a file where running on would have cost no more than going ahead. Whether it would depends on the interpreter's other sessions, which may be listed later (rule 9). Such a file lists those minutes earlier than the ticket would, and loses any fee that they had.
+None.
 
 ## Rules that must always hold
 1. The club never pays both a cancellation fee and a working fee for the same interpreter's minute. No minute is paid twice in any other way either.
@@ -17,6 +16,7 @@
 10. Pulling out never raises what that interpreter is owed.
 11. Every call-out is exactly as long as the interpreter's minimum or their work rounded up to whole blocks, whichever is longer.
 12. Blocks of one minute change nothing: a file in which nobody has a longer one is priced to the minute, and has no "rounded up" line.
+13. An interpreter whose new work lies within their old call-out, and whose new call-out is no longer, is never owed more than before.
 
 ## Other rules
 **Notice**
@@ -41,7 +41,7 @@
 - An interpreter's work in each session, at its latest times, is rounded up to whole blocks, which are counted from its start.
 - If that's no longer than their minimum call-out, the minimum applies. The minimum is never rounded, and nor is a fee.
 - Otherwise the session is paid as if it ran on to the end of its last block, and all the extra minutes are "rounded up", at 100%.
-- After a change or a `held` that stays within the old times, the call-out never ends later than it did. Extra minutes that don't fit after the work go just before it (question 1).
+- After a change or a `held`, if the new work lies within the interpreter's old call-out and its blocks are no longer than that, the new call-out stays inside the old one. Extra minutes that don't fit after the work go just before it, whatever the notice.
 - The extra minutes are part of the call-out, so they count in whether it's called off, and in the fee if it is. After any other change, the old ones have no fee.
 - They aren't work. They don't count towards needing two interpreters, and other work may overlap them without reducing them.
 - One that's worked in another session is paid once, as work. One that also makes up another session's minimum is paid once, as "rounded up".

@@ -45,7 +45,11 @@ Start your own file from [demo/club.json](demo/club.json). Fields in brackets ma
     Sat 13 Mar 2027 10:05 to 13:15  AGM  working     3h 10m  100%  £133.00
     Sat 13 Mar 2027 13:15 to 13:35  AGM  rounded up     20m  100%   £14.00
 
-The extra minutes are part of the call-out, so they have a fee if it's called off. They aren't work, so they don't count towards needing two interpreters, and other work may overlap them. Shortening a session never costs more, so if a later start would push the last block past the end of the old call-out, the minutes that don't fit are listed before the work.
+The extra minutes are part of the call-out, so they have a fee if it's called off. They aren't work, so they don't count towards needing two interpreters, and other work may overlap them. After a `change` or a `held`, if the new work lies within the old call-out and its blocks are no longer than that, they stay inside it, and the minutes that don't fit after the work are listed just before it.
+
+**A later start can leave a minimum or extra minutes before the work.** So a neighboring session or an overrun can change the pay from what booking those times directly gives. Say that the demo's Ben has 19:00 to 21:00 shortened to start at 20:30, too early for any fee. His minimum stays at 19:00 to 21:00. Before travel:
+- With a class from 18:30 to 20:30, he's owed £105, where booking both directly pays £168. With one from 21:00 to 23:00, it's the other way round.
+- If he also lost 21:00 to 23:00 at short notice, he's owed £168. An overrun until 22:00 moves his minimum later, and lowers that to £126.
 
 **Enter one piece of news as one event,** since splitting it can underpay. Notice runs to the start of each stretch that an event releases. At £60 an hour, with the whole fee due under 24 hours, canceling 10:00 to 16:00 with 23 hours' notice costs £360. Shortening it to start at 11:00, and canceling that in the same minute, pays only £60.
 
@@ -98,7 +102,7 @@ These hold of the library, for any terms and any history. An interpreter's *call
 - Every session has an interpreter. One that's over the limit has two different ones, unless it was held with just one. Then it has a warning on the bill, and no other session does.
 - No event changes a session that's been held, and no booking, change or alternative leaves a session with too few (staffing.stet).
 - Every call-out is exactly as long as the interpreter's minimum or their work rounded up to whole blocks, whichever is longer.
-- Blocks that are longer than the minimum run on from the start of the work. They start earlier only by as much as keeps them inside the calendar or, after a change within the old times, inside the old call-out.
+- Blocks that are longer than the minimum run on from the start of the work. They start earlier only by as much as keeps them inside the calendar or, if the new work lies within the old call-out and they're no longer than it, inside that.
 - When an interpreter's part in a session changes, just the work that's given up is released, or the whole call-out if they're called off or moved clear of it.
 - A released stretch's notice runs from when they were told to its own start, even if it begins with minimum or rounded-up time. There's none if that start has passed. A `held` gives no notice, and counts as told at its end.
 - Whoever pulls out loses that call-out, and gets no new fee or wasted trip for it. An earlier fee for the part of it that wasn't work still stands.
@@ -122,6 +126,7 @@ These hold of the library, for any terms and any history. An interpreter's *call
 **Choosing between alternatives** (alternatives.stet and savings.stet)
 - Each alternative's price is the whole bill for the diary after just its own events, and its difference is from the current total. One with a `held` is always refused. Any other is refused only if its events would be, or its total is too large.
 - Canceling or shortening a session, or recording it as held within its booked times, never costs more than going ahead, in all or for any one interpreter. That's so even if someone pulls out, as long as nobody is added to the team, not even as cover.
+- After any change or `held`, an interpreter whose new work lies within their old call-out, and whose new call-out is no longer, stays inside the old one and is never owed more than before.
 - Pulling out never raises what that interpreter is owed. Nor does it pay them more than if the club had called them off at that time.
 
 ## Where the proofs stop

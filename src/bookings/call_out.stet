@@ -24,9 +24,9 @@ pub fn CallOut.new(work: Span, terms: Terms) -> CallOut {
 // for the beginning, and a shorter session could cost more. Work that starts once this call-out is
 // over is a new booking, and reuses none of it.
 //
-// Blocks run on from the new start, unless the work is within its old times. Then they stop where
-// this call-out does, for the same reason. That can't depend on the notice, since another session
-// may still pay for the time that's given up.
+// Blocks run on from the new start, unless the work lies within this call-out and they're no longer
+// than it. Then they stay inside it, for the same reason. That can't depend on the notice, since
+// another session may still pay for the time that's given up.
 pub fn CallOut.moved_to(self, work: Span, terms: Terms) -> CallOut {
   require terms.can_bill(work)
   spec is_in_blocks = terms.bills_in_blocks(work)
@@ -52,9 +52,10 @@ pub fn CallOut.moved_to(self, work: Span, terms: Terms) -> CallOut {
   }
 
   fresh = CallOut.new(work, terms)
-  if terms.bills_in_blocks(work) and not @work.contains(work) { return fresh }
-
   length = fresh.paid.minutes()
+  can_stay_inside = @paid.contains(work) and length <= @paid.minutes()
+  if terms.bills_in_blocks(work) and not can_stay_inside { return fresh }
+
   earliest = max(work.end - length, 0)
   start = (@paid.end - length).clamp(earliest, fresh.paid.start)
   reusing = CallOut { work, paid: Span { start, end: start + length } }
