@@ -843,3 +843,52 @@ test "blocks run on only if the work leaves the old call-out, or they don't fit 
 
     """
 }
+
+// Ailsa and Ben are booked from 10:00 to 16:00, and Cara takes over from him at 13:00.
+fn with_ben_taken_ill(events: [Text]) -> Text {
+  agm = book("AGM", "10:00", "16:00", team: `["Ailsa", "Ben"]`)
+  club_file([ailsa(travel_notice_hours: 3), ben, cara], [agm] + events)
+}
+
+const taken_ill = "2027-03-13 13:00"
+const cara_for_ben = `"team": ["Ailsa", "Cara"], "pulled_out": ["Ben"]`
+
+test "a pull-out partway through is refused with advice" with scenarios {
+  file = with_ben_taken_ill([plus(change("AGM", "10:00", "16:00", taken_ill), cara_for_ben)])
+  with_demo(() => {
+    expect run_command("", input: file) == refusal(
+      "the change to AGM would alter time that has already passed. If someone left partway, end "
+        + "the session then, book the rest for the same team, and have them pull out of that"
+    )
+  })
+}
+
+test "following that advice pays each of them for their own part" {
+  file = with_ben_taken_ill([
+    change("AGM", "10:00", "13:00", taken_ill),
+    book("Rest", "13:00", "16:00", team: `["Ailsa", "Ben"]`),
+    plus(change("Rest", "13:00", "16:00", taken_ill), cara_for_ben),
+  ])
+
+  expect price(file) == """
+    As things stand: £589.80
+      Ailsa is owed £313.00
+        Sat 13 Mar 2027 10:00 to 13:00  AGM   working  3h  100%  £144.00
+        Sat 13 Mar 2027 13:00 to 16:00  Rest  working  3h  100%  £144.00
+        Sat 13 Mar 2027 10:00           AGM   travel              £12.50
+        Sat 13 Mar 2027 13:00           Rest  travel              £12.50
+      Ben is owed £132.80
+        Sat 13 Mar 2027 10:00 to 13:00  AGM   working     3h  100%  £126.00
+        Sat 13 Mar 2027 13:00 to 16:00  Rest  pulled out  3h    0%    £0.00
+        Sat 13 Mar 2027 10:00           AGM   travel                  £6.80
+      Cara is owed £144.00
+        Sat 13 Mar 2027 13:00 to 16:00  Rest  working  3h  100%  £135.00
+        Sat 13 Mar 2027 13:00           Rest  travel               £9.00
+
+    """
+}
+
+test "a pull-out from a held session means that they did none of it" {
+  file = with_ben_taken_ill([plus(held("AGM", "10:00", "16:00"), cara_for_ben)])
+  expect price(file).lines().has("  Ben is owed £0.00")
+}
