@@ -37,6 +37,46 @@ test "a pull-out has to be in the team, be listed once and not stay" {
     == "Ben can't both pull out of AGM and be in its team"
 }
 
+fn gives_advice(event: Event) -> Bool { reason([event]).contains("book the rest") }
+
+test "a change is given advice just when a pull-out partway through is its only mistake" {
+  told = each(at(9), at(10), at(10) + 1, at(12), at(14) - 1, at(14), at(15))
+  span = hours(each(10, 11), each(12, 14, 15))
+  cover = each("Cara", "Dan", "Ailsa")
+  leaver = each("Ben", "Cara")
+  is_partway = at(10) < told < at(14)
+  is_right_otherwise = span.start == at(10) and told <= span.end and leaver == "Ben"
+  expect gives_advice(change("AGM", span, told, ["Ailsa", cover], [leaver]))
+    == (is_partway and is_right_otherwise and cover == "Cara")
+  expect gives_advice(change("AGM", span, told, pulled_out: [leaver]))
+    == (is_partway and is_right_otherwise and span == hours(10, 12))
+  expect not gives_advice(change("AGM", span, told, ["Ailsa", cover]))
+  expect not gives_advice(cancel("AGM", told, [leaver]))
+}
+
+test "a pull-out partway through that has another mistake is refused without advice" {
+  expect reason([change("AGM", hours(10, 14), at(12), pulled_out: ["Ben"])])
+    == "the change to AGM would alter time that has already passed"
+  expect reason([
+    change("AGM", hours(10, 13), at(12)),
+    change("AGM", hours(10, 13), at(11), ["Ailsa", "Cara"], ["Ben"]),
+  ]) == "the changes to AGM aren't in the order that they were told"
+}
+
+// At £1 a minute, with a minimum of two hours and a fare of £10.
+test "whenever someone leaves, following the advice pays them for their own part" {
+  left = each(at(10) + 1..at(14))
+  rest = Span { start: left, end: at(14) }
+  diary = club().after([
+    book("AGM", hours(10, 14), ["Ailsa", "Ben"]),
+    change("AGM", Span { start: at(10), end: left }, left),
+    book("Rest", rest, ["Ailsa", "Ben"]),
+    change("Rest", rest, left, ["Ailsa", "Cara"], pulled_out: ["Ben"]),
+  ])
+
+  expect diary.bill().payments[1].statement.owed.units == 100 * (max(left - at(10), 120) + 10)
+}
+
 test "a held session has to overlap its booking, have somebody and come last" {
   expect reason([held("AGM", each(hours(8, 10), hours(14, 16)))])
     == "the real times of AGM don't overlap the booked ones"
