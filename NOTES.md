@@ -66,6 +66,7 @@ None.
 
 **Pulling out**
 - Whoever pulls out has to be in the session's team, be listed once, and not be in the event's team. With no team named, everyone else stays. Cover is paid as a new booking.
+- A change with a pull-out that's told after the session's start and before its end is refused. The message advises booking the rest, unless the change has another mistake, such as a new start or too few left in the team.
 - They get nothing for that call-out: no fee, minimum, extra minutes, fare or wasted fare. Their booked work is listed as "pulled out", at 0%, wherever no other line has those minutes.
 - They also lose any fee for those minutes of work, from any session and whatever its notice, if its release was told at or before the pull-out. A release that's told later counts as usual.
 - A lost release is listed as "pulled out" even if it had no fee anyway.

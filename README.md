@@ -57,6 +57,17 @@ The extra minutes are part of the call-out, so they have a fee if it's called of
 
 **List anyone who withdrew or didn't come in `pulled_out`,** and name any cover in `team`. With no `team`, everyone else stays. Whoever pulls out gets nothing for that call-out. They also lose any fee for those minutes of work, from any session, if its release was told at or before their pull-out. Someone who can't make a time that the club moved to hasn't pulled out: just leave them out of the `team`, and they're paid by their notice.
 
+**If someone leaves partway, split the session.** No event can give one person their own times. A `change` with their pull-out is refused once the session has begun, and `pulled_out` on a `held` means that they did none of it, so it pays them nothing. Instead, end the session when they left, book the rest for the same team, and have them pull out of that at the same time. Here Ailsa and Ben were booked from 10:00 to 16:00, and Cara takes over from him at 13:00:
+
+```json
+{"type": "change", "session": "AGM", "told": "2027-03-13 13:00", "from": "2027-03-13 10:00", "to": "2027-03-13 13:00"},
+{"type": "book", "session": "Rest", "from": "2027-03-13 13:00", "to": "2027-03-13 16:00", "team": ["Ailsa", "Ben"]},
+{"type": "change", "session": "Rest", "told": "2027-03-13 13:00", "from": "2027-03-13 13:00", "to": "2027-03-13 16:00",
+ "team": ["Ailsa", "Cara"], "pulled_out": ["Ben"]}
+```
+
+On the demo's terms, that pays Ben £132.80 for his three hours and his fare. Each part has its own fare and its own minimum, so Ailsa gets two fares, and a short part is made up to the minimum.
+
 **Record how a session really went as `held`.** It's priced as a change with no notice, and its times have to overlap the booked ones. It's final, and can't be part of an alternative. A session that never began is a `cancel`, told at its start. One person's late arrival can't be recorded, since the whole team has the session's times.
 
 Only a held session may have one interpreter for longer than the limit. They're paid as usual and the exit code is 0, but the report has a warning:
@@ -139,7 +150,7 @@ These hold of the library, for any terms and any history. An interpreter's *call
 
 ## What's only tested
 - That the proved rules are the ones in NOTES.md. A separate model checks every line, trip and warning of generated histories, to the minute and on generated terms.
-- The reason that's given for a refusal, the order of a statement's trips, and that warnings are in order and listed once.
+- The reason that's given for a refusal and any advice with it, the order of a statement's trips, and that warnings are in order and listed once.
 - Reading the file, Glasgow's clock changes, the printed report and the exit codes.
 - That a file with no blocks prints what it did before there were any.
 - That the built program prices ten years of daily meetings, with and without pull-outs or blocks.

@@ -148,7 +148,12 @@ fn Diary.record(edit self, event: Event) fails Problem {
 
       after = Session { span, team: team else staying, last_told: told }
       before.check_pull_outs(name, pulled_out, after)
-      before.check_timing(name, after, told)
+      before.check_timing(name, after, told) catch problem {
+        needs_advice =
+          not pulled_out.is_empty() and @only_changes_team_partway(name, before, after, told)
+        fail if needs_advice { Problem.left_partway(name) } else { problem }
+      }
+
       @check_team(name, after)
       @put(name, after, told, pulled_out)
     }
@@ -194,6 +199,20 @@ fn Diary.check_team(self, name: Str, session: Session) fails Problem {
   }
 
   session.check_team(name, @solo_limit)
+}
+
+// Whether the session is under way at `told`, and the change has no mistake unless it's that the
+// team is different.
+fn Diary.only_changes_team_partway(
+  self,
+  name: Str,
+  before: Session,
+  after: Session,
+  told: Minute,
+) -> Bool {
+  before.check_timing(name, Session { ..after, team: before.team }, told) catch _ { return false }
+  @check_team(name, after) catch _ { return false }
+  before.span.start < told < before.span.end
 }
 
 // Adds, replaces or removes a session, and tells each interpreter what that means for them.

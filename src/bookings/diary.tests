@@ -136,7 +136,7 @@ test "a change with a pull-out still needs enough interpreters, and can't alter 
       1,
     )
   expect agm()
-    .after([change("AGM", hours(10, 12), at(11), pulled_out: ["Ben"])]) fails :in_the_past("AGM")
+    .after([change("AGM", hours(10, 12), at(11), pulled_out: ["Ben"])]) fails :left_partway("AGM")
 }
 
 test "a pull-out is compared with a release by when each was told, and not as they're listed" {

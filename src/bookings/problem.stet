@@ -10,6 +10,7 @@ pub type Problem =
   | too_long(session: Text, interpreter: Text)
   | out_of_order(Text)
   | in_the_past(Text)
+  | left_partway(Text)
   | pull_out_not_in_team(session: Text, interpreter: Text)
   | pull_out_twice(session: Text, interpreter: Text)
   | pull_out_stays(session: Text, interpreter: Text)
@@ -34,6 +35,8 @@ pub Problem is Shown {
       :too_long(session, name) => "{session} is too long to round up to {name}'s billing blocks"
       :out_of_order(session) => "the changes to {session} aren't in the order that they were told"
       :in_the_past(session) => "the change to {session} would alter time that has already passed"
+      :left_partway(session) => "{Problem.in_the_past(session)}. If someone left partway, end the "
+        + "session then, book the rest for the same team, and have them pull out of that"
       :pull_out_not_in_team(session, name) =>
         "{name} isn't in the team for {session}, so can't pull out"
       :pull_out_twice(session, name) => "{name} is listed twice as pulling out of {session}"
