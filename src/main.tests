@@ -892,3 +892,48 @@ test "a pull-out from a held session means that they did none of it" {
   file = with_ben_taken_ill([plus(held("AGM", "10:00", "16:00"), cara_for_ben)])
   expect price(file).lines().has("  Ben is owed £0.00")
 }
+
+test "a shared minimum or block is listed under the session whose work starts first" {
+  file = club_file(
+    [ben, in_blocks(cara_with_minimum(0), 120)],
+    [
+      book("Talk", "19:00", "21:00", team: `["Ben"]`),
+      book("Class", "10:00", "10:30", team: `["Ben"]`),
+      book("Quiz", "10:30", "11:00", team: `["Ben"]`),
+      book("Film", "14:30", "15:00", team: `["Cara"]`),
+      book("Tour", "14:00", "14:30", team: `["Cara"]`),
+    ],
+    [alternative("Cancel the talk", [cancel("Talk", "2027-02-01 09:00")])],
+  )
+
+  expect price(file) == """
+    As things stand: £339.90
+      Ben is owed £209.40
+        Sat 13 Mar 2027 10:00 to 10:30  Class  working           30m  100%  £21.00
+        Sat 13 Mar 2027 10:30 to 11:00  Quiz   working           30m  100%  £21.00
+        Sat 13 Mar 2027 11:00 to 12:00  Class  minimum call-out   1h  100%  £42.00
+        Sat 13 Mar 2027 12:00 to 12:30  Quiz   minimum call-out  30m  100%  £21.00
+        Sat 13 Mar 2027 19:00 to 21:00  Talk   working            2h  100%  £84.00
+        Sat 13 Mar 2027 10:00           Class  travel                        £6.80
+        Sat 13 Mar 2027 10:30           Quiz   travel                        £6.80
+        Sat 13 Mar 2027 19:00           Talk   travel                        £6.80
+      Cara is owed £130.50
+        Sat 13 Mar 2027 14:00 to 14:30  Tour  working     30m  100%  £22.50
+        Sat 13 Mar 2027 14:30 to 15:00  Film  working     30m  100%  £22.50
+        Sat 13 Mar 2027 15:00 to 16:00  Tour  rounded up   1h  100%  £45.00
+        Sat 13 Mar 2027 16:00 to 16:30  Film  rounded up  30m  100%  £22.50
+        Sat 13 Mar 2027 14:00           Tour  travel                  £9.00
+        Sat 13 Mar 2027 14:30           Film  travel                  £9.00
+
+    Cancel the talk: £249.10, £90.80 less
+      Ben is owed £118.60
+        Sat 13 Mar 2027 10:00 to 10:30  Class  working                   30m  100%  £21.00
+        Sat 13 Mar 2027 10:30 to 11:00  Quiz   working                   30m  100%  £21.00
+        Sat 13 Mar 2027 11:00 to 12:00  Class  minimum call-out           1h  100%  £42.00
+        Sat 13 Mar 2027 12:00 to 12:30  Quiz   minimum call-out          30m  100%  £21.00
+        Sat 13 Mar 2027 19:00 to 21:00  Talk   released, 40d 10h notice   2h    0%   £0.00
+        Sat 13 Mar 2027 10:00           Class  travel                                £6.80
+        Sat 13 Mar 2027 10:30           Quiz   travel                                £6.80
+
+    """
+}
