@@ -194,6 +194,21 @@ pub spec fn Account.shows_work(self, entry: Entry) -> Bool {
   entry.use is :worked or every _, call_out in @call_outs { not call_out.work.overlaps(entry.span) }
 }
 
+// Whether an entry that makes up a call-out is listed under the session with the best claim to it.
+// Blocks come before a minimum, and then it's the one whose work starts first.
+pub spec fn Account.is_fair_top_up(self, entry: Entry) -> Bool {
+  if entry.use is not :call_out | :rounded_up { return true }
+  @call_outs.get(entry.session) is some(own) and every _, other in @call_outs {
+    if other.paid.overlaps(entry.span) {
+      if @terms.bills_in_blocks(other.work) == (entry.use is :rounded_up) {
+        own.work.start <= other.work.start
+      } else {
+        entry.use is :rounded_up
+      }
+    }
+  }
+}
+
 // Whether an entry that's a cancellation fee is for empty minutes, at the shortest notice given.
 pub spec fn Account.is_fair_fee(self, entry: Entry) -> Bool {
   :released(notice) = entry.use else return true
@@ -338,7 +353,11 @@ fn Account.candidates(self, releases: [Release]) -> List<Entry> {
 
 spec fn Account.is_timesheet(self, entries: [Entry]) -> Bool {
   is_in_order(entries) and @is_all_in(entries) and every entry in entries {
-    @supports(entry) and @shows_work(entry) and @is_fair_fee(entry) and @is_fair_pull_out(entry)
+    @supports(entry)
+      and @shows_work(entry)
+      and @is_fair_top_up(entry)
+      and @is_fair_fee(entry)
+      and @is_fair_pull_out(entry)
   }
 }
 

@@ -253,7 +253,8 @@ fn Model.has_clash(self) -> Bool {
   })
 }
 
-// How a slot is paid. If several meetings have an equal claim to it, its line may name any of them.
+// How a slot is paid. If it was released or pulled out of in several meetings alike, its line may
+// name any of them.
 data Charge { use: Use, percent: Int, meetings: List<Meeting> }
 
 fn Model.charge(self, person: Person, slot: Int) -> Charge? {
@@ -262,15 +263,17 @@ fn Model.charge(self, person: Person, slot: Int) -> Charge? {
     return Charge { use: :worked, percent: 100, meetings: working }
   }
 
-  holding = Meeting.all.filter(meeting => (@held.get((person, meeting)) else []).has(slot))
+  holding = Meeting.all
+    .filter(meeting => (@held.get((person, meeting)) else []).has(slot))
+    .sorted_by(meeting => @work(person, meeting)[0])
   scale = @club.scale(person)
   rounding = holding.filter(meeting => scale.rounded(@work(person, meeting).size) > scale.minimum)
   if not rounding.is_empty() {
-    return Charge { use: :rounded_up, percent: 100, meetings: rounding }
+    return Charge { use: :rounded_up, percent: 100, meetings: [rounding[0]] }
   }
 
   if not holding.is_empty() {
-    return Charge { use: :call_out, percent: 100, meetings: holding }
+    return Charge { use: :call_out, percent: 100, meetings: [holding[0]] }
   }
 
   absences = @absences.filter(it => it.person == person and it.slot == slot)
@@ -488,6 +491,13 @@ test "every two changes to a booking in blocks agree with the model" {
       _ = replay(block_club(), [booking, first, second])
     }
   }
+}
+
+// They seldom have three call-outs that overlap, or cancel a session that was booked before them.
+test "short meetings in a row agree with the model, in any order" {
+  club = each(hourly_club(), block_club())
+  bookings = Meeting.all.map(meeting => Step.set(meeting, each(4, 5, 6, 12), 1, :everyone))
+  _ = replay(club, bookings + [each(Step.cancel(:agm), :set(:agm, 7, 1, none))])
 }
 
 // They seldom pull out of time that's also released, either.
