@@ -35,6 +35,7 @@ None.
 - The fee for a call-out that's called off is on the whole of it, and not just its work.
 - If it isn't called off, only the work that's given up is released. Time that just made up the old minimum has no fee, since the new one is paid in full.
 - Two sessions in a row are two visits. Each has its own travel and its own minimum call-out, though a minute that's in both call-outs is paid once.
+- A minute that makes up several sessions' minimums, or several sessions' blocks, is listed under the one whose work starts first.
 - Other work never reduces a minimum call-out, and may overlap the part that isn't worked.
 
 **Billing blocks**

@@ -124,6 +124,7 @@ These hold of the library, for any terms and any history. An interpreter's *call
 - No minute is on an interpreter's statement twice, and no cancellation fee is charged for a minute that they work for the club, that makes up a minimum call-out or a block, or that's filled with their recorded other work.
 - Every minute that an interpreter is booked for is listed as work and paid at their full rate. The rest of their call-out is paid at that rate too, as "rounded up" if its blocks are longer than the minimum, and otherwise as the minimum.
 - A minute that's in two call-outs is paid once, as work if it's worked in either. So sessions that are close together can pay less than their minimums or blocks add up to.
+- If it's worked in neither, it's listed as "rounded up" rather than as a minimum, and between two of a kind, under the session whose work starts first.
 - With blocks of one minute, a call-out is as long as its work or the minimum, and nothing is listed as rounded up.
 - Every released minute that's left empty is charged at their terms for its notice, or for the shortest if it was released twice. A release doesn't count for minutes of work that they pulled out of, if it was told at or before the pull-out. More notice never means a higher percentage.
 - Work that they pulled out of is listed as that, at 0%, unless it's booked again, makes up a minimum call-out or a block, or has a release that still counts.
@@ -144,7 +145,7 @@ These hold of the library, for any terms and any history. An interpreter's *call
 - They begin at the library's `Interpreter` and `Event` values, and end at its `Bill` and `Comparison`.
 - They're about calls that return. Nothing proves that a call can't panic, or how long it takes.
 - They say when something is refused, but not which reason is given, except for a `held` in an alternative.
-- If two sessions have an equal claim to a minute, they don't say which one its line names. Nor do they choose between one's extra minutes and another's minimum.
+- If a minute that isn't in a call-out was released from several sessions, or pulled out of in several, they don't always say which one its line names.
 - Whether two interpreters' names count as the same is left to Stet's `unicode.name_key`.
 - Code that uses an `Account` or a `CallOut` directly is checked at run time, and panics if it books a session twice, changes or pulls out of one that isn't booked, gives one blocks that are longer than the calendar, or changes time that has passed without `is_held`.
 

@@ -7,7 +7,7 @@ import ./pull_out { PullOut, is_part_of, standing_parts, stands_at, stands_for }
 import ./span { Minute, Span, last_minute }
 import ./statement { Line, Statement, Trip, adds_up, exact_fee, price }
 import ./terms { Terms }
-import ./timesheet { Entry, Use, is_in_order, resolve }
+import ./timesheet { Entry, Use, is_in_order, is_won, resolve }
 
 pub type Account {
   pub readonly terms: Terms,
@@ -263,6 +263,15 @@ fn rank(use: Use) -> Int {
   }
 }
 
+// Between call-outs of the same rank, a minute goes to the one whose work starts first.
+fn Account.priority(self, entry: Entry) -> (Int, Minute) {
+  if entry.use is :call_out | :rounded_up and @work(entry.session) is some(work) {
+    return (rank(entry.use), work.start)
+  }
+
+  (rank(entry.use), 0)
+}
+
 // Returns the releases without the minutes that are lost to pull-outs. That's left until now, since
 // the two may be recorded in either order.
 fn Account.standing_releases(self) -> List<Release> {
@@ -313,6 +322,7 @@ fn Account.candidates(self, releases: [Release]) -> List<Entry> {
     every earlier in 0..later { rank(result[earlier].use) <= rank(result[later].use) }
   }
 
+  claim @has_call_outs_in_order(result)
   claim every _, call_out in @call_outs {
     any entry in result { entry.span == call_out.work and entry.use is :worked }
   }
@@ -347,8 +357,35 @@ fn Account.candidates(self, releases: [Release]) -> List<Entry> {
     releases.map(it => Entry { span: it.span, session: it.session, use: :released(it.notice) })
   pulled_out = @pull_outs.map(it => Entry { span: it.span, session: it.session, use: :pulled_out })
   (worked + paid + @filled_time(releases) + released + pulled_out).sorted_by(
-    entry => rank(entry.use)
+    entry => @priority(entry)
   )
+}
+
+// Whether every call-out is among the candidates under its own session, and they're in order of
+// priority.
+spec fn Account.has_call_outs_in_order(self, candidates: [Entry]) -> Bool {
+  opaque
+
+  (every later in 0..candidates.size {
+    every earlier in 0..later {
+      @priority(candidates[earlier]) <= @priority(candidates[later])
+    }
+  })
+    and every session, call_out in @call_outs {
+      any entry in candidates {
+        entry.span == call_out.paid
+          and entry.session == session
+          and entry.use
+            == if @terms.bills_in_blocks(call_out.work) { Use.rounded_up } else { Use.call_out }
+      }
+    }
+}
+
+proof fn the_first_call_out_wins(account: Account, candidates: [Entry], entry: Entry) {
+  require account.has_call_outs_in_order(candidates),
+    is_won(candidates, entry),
+    account.supports(entry)
+  claim account.is_fair_top_up(entry)
 }
 
 spec fn Account.is_timesheet(self, entries: [Entry]) -> Bool {
@@ -364,7 +401,18 @@ spec fn Account.is_timesheet(self, entries: [Entry]) -> Bool {
 fn Account.timesheet(self) -> List<Entry> {
   claim @is_timesheet(result)
 
-  resolve(@candidates(@standing_releases()))
+  candidates = @candidates(@standing_releases())
+  entries = resolve(candidates)
+  prove @is_all_in(entries)
+  prove every entry in entries { @supports(entry) }
+  prove every entry in entries { @shows_work(entry) }
+  prove every entry in entries { @is_fair_fee(entry) }
+  prove every entry in entries { @is_fair_pull_out(entry) }
+  prove every entry in entries { @is_fair_top_up(entry) } by {
+    the_first_call_out_wins(self, candidates, entry)
+  }
+
+  entries
 }
 
 // Whether these are just the trips that are owed: one for each call-out, and each wasted one. Each
