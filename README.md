@@ -97,7 +97,7 @@ test "canceling a day ahead saves half" {
 }
 ```
 
-Ten years of daily meetings take about half a second. The time grows with the square of one interpreter's bookings, so a hundred years take a minute. Each alternative takes about as long again.
+Ten years of daily meetings take about half a second. The time grows with the square of one interpreter's bookings, so a hundred years take a minute. Each alternative takes about as long again. Giving those ten years to `after` one event at a time takes about a second in all, or a few if you keep the diary from before each call, since that has to be copied.
 
 ## What's proved
 These hold of the library, for any terms and any history. An interpreter's *call-out* is the time that they're kept for one session: the work, and whatever makes up their minimum or their last block. Their *account* is the record of their call-outs, released time, pull-outs, wasted trips and other work.
@@ -154,4 +154,4 @@ These hold of the library, for any terms and any history. An interpreter's *call
 - The reason that's given for a refusal and any advice with it, the order of a statement's trips, and that warnings are in order and listed once.
 - Reading the file, Glasgow's clock changes, the printed report and the exit codes.
 - That a file with no blocks prints what it did before there were any.
-- That the built program prices ten years of daily meetings, with and without pull-outs or blocks.
+- That the built program prices ten years of daily meetings, with and without pull-outs or blocks, and that the library takes them quickly one event at a time.

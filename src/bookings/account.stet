@@ -2,6 +2,7 @@
 part account_cost
 
 import ./call_out { CallOut, Release, keeps_the_past, notice_given }
+import ./commitment { Commitment, clashing_spans }
 import ./problem { Problem }
 import ./pull_out { PullOut, is_part_of, standing_parts, stands_at, stands_for }
 import ./span { Minute, Span, last_minute }
@@ -155,7 +156,11 @@ pub spec fn Account.has_no_clash(self) -> Bool {
 pub fn Account.check_clashes(self, interpreter: Str) fails Problem {
   claim succeeds == @has_no_clash()
 
+  booked = @call_outs.map((session, call_out) => Commitment { span: call_out.work, session })
+  elsewhere = @other_work.map(span => Commitment { span, session: none })
+  clashing = clashing_spans(booked + elsewhere)
   for session, call_out in @call_outs {
+    if not clashing.any(span => span.overlaps(call_out.work)) { continue }
     if @other_work.any(job => job.overlaps(call_out.work)) {
       fail :busy_elsewhere(interpreter, session)
     }

@@ -105,16 +105,17 @@ pub fn Diary.new(solo_limit: Minutes, interpreters: [Interpreter]) -> Diary fail
   Diary { solo_limit, sessions: Map(), accounts }
 }
 
-// Returns the diary as it is after these events, in order. This one doesn't change. Clashes are
-// looked for only at the end, so that two sessions can swap places.
-pub fn Diary.after(self, events: [Event]) -> Diary fails Problem {
-  claim if succeeds { result.solo_limit == @solo_limit }
-  claim if succeeds { result.follows(self, events) and result.has_no_clash() }
-  claim if fails { @refuses(events) }
+// Returns the diary as it is after these events, in order. This one doesn't change, and is copied
+// only if the caller uses it again. Clashes are looked for only at the end, so that two sessions
+// can swap places.
+pub fn Diary.after(take self, events: [Event]) -> Diary fails Problem {
+  claim if succeeds { result.solo_limit == old @solo_limit }
+  claim if succeeds { result.follows(old self, events) and result.has_no_clash() }
+  claim if fails { (old self).refuses(events) }
 
   var diary = self
   for index, event in events {
-    invariant diary.follows(self, events[..index])
+    invariant diary.follows(old self, events[..index])
 
     diary.record(event)
   }
