@@ -1,8 +1,5 @@
 # Notes
 
-## Open questions
-1. **Should a pull-out partway through get the advice when nobody covers?** The ticket gives it to a change with no other mistake. Leaving too few in the team counts as one here, so that change is refused as altering the past, with no advice, though booking the rest would work if the rest is short enough for one.
-
 ## Rules that must always hold
 1. The club never pays both a cancellation fee and a working fee for the same interpreter's minute. No minute is paid twice in any other way either.
 2. No booking, change or alternative leaves a session with fewer interpreters than its length requires, and every session that was held with too few has a warning.

@@ -68,6 +68,8 @@ The extra minutes are part of the call-out, so they have a fee if it's called of
 
 On the demo's terms, that pays Ben £132.80 for his three hours and his fare. Each part has its own fare and its own minimum, so Ailsa gets two fares, and a short part is made up to the minimum.
 
+Splitting the session works with no cover too: leave out the last `team`. If the rest is too long for one interpreter, that `change` is refused, so put the pull-out on a `held` for the rest instead.
+
 **Record how a session really went as `held`.** It's priced as a change with no notice, and its times have to overlap the booked ones. It's final, and can't be part of an alternative. A session that never began is a `cancel`, told at its start. One person's late arrival can't be recorded, since the whole team has the session's times.
 
 Only a held session may have one interpreter for longer than the limit. They're paid as usual and the exit code is 0, but the report has a warning:
