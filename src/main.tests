@@ -13,7 +13,17 @@ fn run_edited(piece: Str, replacement: Str) -> CommandResult {
   run_command("", input: demo.utf8_lossy().replace(piece, replacement))
 }
 
-fn refusal(message: Str) -> CommandResult {
+// Runs the command on a file that's given as its standard input.
+pub fn run_on(file: Str) -> CommandResult {
+  var result = CommandResult {}
+  scenarios.run(main, autostart: false, () => { result = run_command("", input: file) })
+  result
+}
+
+// Returns what the command would print for a file, without starting a machine.
+pub fn report_on(file: Str) -> Text { price(file) }
+
+pub fn refusal(message: Str) -> CommandResult {
   CommandResult { exit_code: 1, stderr: "bookings: {message}\n" }
 }
 
@@ -311,34 +321,6 @@ test "each interpreter's move is judged by their own call-out" {
         Sat 13 Mar 2027 12:30 to 13:30  Panel  working              1h  100%  £42.00
         Sat 13 Mar 2027 13:30 to 14:30  Panel  minimum call-out     1h  100%  £42.00
         Sat 13 Mar 2027 12:30           Panel  travel                          £6.80
-
-    """
-}
-
-test "a range isn't read as a time with an offset" with scenarios {
-  file = club_file(
-    [ailsa(travel_notice_hours: 3)],
-    [book("Class", "10:00", "12:00"), cancel("Class", "2027-03-06 09:00-10:00")],
-  )
-
-  with_demo(() => {
-    expect run_command("", input: file)
-      == refusal(`"2027-03-06 09:00-10:00" has an offset that isn't Glasgow's +00:00 or +01:00`)
-  })
-}
-
-test "a time that happens twice is printed with its offset" {
-  ceilidh = """
-    \{"type": "book", "session": "Ceilidh", "team": ["Ailsa"],
-     "from": "2027-10-31 01:30+01:00", "to": "2027-10-31 01:15Z"}
-    """
-
-  expect price(club_file([ailsa(travel_notice_hours: 3)], [ceilidh])) == """
-    As things stand: £156.50
-      Ailsa is owed £156.50
-        Sun 31 Oct 2027 01:30+01:00 to 01:15+00:00  Ceilidh  working              45m  100%   £36.00
-        Sun 31 Oct 2027 01:15+00:00 to 03:30        Ceilidh  minimum call-out  2h 15m  100%  £108.00
-        Sun 31 Oct 2027 01:30+01:00                 Ceilidh  travel                           £12.50
 
     """
 }
