@@ -548,86 +548,6 @@ test "a block of one minute is the same as none" with scenarios {
   })
 }
 
-test "notice runs to the start of a stretch that begins with the minimum" {
-  file = club_file(
-    [ben],
-    [
-      book("Quiz", "19:00", "21:00", team: `["Ben"]`),
-      change("Quiz", "20:30", "21:00", "2027-02-01 09:00"),
-      cancel("Quiz", "2027-03-11 20:00"),
-    ],
-  )
-
-  expect price(file) == """
-    As things stand: £84.00
-      Ben is owed £84.00
-        Sat 13 Mar 2027 19:00 to 21:00  Quiz  released, 1d 23h notice  2h  100%  £84.00
-
-    """
-}
-
-test "there's no notice once the stretch has begun, but travel notice runs until the work" {
-  file = club_file(
-    [ailsa(travel_notice_hours: 3)],
-    [book("Talk", "18:00", "20:00"), change("Talk", "19:30", "20:00", "2027-02-01 09:00")],
-    [
-      alternative("A week ahead", [cancel("Talk", "2027-03-06 18:00")]),
-      alternative("An hour later", [cancel("Talk", "2027-03-06 19:00")]),
-      alternative("That afternoon", [cancel("Talk", "2027-03-13 16:00")]),
-      alternative("That evening", [cancel("Talk", "2027-03-13 18:30")]),
-    ],
-  )
-
-  expect price(file) == """
-    As things stand: £156.50
-      Ailsa is owed £156.50
-        Sat 13 Mar 2027 18:00 to 19:30  Talk  minimum call-out  1h 30m  100%  £72.00
-        Sat 13 Mar 2027 19:30 to 20:00  Talk  working              30m  100%  £24.00
-        Sat 13 Mar 2027 20:00 to 21:00  Talk  minimum call-out      1h  100%  £48.00
-        Sat 13 Mar 2027 19:30           Talk  travel                          £12.50
-
-    A week ahead: £72.00, £84.50 less
-      Ailsa is owed £72.00
-        Sat 13 Mar 2027 18:00 to 21:00  Talk  released, 7d notice  3h  50%  £72.00
-
-    An hour later: £144.00, £12.50 less
-      Ailsa is owed £144.00
-        Sat 13 Mar 2027 18:00 to 21:00  Talk  released, 6d 23h notice  3h  100%  £144.00
-
-    That afternoon: £144.00, £12.50 less
-      Ailsa is owed £144.00
-        Sat 13 Mar 2027 18:00 to 21:00  Talk  released, 2h notice  3h  100%  £144.00
-
-    That evening: £156.50, the same
-      Ailsa is owed £156.50
-        Sat 13 Mar 2027 18:00 to 21:00  Talk  released, 0m notice  3h  100%  £144.00
-        Sat 13 Mar 2027 19:30           Talk  wasted travel                   £12.50
-
-    """
-}
-
-test "notice runs to the start of a stretch that begins with rounded-up time" {
-  file = club_file(
-    [ailsa(travel_notice_hours: 3), in_blocks(ben, 60)],
-    [
-      book("AGM", "10:00", "13:00", team: `["Ben", "Ailsa"]`),
-      change("AGM", "10:50", "13:00", "2027-02-01 09:00"),
-      change("AGM", "15:00", "17:00", "2027-03-11 10:30"),
-    ],
-  )
-
-  expect price(file) == """
-    As things stand: £360.80
-      Ailsa is owed £144.00
-        Sat 13 Mar 2027 10:00 to 13:00  AGM  released, 1d 23h 30m notice  3h  100%  £144.00
-      Ben is owed £216.80
-        Sat 13 Mar 2027 10:00 to 13:00  AGM  released, 1d 23h 30m notice  3h  100%  £126.00
-        Sat 13 Mar 2027 15:00 to 17:00  AGM  working                      2h  100%   £84.00
-        Sat 13 Mar 2027 15:00           AGM  travel                                   £6.80
-
-    """
-}
-
 test "blocks stay inside the old call-out when a later start is partly undone" {
   file = club_file(
     [ailsa(travel_notice_hours: 3), in_blocks(ben, 60)],

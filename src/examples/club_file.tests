@@ -1,6 +1,5 @@
-// Writes the coordinator's files for the examples in this folder. These types are apart from those
-// in input.stet, so that a field that's renamed there fails a test. A field that's none is left
-// out.
+// Writes the coordinator's files for the examples in this folder, and leaves out each field that's
+// none. These types are apart from input.stet's, so that renaming a field there fails a test.
 import json { Json }
 import /src/bookings/terms { Pounds }
 
@@ -63,6 +62,10 @@ pub const cara = Interpreter {
   minimum_call_out_minutes: 120,
   travel: 9,
   travel_notice_hours: 2,
+}
+
+pub fn in_blocks(interpreter: Interpreter, minutes: Int) -> Interpreter {
+  Interpreter { ..interpreter, billing_block_minutes: minutes }
 }
 
 pub fn club_file(
