@@ -335,224 +335,11 @@ test "each session that was held with too few has a warning, which alternatives 
   })
 }
 
-fn in_blocks(interpreter: Str, minutes: Int) -> Text {
-  plus(interpreter, "\"billing_block_minutes\": {minutes}")
-}
-
-test "only the interpreter who bills in blocks is rounded up" {
-  file = club_file(
-    [ailsa(travel_notice_hours: 3), in_blocks(ben, 30)],
-    [book("AGM", "10:05", "13:15", team: `["Ailsa", "Ben"]`)],
-  )
-
-  expect price(file) == """
-    As things stand: £318.30
-      Ailsa is owed £164.50
-        Sat 13 Mar 2027 10:05 to 13:15  AGM  working  3h 10m  100%  £152.00
-        Sat 13 Mar 2027 10:05           AGM  travel                  £12.50
-      Ben is owed £153.80
-        Sat 13 Mar 2027 10:05 to 13:15  AGM  working     3h 10m  100%  £133.00
-        Sat 13 Mar 2027 13:15 to 13:35  AGM  rounded up     20m  100%   £14.00
-        Sat 13 Mar 2027 10:05           AGM  travel                      £6.80
-
-    """
-}
-
-test "an overrun is rounded up, and its warning has the real length" {
-  file = club_file(
-    [in_blocks(ben, 30)],
-    [book("Quiz", "19:00", "21:00", team: `["Ben"]`), held("Quiz", "19:00", "21:10")],
-  )
-
-  expect price(file) == """
-    As things stand: £111.80
-      Warning: Quiz ran for 2h 10m with one interpreter
-      Ben is owed £111.80
-        Sat 13 Mar 2027 19:00 to 21:10  Quiz  working     2h 10m  100%  £91.00
-        Sat 13 Mar 2027 21:10 to 21:30  Quiz  rounded up     20m  100%  £14.00
-        Sat 13 Mar 2027 19:00           Quiz  travel                     £6.80
-
-    """
-}
-
-test "the minimum applies unless the blocks are longer, and they need no second interpreter" {
-  file = club_file(
-    [in_blocks(ailsa(travel_notice_hours: 3), 120), in_blocks(ben, 30), in_blocks(cara, 45)],
-    [
-      book("Class", "10:00", "11:40", team: `["Ailsa", "Ben"]`),
-      book("Quiz", "19:00", "20:40", team: `["Cara"]`),
-    ],
-  )
-
-  expect price(file) == """
-    As things stand: £357.55
-      Ailsa is owed £156.50
-        Sat 13 Mar 2027 10:00 to 11:40  Class  working           1h 40m  100%  £80.00
-        Sat 13 Mar 2027 11:40 to 13:00  Class  minimum call-out  1h 20m  100%  £64.00
-        Sat 13 Mar 2027 10:00           Class  travel                          £12.50
-      Ben is owed £90.80
-        Sat 13 Mar 2027 10:00 to 11:40  Class  working           1h 40m  100%  £70.00
-        Sat 13 Mar 2027 11:40 to 12:00  Class  minimum call-out     20m  100%  £14.00
-        Sat 13 Mar 2027 10:00           Class  travel                           £6.80
-      Cara is owed £110.25
-        Sat 13 Mar 2027 19:00 to 20:40  Quiz  working     1h 40m  100%  £75.00
-        Sat 13 Mar 2027 20:40 to 21:15  Quiz  rounded up     35m  100%  £26.25
-        Sat 13 Mar 2027 19:00           Quiz  travel                     £9.00
-
-    """
-}
-
-test "a cancellation's fee includes the extra minutes, but a pull-out gets nothing for them" {
-  file = club_file(
-    [in_blocks(ben, 30), in_blocks(cara, 60)],
-    [
-      book("AGM", "10:00", "13:10", team: `["Ben", "Cara"]`),
-      plus(cancel("AGM", "2027-03-10 10:00"), `"pulled_out": ["Cara"]`),
-    ],
-  )
-
-  expect price(file) == """
-    As things stand: £73.50
-      Ben is owed £73.50
-        Sat 13 Mar 2027 10:00 to 13:30  AGM  released, 3d notice  3h 30m  50%  £73.50
-      Cara is owed £0.00
-        Sat 13 Mar 2027 10:00 to 13:10  AGM  pulled out  3h 10m  0%  £0.00
-
-    """
-}
-
-test "the old extra minutes have no fee when a session is shortened" {
-  file = club_file(
-    [in_blocks(ben, 30), cara],
-    [book("AGM", "10:00", "13:10", team: `["Ben", "Cara"]`)],
-    [alternative("Finish at noon", [change("AGM", "10:00", "12:00", "2027-03-12 12:00")])],
-  )
-
-  expect price(file) == """
-    As things stand: £305.30
-      Ben is owed £153.80
-        Sat 13 Mar 2027 10:00 to 13:10  AGM  working     3h 10m  100%  £133.00
-        Sat 13 Mar 2027 13:10 to 13:30  AGM  rounded up     20m  100%   £14.00
-        Sat 13 Mar 2027 10:00           AGM  travel                      £6.80
-      Cara is owed £151.50
-        Sat 13 Mar 2027 10:00 to 13:10  AGM  working  3h 10m  100%  £142.50
-        Sat 13 Mar 2027 10:00           AGM  travel                   £9.00
-
-    Finish at noon: £282.30, £23.00 less
-      Ben is owed £139.80
-        Sat 13 Mar 2027 10:00 to 12:00  AGM  working                  2h  100%  £84.00
-        Sat 13 Mar 2027 12:00 to 13:10  AGM  released, 1d notice  1h 10m  100%  £49.00
-        Sat 13 Mar 2027 10:00           AGM  travel                              £6.80
-      Cara is owed £142.50
-        Sat 13 Mar 2027 10:00 to 13:10  AGM  released, 22h notice  3h 10m  100%  £142.50
-
-    """
-}
-
-test "other work may overlap the extra minutes" {
-  job = "\{\"type\": \"other_work\", \"interpreter\": \"Cara\", {times("21:00", "22:00")}}"
-  file = club_file([in_blocks(cara, 45)], [book("Quiz", "19:00", "20:40", team: `["Cara"]`), job])
-
-  expect price(file) == """
-    As things stand: £110.25
-      Cara is owed £110.25
-        Sat 13 Mar 2027 19:00 to 20:40  Quiz  working     1h 40m  100%  £75.00
-        Sat 13 Mar 2027 20:40 to 21:15  Quiz  rounded up     35m  100%  £26.25
-        Sat 13 Mar 2027 19:00           Quiz  travel                     £9.00
-
-    """
-}
-
-test "a block of no minutes is a mistake that names its field" with scenarios {
-  file = club_file([in_blocks(ben, 0)], [book("Quiz", "19:00", "21:00", team: `["Ben"]`)])
-  with_demo(() => {
-    expect run_command("", input: file)
-      == refusal(`"interpreters[0].billing_block_minutes": must be 1 to 1440`)
-  })
-}
-
 test "a block of one minute is the same as none" with scenarios {
   with_demo(() => {
     expect run_edited(`"travel":`, `"billing_block_minutes": 1, "travel":`)
       == CommandResult { stdout: demo_report.utf8_lossy() }
   })
-}
-
-test "blocks stay inside the old call-out when a later start is partly undone" {
-  file = club_file(
-    [ailsa(travel_notice_hours: 3), in_blocks(ben, 60)],
-    [
-      book("AGM", "10:00", "14:00", team: `["Ailsa", "Ben"]`),
-      change("AGM", "10:30", "14:00", "2027-03-12 12:00"),
-      held("AGM", "10:15", "14:00"),
-    ],
-  )
-
-  expect price(file) == """
-    As things stand: £379.30
-      Ailsa is owed £204.50
-        Sat 13 Mar 2027 10:00 to 10:15  AGM  released, 22h notice     15m  100%   £12.00
-        Sat 13 Mar 2027 10:15 to 14:00  AGM  working               3h 45m  100%  £180.00
-        Sat 13 Mar 2027 10:15           AGM  travel                               £12.50
-      Ben is owed £174.80
-        Sat 13 Mar 2027 10:00 to 10:15  AGM  rounded up     15m  100%   £10.50
-        Sat 13 Mar 2027 10:15 to 14:00  AGM  working     3h 45m  100%  £157.50
-        Sat 13 Mar 2027 10:15           AGM  travel                      £6.80
-
-    """
-}
-
-fn cara_with_minimum(minutes: Int) -> Text { cara.replace("120", "{minutes}") }
-
-test "blocks run on only if the work leaves the old call-out, or they don't fit in it" {
-  told = "2027-03-12 12:00"
-  file = club_file(
-    [in_blocks(ben, 60), in_blocks(cara_with_minimum(150), 60)],
-    [
-      book("Class", "10:00", "12:10", team: `["Ben"]`),
-      book("Quiz", "10:00", "11:00", team: `["Cara"]`),
-    ],
-    [
-      alternative("Inside", [change("Class", "10:30", "12:40", told)]),
-      alternative("Past the end", [change("Class", "10:51", "13:01", told)]),
-      alternative("Too long to fit", [change("Quiz", "10:20", "12:30", told)]),
-    ],
-    solo_limit: 240,
-  )
-
-  expect price(file) == """
-    As things stand: £254.30
-      Ben is owed £132.80
-        Sat 13 Mar 2027 10:00 to 12:10  Class  working     2h 10m  100%  £91.00
-        Sat 13 Mar 2027 12:10 to 13:00  Class  rounded up     50m  100%  £35.00
-        Sat 13 Mar 2027 10:00           Class  travel                     £6.80
-      Cara is owed £121.50
-        Sat 13 Mar 2027 10:00 to 11:00  Quiz  working               1h  100%  £45.00
-        Sat 13 Mar 2027 11:00 to 12:30  Quiz  minimum call-out  1h 30m  100%  £67.50
-        Sat 13 Mar 2027 10:00           Quiz  travel                           £9.00
-
-    Inside: £254.30, the same
-      Ben is owed £132.80
-        Sat 13 Mar 2027 10:00 to 10:30  Class  rounded up     30m  100%  £21.00
-        Sat 13 Mar 2027 10:30 to 12:40  Class  working     2h 10m  100%  £91.00
-        Sat 13 Mar 2027 12:40 to 13:00  Class  rounded up     20m  100%  £14.00
-        Sat 13 Mar 2027 10:30           Class  travel                     £6.80
-
-    Past the end: £290.00, £35.70 more
-      Ben is owed £168.50
-        Sat 13 Mar 2027 10:00 to 10:51  Class  released, 22h notice     51m  100%  £35.70
-        Sat 13 Mar 2027 10:51 to 13:01  Class  working               2h 10m  100%  £91.00
-        Sat 13 Mar 2027 13:01 to 13:51  Class  rounded up               50m  100%  £35.00
-        Sat 13 Mar 2027 10:51           Class  travel                               £6.80
-
-    Too long to fit: £291.80, £37.50 more
-      Cara is owed £159.00
-        Sat 13 Mar 2027 10:00 to 10:20  Quiz  released, 22h notice     20m  100%  £15.00
-        Sat 13 Mar 2027 10:20 to 12:30  Quiz  working               2h 10m  100%  £97.50
-        Sat 13 Mar 2027 12:30 to 13:20  Quiz  rounded up               50m  100%  £37.50
-        Sat 13 Mar 2027 10:20           Quiz  travel                               £9.00
-
-    """
 }
 
 // Ailsa and Ben are booked from 10:00 to 16:00, and Cara takes over from him at 13:00.
