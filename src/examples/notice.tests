@@ -1,6 +1,37 @@
 // The club's examples of how much notice a released stretch had, and what that costs.
-import ../main { report_on }
-import ./club_file { ailsa, alternative, ben, book, cancel, change, club_file, in_blocks }
+import server/scenarios
+import ../main { refusal, report_on, run_on }
+import ./club_file {
+  Band, Interpreter, ailsa, alternative, ben, book, cancel, change, club_file, in_blocks,
+  other_work,
+}
+
+test "trimming both ends gives each stretch its own notice, and other work takes a fee away" {
+  file = club_file(
+    [ailsa, ben],
+    [
+      book("AGM", "09:00", "17:00", ["Ailsa", "Ben"]),
+      change("AGM", "11:00", "15:00", told: "2027-03-06 12:00"),
+      other_work("Ben", "16:00", "18:00"),
+    ],
+  )
+
+  expect report_on(file) == """
+    As things stand: £586.30
+      Ailsa is owed £348.50
+        Sat 13 Mar 2027 09:00 to 11:00  AGM  released, 6d 21h notice  2h  100%   £96.00
+        Sat 13 Mar 2027 11:00 to 15:00  AGM  working                  4h  100%  £192.00
+        Sat 13 Mar 2027 15:00 to 17:00  AGM  released, 7d 3h notice   2h   50%   £48.00
+        Sat 13 Mar 2027 11:00           AGM  travel                              £12.50
+      Ben is owed £237.80
+        Sat 13 Mar 2027 09:00 to 11:00  AGM  released, 6d 21h notice  2h   50%   £42.00
+        Sat 13 Mar 2027 11:00 to 15:00  AGM  working                  4h  100%  £168.00
+        Sat 13 Mar 2027 15:00 to 16:00  AGM  released, 7d 3h notice   1h   50%   £21.00
+        Sat 13 Mar 2027 16:00 to 17:00  AGM  released, and filled     1h    0%    £0.00
+        Sat 13 Mar 2027 11:00           AGM  travel                               £6.80
+
+    """
+}
 
 test "notice runs to the start of a stretch that begins with the minimum" {
   file = club_file(
@@ -83,4 +114,30 @@ test "there's no notice once the stretch has begun, but travel notice runs until
         Sat 13 Mar 2027 19:30           Talk  wasted travel                   £12.50
 
     """
+}
+
+test "a minute that's released from two sessions is charged once, by the shorter notice" {
+  file = club_file(
+    [ailsa],
+    [
+      book("Class", "10:00", "12:00", ["Ailsa"]),
+      cancel("Class", told: "2027-03-03 10:00"),
+      book("Quiz", "12:00", "13:00", ["Ailsa"]),
+      cancel("Quiz", told: "2027-03-12 12:00"),
+    ],
+  )
+
+  expect report_on(file) == """
+    As things stand: £192.00
+      Ailsa is owed £192.00
+        Sat 13 Mar 2027 10:00 to 12:00  Class  released, 10d notice  2h   50%   £48.00
+        Sat 13 Mar 2027 12:00 to 15:00  Quiz   released, 1d notice   3h  100%  £144.00
+
+    """
+}
+
+test "bands under which less notice would cost less are refused" with scenarios {
+  notice = [Band { under_hours: 48, percent: 50 }, Band { under_hours: 336, percent: 100 }]
+  file = club_file([Interpreter { ..ben, notice }], [book("Quiz", "19:00", "21:00", ["Ben"])])
+  expect run_on(file) == refusal("Ben's notice bands conflict: less notice can't cost less")
 }
