@@ -123,7 +123,7 @@ fn Club.interpreter(self, person: Person) -> Interpreter {
 
 fn each_slot(from: Int, length: Int) -> List<Int> { List.filled_by(length, index => from + index) }
 
-data Plan { slots: List<Int>, team: List<Person>, is_final: Bool = false }
+data Plan { slots: List<Int>, team: List<Person>, is_held: Bool = false }
 
 // A trip that was called off too late.
 data Journey { person: Person, meeting: Meeting, due: Int }
@@ -139,7 +139,7 @@ type Model {
   club: Club,
   now: Int = first_told,
   plans: Map<Meeting, Plan> = Map(),
-  held: Map<(Person, Meeting), List<Int>> = Map(),
+  call_outs: Map<(Person, Meeting), List<Int>> = Map(),  // the slots that each one is kept for
   released: List<Loss> = [],
   absences: List<Absence> = [],
   late: List<Journey> = [],
@@ -152,23 +152,23 @@ fn Model.work(self, person: Person, meeting: Meeting) -> List<Int> {
 }
 
 // Tries each place for the call-out, latest first, and keeps the first that reuses the most time.
-fn slots_to_hold(work: [Int], minimum: Int, holding: [Int]) -> List<Int> {
+fn slots_of_minimum(work: [Int], minimum: Int, reusable: [Int]) -> List<Int> {
   if work.is_empty() { return [] }
   length = max(work.size, minimum)
   var best = each_slot(work[0], length)
   for early in 0..=length - work.size {
     tried = each_slot(work[0] - early, length)
-    if tried.count(it => holding.has(it)) > best.count(it => holding.has(it)) { best = tried }
+    if tried.count(it => reusable.has(it)) > best.count(it => reusable.has(it)) { best = tried }
   }
 
   best
 }
 
 // Blocks run on from the start of the work, but stay inside the old call-out if they fit there.
-fn blocks_to_hold(work: [Int], rounded: Int, old_held: [Int]) -> List<Int> {
+fn slots_of_blocks(work: [Int], rounded: Int, old_call_out: [Int]) -> List<Int> {
   var slots = each_slot(work[0], rounded)
-  if work.all(it => old_held.has(it)) and rounded <= old_held.size {
-    while not old_held.has(slots[rounded - 1]) { slots = slots.map(it => it - 1) }
+  if work.all(it => old_call_out.has(it)) and rounded <= old_call_out.size {
+    while not old_call_out.has(slots[rounded - 1]) { slots = slots.map(it => it - 1) }
   }
 
   slots
@@ -176,31 +176,31 @@ fn blocks_to_hold(work: [Int], rounded: Int, old_held: [Int]) -> List<Int> {
 
 fn Model.replan(edit self, meeting: Meeting, plan: Plan?, leavers: [Person]) {
   before = self
-  ended = if plan is some(next) and next.is_final { next.slots[0] + next.slots.size } else { none }
+  ended = if plan is some(next) and next.is_held { next.slots[0] + next.slots.size } else { none }
   told = ended else @now
   if plan is some(next) { @plans[meeting] = next } else { _ = @plans.swap_remove(meeting) }
   for person in Person.all {
     old_work = before.work(person, meeting)
-    old_held = before.held.get((person, meeting)) else []
+    old_call_out = before.call_outs.get((person, meeting)) else []
     work = @work(person, meeting)
-    is_past_it = work.all(slot => old_held.all(it => it < slot))
+    is_past_it = work.all(slot => old_call_out.all(it => it < slot))
     scale = @club.scale(person)
     rounded = scale.rounded(work.size)
-    holding = if rounded > scale.minimum {
-      blocks_to_hold(work, rounded, old_held)
+    call_out = if rounded > scale.minimum {
+      slots_of_blocks(work, rounded, old_call_out)
     } else {
-      slots_to_hold(work, scale.minimum, if is_past_it { [] } else { old_held })
+      slots_of_minimum(work, scale.minimum, if is_past_it { [] } else { old_call_out })
     }
 
-    @held[(person, meeting)] = holding
+    @call_outs[(person, meeting)] = call_out
 
     if leavers.has(person) {
       for slot in old_work { @absences.push(Absence { person, meeting, slot, told }) }
       continue
     }
 
-    is_called_off = not meet(old_held, holding)
-    lost = old_held.filter(it => is_called_off or (old_work.has(it) and not work.has(it)))
+    is_called_off = not meet(old_call_out, call_out)
+    lost = old_call_out.filter(it => is_called_off or (old_work.has(it) and not work.has(it)))
     for lost_slot in lost {
       var first = lost_slot
       while lost.has(first - 1) { first -= 1 }
@@ -223,8 +223,8 @@ fn Model.may_leave(self, meeting: Meeting, plan: Plan?, leavers: [Person]) -> Bo
 
 fn Model.may_replan(self, meeting: Meeting, plan: Plan?, leavers: [Person]) -> Bool {
   if not @may_leave(meeting, plan, leavers) { return false }
-  if @plans.get(meeting) is some(was) and was.is_final { return false }
-  if plan is some(real) and real.is_final {
+  if @plans.get(meeting) is some(was) and was.is_held { return false }
+  if plan is some(real) and real.is_held {
     return not real.team.is_empty()
       and @plans.get(meeting) is some(was)
       and meet(was.slots, real.slots)
@@ -263,17 +263,17 @@ fn Model.charge(self, person: Person, slot: Int) -> Charge? {
     return Charge { use: :worked, percent: 100, meetings: working }
   }
 
-  holding = Meeting.all
-    .filter(meeting => (@held.get((person, meeting)) else []).has(slot))
+  keeping = Meeting.all
+    .filter(meeting => (@call_outs.get((person, meeting)) else []).has(slot))
     .sorted_by(meeting => @work(person, meeting)[0])
   scale = @club.scale(person)
-  rounding = holding.filter(meeting => scale.rounded(@work(person, meeting).size) > scale.minimum)
+  rounding = keeping.filter(meeting => scale.rounded(@work(person, meeting).size) > scale.minimum)
   if not rounding.is_empty() {
     return Charge { use: :rounded_up, percent: 100, meetings: [rounding[0]] }
   }
 
-  if not holding.is_empty() {
-    return Charge { use: :call_out, percent: 100, meetings: [holding[0]] }
+  if not keeping.is_empty() {
+    return Charge { use: :call_out, percent: 100, meetings: [keeping[0]] }
   }
 
   absences = @absences.filter(it => it.person == person and it.slot == slot)
@@ -378,7 +378,7 @@ fn Model.take_step(edit self, step: Step) -> (Event, Bool)? {
       leavers = absent.map(it => it.people) else []
       came = (try @plans.get(meeting)).team.filter(person => not leavers.has(person))
       team = named.map(it => it.people) else came
-      plan = Plan { slots: each_slot(from, length), team, is_final: true }
+      plan = Plan { slots: each_slot(from, length), team, is_held: true }
       is_allowed = @may_replan(meeting, plan, leavers)
       @replan(meeting, plan, leavers)
       span = @club.span(from, length)
