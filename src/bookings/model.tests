@@ -1,7 +1,6 @@
 // Runs generated histories through the library and through a model that looks at one slot of time
 // after another, which is written from NOTES.md and calls nothing of the library's. A slot is an
 // hour in one club, and a minute in the generated ones.
-import random
 import ./diary { Bill, Diary, Event, Interpreter, Warning }
 import ./samples { at, book, cancel, change, held, hour, other_work }
 import ./span { Minute, Span }
@@ -25,7 +24,7 @@ table Team    | people: List<Person> {
 }
 
 // `set` books the meeting if it isn't booked, and otherwise changes it.
-type Step =
+pub type Step =
   | set(Meeting, Start, Length, Team?)
   | set_end(Meeting, Length)
   | cancel(Meeting)
@@ -57,10 +56,10 @@ fn Scale.rounded(self, slots: Int) -> Int {
   rounded
 }
 
-data Club { slot_minutes: Int, solo_limit: Limit, scales: List<Scale> }
+pub data Club { slot_minutes: Int, solo_limit: Limit, scales: List<Scale> }
 
 // Under 4 hours' notice costs the whole fee, and under 12 half. Under 5 wastes a trip.
-fn hourly_club() -> Club {
+pub fn hourly_club() -> Club {
   ailsa = Scale { rate: 40, bands: [(12, 50), (4, 100)], minimum: 2, fare: 7, travel_notice: 5 }
   ben = Scale { ..ailsa, rate: 50, minimum: 3, fare: 11 }
   cara = Scale { ..ailsa, rate: 60, minimum: 0, fare: 13 }
@@ -68,16 +67,16 @@ fn hourly_club() -> Club {
 }
 
 // Ailsa's minimum is a whole block, Ben's isn't, and Cara has none.
-fn block_club() -> Club {
+pub fn block_club() -> Club {
   var club = hourly_club()
   for index, block in [2, 2, 3] { club.scales[index].block = block }
   club
 }
 
-data DrawnClub { solo_limit: Limit, scales: [Scale; 3] }
+pub data DrawnClub { solo_limit: Limit, scales: [Scale; 3] }
 
 // The library refuses bands that conflict, so each is kept only if it agrees with those before it.
-fn DrawnClub.club(self) -> Club {
+pub fn DrawnClub.club(self) -> Club {
   scales = @scales.map(scale => {
     var bands = List<(Notice, Percent)>()
     for (under, percent) in scale.bands {
@@ -98,7 +97,7 @@ fn DrawnClub.club(self) -> Club {
 
 fn Club.scale(self, person: Person) -> Scale { @scales[Int(person)] }
 
-fn Club.time(self, slot: Int) -> Minute { at(0) + slot * @slot_minutes }
+pub fn Club.time(self, slot: Int) -> Minute { at(0) + slot * @slot_minutes }
 
 fn Club.span(self, from: Int, length: Int) -> Span {
   Span { start: @time(from), end: @time(from + length) }
@@ -135,16 +134,16 @@ data Absence { person: Person, meeting: Meeting, slot: Int, told: Int }
 
 fn meet(slots: [Int], others: [Int]) -> Bool { slots.any(it => others.has(it)) }
 
-type Model {
+pub type Model {
   club: Club,
-  now: Int = first_told,
+  pub readonly now: Int = first_told,
   plans: Map<Meeting, Plan> = Map(),
   call_outs: Map<(Person, Meeting), List<Int>> = Map(),  // the slots that each one is kept for
   released: List<Loss> = [],
   absences: List<Absence> = [],
   late: List<Journey> = [],
   elsewhere: List<(Person, Int)> = [],
-  events: List<Event> = [],  // those that were accepted
+  pub readonly events: List<Event> = [],  // those that were accepted
 }
 
 fn Model.work(self, person: Person, meeting: Meeting) -> List<Int> {
@@ -425,7 +424,7 @@ fn Model.set(
 }
 
 // Checks each step against the model, leaves out those that are refused, and returns the outcome.
-fn replay(club: Club, steps: [Step]) -> (Diary, Model) {
+pub fn replay(club: Club, steps: [Step]) -> (Diary, Model) {
   interpreters = Person.all.map(person => club.interpreter(person))
   var diary = Diary.new(club.solo_limit * club.slot_minutes, interpreters), model = Model { club }
   for step in steps {
@@ -546,94 +545,5 @@ test "every way that a session can go agrees with the model" {
         )
       }
     }
-  }
-}
-
-test "canceling or shortening never costs more than going ahead" (
-  steps: List<Step>,
-  late_start: Percent,
-  early_end: Percent,
-) {
-  club = each(hourly_club(), block_club())
-  (diary, model) = replay(club, steps)
-  before = diary.bill()
-  for name, session in diary.sessions {
-    told = club.time(model.now)
-    start = session.span.start + (session.span.minutes() - 1) * late_start / 100
-    end = session.span.end - (session.span.end - start - 1) * early_end / 100
-    for event in [cancel(name, told), change(name, Span { start, end }, told)] {
-      after = diary.after([event]) catch problem {
-        if session.is_held {
-          expect problem == :already_held(name)
-        } else {
-          expect problem == :in_the_past(name) and told > session.span.start
-        }
-
-        continue
-      }
-
-      for index, payment in after.bill().payments {
-        expect payment.statement.owed <= before.payments[index].statement.owed
-      }
-    }
-  }
-}
-
-test "pulling out never pays more than going ahead, or than being released" (
-  drawn: DrawnClub,
-  steps: List<Step>,
-) {
-  club = each(hourly_club(), drawn.club())
-  (diary, model) = replay(club, steps)
-  told = club.time(model.now)
-  for name, session in diary.sessions {
-    if session.is_held or session.span.start < told { continue }
-    pulled_out = diary.after([cancel(name, told, session.team)]).bill()
-    for other in [diary.bill(), diary.after([cancel(name, told)]).bill()] {
-      for index, payment in pulled_out.payments {
-        expect payment.statement.owed <= other.payments[index].statement.owed
-      }
-    }
-  }
-}
-
-fn session_in(event: Event) -> Text? {
-  match event {
-    :book(booking) => booking.session
-    :change(news) => news.session
-    :cancel(news) => news.session
-    :held(record) => record.session
-    :other_work(_) => none
-  }
-}
-
-// Returns the events in a random order, except that each session's own stay in theirs.
-fn relisted(events: [Event], edit rng: random.Rng) -> List<Event> {
-  var left = copy events, listed = List<Event>()
-  while rng.choice(left) is some(drawn) {
-    position = left.find_where(event => {
-      event == drawn or (session_in(event) is some(session) and session_in(drawn) == session)
-    })
-
-    listed.push(left.remove(position else panic("the drawn event is one")))
-  }
-
-  listed
-}
-
-test "nobody's pay depends on the order of different sessions' events" (
-  drawn: DrawnClub,
-  steps: List<Step>,
-  seed: u64,
-) {
-  club = each(hourly_club(), drawn.club())
-  (diary, model) = replay(club, steps)
-  (empty, _) = replay(club, [])
-  var rng = random.new(seed)
-  for _ in 0..10 {
-    expect empty.after(relisted(model.events, edit rng))
-        .bill().payments
-        .map(it => it.statement.owed)
-      == diary.bill().payments.map(it => it.statement.owed)
   }
 }
