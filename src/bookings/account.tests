@@ -1,26 +1,16 @@
-import ./samples { at, day, hour, hours, usual_terms }
+import ./samples {
+  agm_account, at, day, hour, hours, trips_wasted, uses_of_time, usual_terms, yesterday,
+}
 import ./terms { NoticeBand }
 
-const yesterday = at(-24)
-
-fn booked(from: Int, to: Int) -> Account {
-  var account = Account.new(usual_terms())
-  account.book("AGM", hours(from, to))
-  account
-}
-
-fn Account.uses_of_time(self) -> List<(Span, Use)> {
-  @statement().lines.map(line => (line.entry.span, line.entry.use))
-}
-
 test "a short session is paid as the minimum call-out, with travel" {
-  account = booked(10, 11)
-  expect account.uses_of_time() == [(hours(10, 11), :worked), (hours(11, 12), :call_out)]
+  account = agm_account(10, 11)
+  expect uses_of_time(account) == [(hours(10, 11), :worked), (hours(11, 12), :call_out)]
   expect account.statement().owed == 130
 }
 
 test "each line names the session that it's for" {
-  var account = booked(8, 10)
+  var account = agm_account(8, 10)
   account.book("Class", hours(12, 13))
   account.book("Quiz", hours(16, 19))
   account.change("Quiz", none, yesterday)
@@ -35,23 +25,23 @@ test "each line names the session that it's for" {
 }
 
 test "a minute in two call-outs is paid once" {
-  var account = booked(10, 11)
+  var account = agm_account(10, 11)
   account.book("Class", hours(11, 12))
   expect account.statement().owed == 3 * 60 + 2 * 10
 }
 
 test "the minimum call-out isn't also charged as canceled" {
-  var account = booked(10, 13)
+  var account = agm_account(10, 13)
   account.change("AGM", hours(10, 11), yesterday)
-  expect account.uses_of_time()
+  expect uses_of_time(account)
     == [(hours(10, 11), :worked), (hours(11, 12), :call_out), (hours(12, 13), :released(35 * hour))]
 }
 
 test "a session that's shortened and later canceled has a notice for each stretch" {
-  var account = booked(10, 16)
+  var account = agm_account(10, 16)
   account.change("AGM", hours(10, 13), at(13) - 10 * day)
   account.change("AGM", none, at(10) - day)
-  expect account.uses_of_time()
+  expect uses_of_time(account)
     == [(hours(10, 13), :released(day)), (hours(13, 16), :released(10 * day))]
   expect account.statement().owed == 180 + 90
 }
@@ -69,16 +59,16 @@ test "notice runs to a stretch's start, so news that's split in two can cost les
 }
 
 test "released time that the club books again is paid as work alone" {
-  var account = booked(10, 16)
+  var account = agm_account(10, 16)
   account.change("AGM", none, at(10) - day)
   account.book("Class", hours(12, 14))
-  expect account.uses_of_time()
+  expect uses_of_time(account)
     == [(hours(10, 12), :released(day)), (hours(12, 14), :worked), (hours(14, 16), :released(day))]
 }
 
 test "booking time again and canceling it neither doubles nor shrinks the fee" {
   told = at(11) - 7 * day
-  var account = booked(10, 16)
+  var account = agm_account(10, 16)
   account.change("AGM", none, told)
   account.book("Class", hours(12, 16))
   account.change("Class", none, told)
@@ -86,15 +76,15 @@ test "booking time again and canceling it neither doubles nor shrinks the fee" {
 }
 
 test "other work takes the fee off the minutes that it fills, and no more" {
-  var account = booked(10, 16)
+  var account = agm_account(10, 16)
   account.change("AGM", none, at(10) - day)
   account.add_other_work(hours(14, 20))
-  expect account.uses_of_time() == [(hours(10, 14), :released(day)), (hours(14, 16), :filled)]
+  expect uses_of_time(account) == [(hours(10, 14), :released(day)), (hours(14, 16), :filled)]
   expect account.statement().owed == 240
 }
 
 test "other work that's listed twice is taken off once" {
-  var account = booked(10, 16)
+  var account = agm_account(10, 16)
   account.change("AGM", none, yesterday)
   account.add_other_work(hours(11, 13))
   account.add_other_work(hours(12, 14))
@@ -102,42 +92,39 @@ test "other work that's listed twice is taken off once" {
 }
 
 test "other work doesn't reduce a minimum call-out" {
-  var account = booked(10, 13)
+  var account = agm_account(10, 13)
   account.change("AGM", hours(10, 11), yesterday)
   account.add_other_work(hours(11, 13))
   expect account.statement().owed == 130
 }
 
-// Says of each trip that's paid for whether it was wasted.
-fn Account.waste(self) -> List<Bool> { @statement().trips.map(trip => trip.is_wasted) }
-
 test "travel is still owed if the interpreter is called off too late" {
-  var early = booked(10, 12), late = booked(10, 12)
+  var early = agm_account(10, 12), late = agm_account(10, 12)
   early.change("AGM", none, at(7))
   late.change("AGM", none, at(7) + 1)
-  expect early.waste().is_empty() and early.statement().owed == 120
-  expect late.waste() == [true] and late.statement().owed == 130
+  expect trips_wasted(early).is_empty() and early.statement().owed == 120
+  expect trips_wasted(late) == [true] and late.statement().owed == 130
 }
 
 test "a late move wastes the trip only if it's to a separate time" {
-  var account = booked(10, 12)
+  var account = agm_account(10, 12)
   account.change("AGM", hours(11, 13), at(9))
-  expect account.waste() == [false]
+  expect trips_wasted(account) == [false]
   account.change("AGM", hours(34, 36), at(9))
-  expect account.waste() == [true, false]
+  expect trips_wasted(account) == [true, false]
 }
 
 test "a wasted trip is still paid if the club books that time again" {
-  var account = booked(10, 12)
+  var account = agm_account(10, 12)
   account.change("AGM", none, at(9))
   account.book("Class", hours(11, 13))
-  expect account.waste() == [true, false]
+  expect trips_wasted(account) == [true, false]
 }
 
 test "moving back and forth wastes a trip each time that it's too late" {
-  var account = booked(10, 12)
+  var account = agm_account(10, 12)
   for from in [34, 10, 34] { account.change("AGM", hours(from, from + 2), at(9)) }
-  expect account.waste() == [true, true, false]
+  expect trips_wasted(account) == [true, true, false]
 }
 
 // The class is at 11, so at 7:30 it's too late to call off the AGM, but not the class.
@@ -145,7 +132,7 @@ const half_past_seven = at(7) + 30
 const wasted_agm = Trip { session: "AGM", due: at(10), is_wasted: true }
 
 test "booking the time again and canceling it doesn't take away a wasted trip" {
-  var account = booked(10, 12)
+  var account = agm_account(10, 12)
   account.change("AGM", none, half_past_seven)
   account.book("Class", hours(11, 13))
   account.change("Class", each(none, some(hours(12, 14)), some(hours(35, 37))), half_past_seven)
@@ -153,7 +140,7 @@ test "booking the time again and canceling it doesn't take away a wasted trip" {
 }
 
 test "a wasted trip doesn't depend on which of two cancellations is listed first" {
-  var account = booked(10, 11)
+  var account = agm_account(10, 11)
   account.book("Class", hours(11, 12))
   for session in each(["AGM", "Class"], ["Class", "AGM"]) {
     account.change(session, none, half_past_seven)
@@ -163,14 +150,14 @@ test "a wasted trip doesn't depend on which of two cancellations is listed first
 }
 
 test "other work doesn't take away a wasted trip" {
-  var account = booked(10, 12)
+  var account = agm_account(10, 12)
   account.change("AGM", none, half_past_seven)
   account.add_other_work(hours(10, 12))
   expect account.statement().trips == [wasted_agm] and account.statement().owed == 10
 }
 
 test "shortening the session that came next doesn't take away a wasted trip" {
-  var account = booked(10, 12)
+  var account = agm_account(10, 12)
   account.change("AGM", none, half_past_seven)
   account.book("Class", hours(11, 17))
   account.change("Class", hours(15, 17), half_past_seven)
@@ -191,18 +178,18 @@ test "trips at one time are listed with the one that's made first, and then as t
 }
 
 test "pulling out pays no fee, minimum, fare or wasted fare" {
-  var account = booked(10, 11)
+  var account = agm_account(10, 11)
   account.pull_out("AGM", at(9))
-  expect account.uses_of_time() == [(hours(10, 11), :pulled_out)]
+  expect uses_of_time(account) == [(hours(10, 11), :pulled_out)]
   expect account.statement().trips.is_empty() and account.statement().owed == 0
 }
 
 test "pulling out loses an earlier fee for the same work, but no other fee or wasted trip" {
-  var account = booked(10, 14)
+  var account = agm_account(10, 14)
   account.change("AGM", none, at(8))
   account.book("Class", hours(11, 12))
   account.pull_out("Class", at(9))
-  expect account.uses_of_time() == [
+  expect uses_of_time(account) == [
     (hours(10, 11), :released(2 * hour)),
     (hours(11, 12), :pulled_out),
     (hours(12, 14), :released(2 * hour)),
@@ -212,29 +199,29 @@ test "pulling out loses an earlier fee for the same work, but no other fee or wa
 }
 
 test "a fee from the same session stands, though the lost minimum had covered it" {
-  var account = booked(10, 13)
+  var account = agm_account(10, 13)
   account.change("AGM", hours(10, 11), yesterday)
   account.pull_out("AGM", at(9))
-  expect account.uses_of_time()
+  expect uses_of_time(account)
     == [(hours(10, 11), :pulled_out), (hours(11, 13), :released(35 * hour))]
 }
 
 test "a release that's told after a pull-out counts, even if a lost one had less notice" {
-  var account = booked(10, 16)
+  var account = agm_account(10, 16)
   account.change("AGM", none, at(0))
   account.book("Class", hours(14, 16))
   account.pull_out("Class", at(1))
   account.book("Quiz", hours(14, 16))
   account.change("Quiz", none, at(2))
-  expect account.uses_of_time()
+  expect uses_of_time(account)
     == [(hours(10, 14), :released(10 * hour)), (hours(14, 16), :released(12 * hour))]
 }
 
 test "time that's pulled out of is paid if it's booked again" {
-  var account = booked(10, 14)
+  var account = agm_account(10, 14)
   account.pull_out("AGM", yesterday)
   account.book("Class", hours(11, 12))
-  expect account.uses_of_time() == [
+  expect uses_of_time(account) == [
     (hours(10, 11), :pulled_out),
     (hours(11, 12), :worked),
     (hours(12, 13), :call_out),
@@ -243,12 +230,12 @@ test "time that's pulled out of is paid if it's booked again" {
 }
 
 test "a lost release isn't listed as filled" {
-  var account = booked(10, 14)
+  var account = agm_account(10, 14)
   account.change("AGM", none, yesterday)
   account.book("Class", hours(10, 12))
   account.pull_out("Class", at(0))
   account.add_other_work(hours(10, 14))
-  expect account.uses_of_time() == [(hours(10, 12), :pulled_out), (hours(12, 14), :filled)]
+  expect uses_of_time(account) == [(hours(10, 12), :pulled_out), (hours(12, 14), :filled)]
 }
 
 // The rest are about billing blocks. A time such as 1305 is 13:05.
@@ -266,22 +253,22 @@ test "blocks are counted from the start of the work, and other work doesn't redu
   var account = booked_in_blocks(30, clock(1005, 1315))
   account.add_other_work(clock(1315, 1400))
   account.check_clashes("Ben")
-  expect account.uses_of_time() == [(clock(1005, 1315), :worked), (clock(1315, 1335), :rounded_up)]
+  expect uses_of_time(account) == [(clock(1005, 1315), :worked), (clock(1315, 1335), :rounded_up)]
   expect account.statement().owed == 220
 }
 
 test "the extra minutes are all the minimum's, unless the blocks are longer than it" {
   work = clock(1000, 1140)
-  expect booked_in_blocks(each(1, 25, 30, 120), work).uses_of_time()
+  expect uses_of_time(booked_in_blocks(each(1, 25, 30, 120), work))
     == [(work, :worked), (clock(1140, 1200), :call_out)]
-  expect booked_in_blocks(121, work).uses_of_time()
+  expect uses_of_time(booked_in_blocks(121, work))
     == [(work, :worked), (clock(1140, 1201), :rounded_up)]
 }
 
 test "extra minutes that are in another call-out are paid once" {
   var account = booked_in_blocks(120, clock(1000, 1210))
   account.book("Class", clock(1220, 1240))
-  expect account.uses_of_time() == [
+  expect uses_of_time(account) == [
     (clock(1000, 1210), :worked),
     (clock(1210, 1220), :rounded_up),
     (clock(1220, 1240), :worked),
@@ -293,7 +280,7 @@ test "extra minutes that are in another call-out are paid once" {
 test "an earlier end releases just the work, and its fee isn't rounded" {
   var account = booked_in_blocks(60, clock(1000, 1410))
   account.change("AGM", clock(1000, 1220), at(12))
-  expect account.uses_of_time() == [
+  expect uses_of_time(account) == [
     (clock(1000, 1220), :worked),
     (clock(1220, 1300), :rounded_up),
     (clock(1300, 1410), :released(20)),
@@ -303,7 +290,7 @@ test "an earlier end releases just the work, and its fee isn't rounded" {
 test "after a move, the blocks run on from the new start" {
   var account = booked_in_blocks(60, clock(1000, 1300))
   account.change("AGM", clock(1030, 1301), at(9))
-  expect account.uses_of_time() == [
+  expect uses_of_time(account) == [
     (clock(1000, 1030), :released(hour)),
     (clock(1030, 1301), :worked),
     (clock(1301, 1330), :rounded_up),
@@ -314,16 +301,17 @@ test "a move into the extra minutes keeps the call-out, and one past them calls 
   var kept = booked_in_blocks(60, clock(1000, 1210)), called_off = copy kept
   kept.change("AGM", clock(1259, 1559), at(9))
   called_off.change("AGM", clock(1300, 1600), at(9))
-  expect kept.uses_of_time()[0] == (clock(1000, 1210), :released(hour)) and kept.waste() == [false]
-  expect called_off.uses_of_time()[0] == (clock(1000, 1300), :released(hour))
-  expect called_off.waste() == [true, false]
+  expect uses_of_time(kept)[0] == (clock(1000, 1210), :released(hour))
+    and trips_wasted(kept) == [false]
+  expect uses_of_time(called_off)[0] == (clock(1000, 1300), :released(hour))
+  expect trips_wasted(called_off) == [true, false]
 }
 
 test "pulling out pays nothing for the extra minutes, but an earlier fee for them stands" {
   var account = booked_in_blocks(60, clock(1000, 1230))
   account.change("AGM", clock(1000, 1210), at(8))
   account.pull_out("AGM", at(9))
-  expect account.uses_of_time()
+  expect uses_of_time(account)
     == [(clock(1000, 1210), :pulled_out), (clock(1210, 1230), :released(4 * hour + 10))]
 }
 
@@ -332,13 +320,13 @@ test "a later start can't push the last block past the old call-out, and so cost
   before = account.statement().owed
   account.change("AGM", clock(1010, 1300), at(9), is_held: each(false, true))
   expect account.statement().owed <= before
-  expect account.uses_of_time() == [(clock(1000, 1010), :rounded_up), (clock(1010, 1300), :worked)]
+  expect uses_of_time(account) == [(clock(1000, 1010), :rounded_up), (clock(1010, 1300), :worked)]
 }
 
 test "only the extra minutes that don't fit after the work go before it" {
   var account = booked_in_blocks(60, clock(1000, 1250))
   account.change("AGM", clock(1020, 1240), at(9))
-  expect account.uses_of_time() == [
+  expect uses_of_time(account) == [
     (clock(1000, 1020), :rounded_up),
     (clock(1020, 1240), :worked),
     (clock(1240, 1300), :rounded_up),
@@ -346,7 +334,7 @@ test "only the extra minutes that don't fit after the work go before it" {
 
   account = booked_in_blocks(60, clock(1000, 1410))
   account.change("AGM", clock(1020, 1410), at(9))
-  expect account.uses_of_time() == [
+  expect uses_of_time(account) == [
     (clock(1000, 1020), :released(hour)),
     (clock(1020, 1410), :worked),
     (clock(1410, 1420), :rounded_up),

@@ -1,8 +1,8 @@
-import ./samples { at, book, cancel, change, club, day, held, hours, other_work, usual_terms }
+import ./samples {
+  at, book, cancel, change, club, day, held, hours, other_work, usual_terms, yesterday,
+}
 import ./span { last_minute }
 import ./terms { NoticeBand }
-
-const yesterday = at(-24)
 
 // Ailsa and Ben are booked for four hours, at £250 each.
 fn agm() -> Diary { club().after([book("AGM", hours(10, 14), ["Ailsa", "Ben"])]) }

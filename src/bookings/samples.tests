@@ -1,13 +1,17 @@
 // Values that the library's tests share.
+import ./account { Account }
 import ./diary { Booking, Cancellation, Change, Diary, Event, Held, Interpreter, OtherWork }
 import ./span { Minute, Span }
 import ./terms { NoticeBand, Terms }
+import ./timesheet { Use }
 
 pub const hour = 60
 pub const day = 24 * hour
 
 // An hour of the day on which the tests' meetings are held. It may be negative, or past 24.
 pub fn at(hour_of_day: Int) -> Minute { 100 * day + hour_of_day * hour }
+
+pub const yesterday = at(-24)
 
 pub fn hours(from: Int, to: Int) -> Span { Span { start: at(from), end: at(to) } }
 
@@ -23,6 +27,22 @@ pub fn usual_terms() -> Terms {
     travel: 10,
     travel_notice: 3 * hour,
   }
+}
+
+// One interpreter on the usual terms, who is booked for the AGM between these hours.
+pub fn agm_account(from: Int, to: Int) -> Account {
+  var account = Account.new(usual_terms())
+  account.book("AGM", hours(from, to))
+  account
+}
+
+pub fn uses_of_time(account: Account) -> List<(Span, Use)> {
+  account.statement().lines.map(line => (line.entry.span, line.entry.use))
+}
+
+// Says of each trip that's paid for whether it was wasted.
+pub fn trips_wasted(account: Account) -> List<Bool> {
+  account.statement().trips.map(trip => trip.is_wasted)
 }
 
 // Three interpreters on the usual terms. A session of over two hours needs two of them.
