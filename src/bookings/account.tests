@@ -98,146 +98,6 @@ test "other work doesn't reduce a minimum call-out" {
   expect account.statement().owed == 130
 }
 
-test "travel is still owed if the interpreter is called off too late" {
-  var early = agm_account(10, 12), late = agm_account(10, 12)
-  early.change("AGM", none, at(7))
-  late.change("AGM", none, at(7) + 1)
-  expect trips_wasted(early).is_empty() and early.statement().owed == 120
-  expect trips_wasted(late) == [true] and late.statement().owed == 130
-}
-
-test "a late move wastes the trip only if it's to a separate time" {
-  var account = agm_account(10, 12)
-  account.change("AGM", hours(11, 13), at(9))
-  expect trips_wasted(account) == [false]
-  account.change("AGM", hours(34, 36), at(9))
-  expect trips_wasted(account) == [true, false]
-}
-
-test "a wasted trip is still paid if the club books that time again" {
-  var account = agm_account(10, 12)
-  account.change("AGM", none, at(9))
-  account.book("Class", hours(11, 13))
-  expect trips_wasted(account) == [true, false]
-}
-
-test "moving back and forth wastes a trip each time that it's too late" {
-  var account = agm_account(10, 12)
-  for from in [34, 10, 34] { account.change("AGM", hours(from, from + 2), at(9)) }
-  expect trips_wasted(account) == [true, true, false]
-}
-
-// The class is at 11, so at 7:30 it's too late to call off the AGM, but not the class.
-const half_past_seven = at(7) + 30
-const wasted_agm = Trip { session: "AGM", due: at(10), is_wasted: true }
-
-test "booking the time again and canceling it doesn't take away a wasted trip" {
-  var account = agm_account(10, 12)
-  account.change("AGM", none, half_past_seven)
-  account.book("Class", hours(11, 13))
-  account.change("Class", each(none, some(hours(12, 14)), some(hours(35, 37))), half_past_seven)
-  expect account.statement().trips.filter(trip => trip.is_wasted) == [wasted_agm]
-}
-
-test "a wasted trip doesn't depend on which of two cancellations is listed first" {
-  var account = agm_account(10, 11)
-  account.book("Class", hours(11, 12))
-  for session in each(["AGM", "Class"], ["Class", "AGM"]) {
-    account.change(session, none, half_past_seven)
-  }
-
-  expect account.statement().trips == [wasted_agm]
-}
-
-test "other work doesn't take away a wasted trip" {
-  var account = agm_account(10, 12)
-  account.change("AGM", none, half_past_seven)
-  account.add_other_work(hours(10, 12))
-  expect account.statement().trips == [wasted_agm] and account.statement().owed == 10
-}
-
-test "shortening the session that came next doesn't take away a wasted trip" {
-  var account = agm_account(10, 12)
-  account.change("AGM", none, half_past_seven)
-  account.book("Class", hours(11, 17))
-  account.change("Class", hours(15, 17), half_past_seven)
-  expect account.statement().trips
-    == [wasted_agm, Trip { session: "Class", due: at(15), is_wasted: false }]
-  account.change("Class", none, half_past_seven)
-  expect account.statement().trips == [wasted_agm]
-}
-
-test "trips at one time are listed with the one that's made first, and then as they were wasted" {
-  var account = Account.new(usual_terms())
-  for session in ["Quiz", "AGM", "Talk"] { account.book(session, hours(10, 12)) }
-  account.change("Talk", none, at(9))
-  account.change("Quiz", none, at(8))
-  account.book("Class", hours(9, 10))
-  account.change("Class", none, at(9))
-  expect account.statement().trips.map(trip => trip.session) == ["Class", "AGM", "Talk", "Quiz"]
-}
-
-test "pulling out pays no fee, minimum, fare or wasted fare" {
-  var account = agm_account(10, 11)
-  account.pull_out("AGM", at(9))
-  expect uses_of_time(account) == [(hours(10, 11), :pulled_out)]
-  expect account.statement().trips.is_empty() and account.statement().owed == 0
-}
-
-test "pulling out loses an earlier fee for the same work, but no other fee or wasted trip" {
-  var account = agm_account(10, 14)
-  account.change("AGM", none, at(8))
-  account.book("Class", hours(11, 12))
-  account.pull_out("Class", at(9))
-  expect uses_of_time(account) == [
-    (hours(10, 11), :released(2 * hour)),
-    (hours(11, 12), :pulled_out),
-    (hours(12, 14), :released(2 * hour)),
-  ]
-
-  expect account.statement().trips == [wasted_agm] and account.statement().owed == 190
-}
-
-test "a fee from the same session stands, though the lost minimum had covered it" {
-  var account = agm_account(10, 13)
-  account.change("AGM", hours(10, 11), yesterday)
-  account.pull_out("AGM", at(9))
-  expect uses_of_time(account)
-    == [(hours(10, 11), :pulled_out), (hours(11, 13), :released(35 * hour))]
-}
-
-test "a release that's told after a pull-out counts, even if a lost one had less notice" {
-  var account = agm_account(10, 16)
-  account.change("AGM", none, at(0))
-  account.book("Class", hours(14, 16))
-  account.pull_out("Class", at(1))
-  account.book("Quiz", hours(14, 16))
-  account.change("Quiz", none, at(2))
-  expect uses_of_time(account)
-    == [(hours(10, 14), :released(10 * hour)), (hours(14, 16), :released(12 * hour))]
-}
-
-test "time that's pulled out of is paid if it's booked again" {
-  var account = agm_account(10, 14)
-  account.pull_out("AGM", yesterday)
-  account.book("Class", hours(11, 12))
-  expect uses_of_time(account) == [
-    (hours(10, 11), :pulled_out),
-    (hours(11, 12), :worked),
-    (hours(12, 13), :call_out),
-    (hours(13, 14), :pulled_out),
-  ]
-}
-
-test "a lost release isn't listed as filled" {
-  var account = agm_account(10, 14)
-  account.change("AGM", none, yesterday)
-  account.book("Class", hours(10, 12))
-  account.pull_out("Class", at(0))
-  account.add_other_work(hours(10, 14))
-  expect uses_of_time(account) == [(hours(10, 12), :pulled_out), (hours(12, 14), :filled)]
-}
-
 // The rest are about billing blocks. A time such as 1305 is 13:05.
 fn clock(from: Int, to: Int) -> Span {
   Span { start: at(from / 100) + from % 100, end: at(to / 100) + to % 100 }

@@ -1,9 +1,90 @@
-// Holds finished bills to the rule for fares in NOTES.md. It only notes what happened to the
-// call-outs, and then reads the bill.
+// Tests the rule for fares in NOTES.md, first by examples, and then on generated histories.
+import ./account { Account }
 import ./call_out { CallOut }
 import ./diary { Diary, Interpreter }
-import ./samples { at, book, cancel, change, hour, hours, other_work, usual_terms }
+import ./samples {
+  agm_account, at, book, cancel, change, hour, hours, other_work, trips_wasted, usual_terms,
+}
 import ./statement { Trip }
+
+// The class is at 11, so at 7:30 it's too late to call off the AGM, but not the class.
+const half_past_seven = at(7) + 30
+const wasted_agm = Trip { session: "AGM", due: at(10), is_wasted: true }
+
+test "travel is still owed if the interpreter is called off too late" {
+  var early = agm_account(10, 12), late = agm_account(10, 12)
+  early.change("AGM", none, at(7))
+  late.change("AGM", none, at(7) + 1)
+  expect trips_wasted(early).is_empty() and early.statement().owed == 120
+  expect trips_wasted(late) == [true] and late.statement().owed == 130
+}
+
+test "a late move wastes the trip only if it's to a separate time" {
+  var account = agm_account(10, 12)
+  account.change("AGM", hours(11, 13), at(9))
+  expect trips_wasted(account) == [false]
+  account.change("AGM", hours(34, 36), at(9))
+  expect trips_wasted(account) == [true, false]
+}
+
+test "a wasted trip is still paid if the club books that time again" {
+  var account = agm_account(10, 12)
+  account.change("AGM", none, at(9))
+  account.book("Class", hours(11, 13))
+  expect trips_wasted(account) == [true, false]
+}
+
+test "moving back and forth wastes a trip each time that it's too late" {
+  var account = agm_account(10, 12)
+  for from in [34, 10, 34] { account.change("AGM", hours(from, from + 2), at(9)) }
+  expect trips_wasted(account) == [true, true, false]
+}
+
+test "booking the time again and canceling it doesn't take away a wasted trip" {
+  var account = agm_account(10, 12)
+  account.change("AGM", none, half_past_seven)
+  account.book("Class", hours(11, 13))
+  account.change("Class", each(none, some(hours(12, 14)), some(hours(35, 37))), half_past_seven)
+  expect account.statement().trips.filter(trip => trip.is_wasted) == [wasted_agm]
+}
+
+test "a wasted trip doesn't depend on which of two cancellations is listed first" {
+  var account = agm_account(10, 11)
+  account.book("Class", hours(11, 12))
+  for session in each(["AGM", "Class"], ["Class", "AGM"]) {
+    account.change(session, none, half_past_seven)
+  }
+
+  expect account.statement().trips == [wasted_agm]
+}
+
+test "other work doesn't take away a wasted trip" {
+  var account = agm_account(10, 12)
+  account.change("AGM", none, half_past_seven)
+  account.add_other_work(hours(10, 12))
+  expect account.statement().trips == [wasted_agm] and account.statement().owed == 10
+}
+
+test "shortening the session that came next doesn't take away a wasted trip" {
+  var account = agm_account(10, 12)
+  account.change("AGM", none, half_past_seven)
+  account.book("Class", hours(11, 17))
+  account.change("Class", hours(15, 17), half_past_seven)
+  expect account.statement().trips
+    == [wasted_agm, Trip { session: "Class", due: at(15), is_wasted: false }]
+  account.change("Class", none, half_past_seven)
+  expect account.statement().trips == [wasted_agm]
+}
+
+test "trips at one time are listed with the one that's made first, and then as they were wasted" {
+  var account = Account.new(usual_terms())
+  for session in ["Quiz", "AGM", "Talk"] { account.book(session, hours(10, 12)) }
+  account.change("Talk", none, at(9))
+  account.change("Quiz", none, at(8))
+  account.book("Class", hours(9, 10))
+  account.change("Class", none, at(9))
+  expect account.statement().trips.map(trip => trip.session) == ["Class", "AGM", "Talk", "Quiz"]
+}
 
 // The travel notice is three hours, and the meetings start from 0 to 8. So every change to the
 // class is in time, and one to the others is too late if they start before 3.
@@ -17,7 +98,8 @@ type Start = Int where 0 <= it <= 8
 type Length = Int where 1 <= it <= 5
 type Step = set(Meeting, Start, Length) | cancel(Meeting) | other_work(Start, Length)
 
-// `wasted` has a trip for each time that a call-out was called off too late.
+// This only notes what happened to the call-outs, and then reads the bill. `wasted` has a trip for
+// each time that a call-out was called off too late.
 data History { diary: Diary, wasted: List<Trip> = [] }
 
 fn History.new() -> History {
