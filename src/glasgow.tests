@@ -58,7 +58,7 @@ test "Glasgow's two offsets are read in any spelling and any season" {
     == minute("{date} 10:00{each("+01:00", " +01:00", "+0100", "+01", "+01:00[Europe/London]")}")
 }
 
-test "every other offset is refused as one, whatever else is wrong with the time" {
+test "an offset that isn't Glasgow's is refused as one, whatever else is wrong with the time" {
   clocks = Clocks.new()
   time = each("2027-01-13 09:00", "2027-07-13T09:00", "2027-01-13 09:00:30", "9999-12-31 23:00")
   separator = each(":", "")
@@ -72,7 +72,7 @@ test "every other offset is refused as one, whatever else is wrong with the time
   expect clocks.read("2027-03-06 09-10") fails BadTime { mistake: :other_offset, .. }
 }
 
-test "so is -00:00, however it's spelled" {
+test "-00:00 is refused as a wrong offset, however it's spelled" {
   time = each("2027-01-13 23:00", "2027-07-13T23:00:00.000", "2027-W10-3 23", "20270713T2300")
   offset = each("-00:00", "-0000", "-00")
   tag = each("", "[UTC]", "[GMT+00:00][u-ca=iso8601]")
@@ -119,4 +119,6 @@ test "a time that's shown reads back as itself, and has an offset only if it nee
 }
 
 // In 1971 it was the hour from 02:00 that was repeated.
-test "so it does in these years" { check_clock_changes(each(1971, 2027, 2038, 9999)) }
+test "a time that's shown reads back as itself in early, present and far-off years" {
+  check_clock_changes(each(1971, 2027, 2038, 9999))
+}

@@ -30,7 +30,7 @@ test "work that starts as the call-out ends is a new booking" {
   expect released(booked(10, 11), hours(12, 13)) == [(hours(10, 12), 10)]
 }
 
-test "so it is at the end of the calendar, where the new minimum has to reach back over the old" {
+test "work after the call-out is a new booking, even if the calendar's end makes the two overlap" {
   before = CallOut.new(Span { start: last_minute - 3 * hour, end: last_minute - hour }, usual)
   after = before.moved_to(Span { start: last_minute - hour, end: last_minute }, usual)
   expect after.paid.overlaps(before.paid) and not before.goes_on_as(after)

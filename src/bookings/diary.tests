@@ -178,7 +178,7 @@ test "what a held session releases counts as told at its end" {
   expect agm().after([held("AGM", hours(10, 12))] + class[..]).owed() == [250, owed, 0]
 }
 
-test "so does a pull-out from it" {
+test "a pull-out from a held session counts as told at its end" {
   (told, owed) = each((at(12), Pounds(70)), (at(12) + 1, Pounds(130)))
   class = [book("Class", hours(13, 14), ["Ben"]), cancel("Class", told)]
   absent = held("AGM", hours(10, 12), pulled_out: ["Ben"])

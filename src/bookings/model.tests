@@ -456,7 +456,10 @@ test "the library accepts, refuses and pays what the model does" (steps: List<St
   _ = replay(each(hourly_club(), block_club()), steps)
 }
 
-test "it does so to the minute, on any terms" (drawn: DrawnClub, steps: List<Step>) {
+test "the library agrees with the model to the minute, on any terms" (
+  drawn: DrawnClub,
+  steps: List<Step>,
+) {
   _ = replay(drawn.club(), steps)
 }
 
@@ -477,7 +480,7 @@ test "every two changes to a booking agree with the model" {
   }
 }
 
-// They seldom trim a meeting twice, so that its blocks have to move back and then on again.
+// Generated histories seldom trim a meeting twice, so that its blocks move back and then on again.
 test "every two changes to a booking in blocks agree with the model" {
   var changes: List<Step> = [:cancel(:agm), :pull_out_and_cancel(:agm, :ailsa_alone)]
   for from in [1, 4, 5, 6, 9] {
@@ -492,14 +495,15 @@ test "every two changes to a booking in blocks agree with the model" {
   }
 }
 
-// They seldom have three call-outs that overlap, or cancel a session that was booked before them.
+// Generated histories seldom have three call-outs that overlap, or cancel a session that was booked
+// before them.
 test "short meetings in a row agree with the model, in any order" {
   club = each(hourly_club(), block_club())
   bookings = Meeting.all.map(meeting => Step.set(meeting, each(4, 5, 6, 12), 1, :everyone))
   _ = replay(club, bookings + [each(Step.cancel(:agm), :set(:agm, 7, 1, none))])
 }
 
-// They seldom pull out of time that's also released, either.
+// Generated histories seldom pull out of time that's also released.
 test "every three steps around a pull-out agree with the model" {
   steps: List<Step> = [
     :set(:agm, 5, 1, :ailsa_alone),
@@ -525,7 +529,7 @@ test "every three steps around a pull-out agree with the model" {
   }
 }
 
-// Nor do they often record real times that overlap the booked ones.
+// Generated histories seldom record real times that overlap the booked ones.
 test "every way that a session can go agrees with the model" {
   booking = Step.set(:agm, 4, each(1, 4), :ailsa_ben)
   absent = each(none, some(Team.ailsa_alone), some(Team.ailsa_ben))

@@ -64,7 +64,7 @@ test "a pull-out partway through that has another mistake is refused without adv
 }
 
 // At £1 a minute, with a minimum of two hours and a fare of £10.
-test "whenever someone leaves, following the advice pays them for their own part" {
+test "whenever someone leaves, splitting the session pays them for their own part" {
   left = each(at(10) + 1..at(14))
   rest = Span { start: left, end: at(14) }
   diary = club().after([
@@ -104,7 +104,7 @@ fn reason_for_list(interpreters: [Interpreter]) -> Text {
   "accepted"
 }
 
-test "so is a refused list of interpreters" {
+test "a refused list of interpreters is explained, with the name that it's about" {
   var ben = Interpreter { name: "Ben", terms: usual_terms() }
   expect reason_for_list([ben, ben]) == "there are two interpreters called Ben"
   ben.terms.notice.push(NoticeBand { under: day, percent: 10 })

@@ -152,7 +152,7 @@ test "a bill has the trips that the rules call for" (steps: List<Step>) {
 }
 
 // Generated histories seldom book the time of a trip again and then give it up.
-test "so does the bill after every three steps in a small world" {
+test "a bill has the right trips after every three steps in a small world" {
   var steps = Meeting.all.map(meeting => Step.cancel(meeting))
   for meeting in Meeting.all {
     for (from, length) in [(0, 1), (1, 4), (2, 1), (3, 2)] {
