@@ -1,5 +1,5 @@
 // All of one interpreter's dealings with the club, across its sessions.
-part account_cost
+part account_clashes, account_cost
 
 import ./call_out { CallOut, Release, keeps_the_past, notice_given }
 import ./commitment { Commitment, clashing_spans }
@@ -140,37 +140,6 @@ pub fn Account.add_other_work(edit self, job: Span) {
   claim @follows_other_work(old self, job)
 
   @other_work.push(job)
-}
-
-// Whether the interpreter never has to be in two places at once. Only the work itself counts, and
-// not the rest of a call-out.
-pub spec fn Account.has_no_clash(self) -> Bool {
-  every session, call_out in @call_outs {
-    (every job in @other_work { not job.overlaps(call_out.work) })
-      and every other_session, other in @call_outs {
-        other_session == session or not other.work.overlaps(call_out.work)
-      }
-  }
-}
-
-pub fn Account.check_clashes(self, interpreter: Str) fails Problem {
-  claim succeeds == @has_no_clash()
-
-  booked = @call_outs.map((session, call_out) => Commitment { span: call_out.work, session })
-  elsewhere = @other_work.map(span => Commitment { span, session: none })
-  clashing = clashing_spans(booked + elsewhere)
-  for session, call_out in @call_outs {
-    if not clashing.any(span => span.overlaps(call_out.work)) { continue }
-    if @other_work.any(job => job.overlaps(call_out.work)) {
-      fail :busy_elsewhere(interpreter, session)
-    }
-
-    for other_session, other in @call_outs {
-      if other.work.overlaps(call_out.work) and other_session != session {
-        fail :double_booked(interpreter, session, other_session)
-      }
-    }
-  }
 }
 
 // Whether the session that the entry names gives a reason to treat all of its minutes as it says.
