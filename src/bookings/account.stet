@@ -1,5 +1,6 @@
-// All of one interpreter's dealings with the club, across its sessions.
-part account_clashes, account_statement, account_statement_rules, account_cost
+// All of one interpreter's dealings with the club, across its sessions. This file records them, and
+// its parts read the record.
+part account_clashes, account_statement, account_statement_rules, account_cost, account_comparison
 
 import ./call_out { CallOut, Release, keeps_the_past, notice_given }
 import ./commitment { Commitment, clashing_spans }
@@ -140,27 +141,4 @@ pub fn Account.add_other_work(edit self, job: Span) {
   claim @follows_other_work(old self, job)
 
   @other_work.push(job)
-}
-
-// The harm to either side: a wasted fare is lost, or one is paid for no reason. Whatever else is
-// booked, news adds one if it calls off a call-out too late, and leaves all the others as they are.
-pub proof fn each_late_trip_is_paid_once(
-  before: Account,
-  after: Account,
-  session: Str,
-  work: Span?,
-  told: Minute,
-  is_held: Bool,
-) {
-  require after.follows_news(before, session, work, told, is_held)
-  claim every trip: Trip {
-    is_new = before.call_outs.get(session) is some(was)
-      and was.is_called_off(after.call_outs.get(session))
-      and (if is_held { 0 } else { was.work.start - told }) < before.terms.travel_notice
-      and trip == Trip { session, due: was.work.start, is_wasted: true }
-    if trip.is_wasted {
-      after.statement().trips.count_of(trip)
-        == before.statement().trips.count_of(trip) + Int(is_new)
-    }
-  }
 }
