@@ -9,7 +9,7 @@ import ./pull_out { PullOut, is_part_of, standing_parts, stands_at, stands_for }
 import ./span { Minute, Span, last_minute }
 import ./statement { Line, Statement, Trip, adds_up, exact_fee, price }
 import ./terms { Terms }
-import ./timesheet { Entry, Use, is_in_order, is_won, resolve }
+import ./timesheet { Entry, Use, covers, is_in_order, is_won, resolve }
 
 pub type Account {
   pub readonly terms: Terms,

@@ -14,14 +14,29 @@ fn Account.timesheet(self) -> List<Entry> {
 
   candidates = @candidates(@standing_releases())
   entries = resolve(candidates)
-  prove @is_all_in(entries)
+
+  // No candidate for an entry's minutes is stronger than it, and the rest follows from that.
   prove every entry in entries { @supports(entry) }
+  prove every entry in entries {
+    every candidate in candidates {
+      if candidate.span.overlaps(entry.span) { @priority(entry) <= @priority(candidate) }
+    }
+  }
+
+  prove every _, call_out in @call_outs {
+    every minute in call_out.paid.start..call_out.paid.end { covers(candidates, minute) }
+  }
+
+  // A released minute either stands, or was pulled out of.
+  prove every release in @releases {
+    every minute in release.span.start..release.span.end { covers(candidates, minute) }
+  }
+
+  prove @is_all_in(entries)
   prove every entry in entries { @shows_work(entry) }
   prove every entry in entries { @is_fair_fee(entry) }
   prove every entry in entries { @is_fair_pull_out(entry) }
-  prove every entry in entries { @is_fair_top_up(entry) } by {
-    the_first_call_out_wins(self, candidates, entry)
-  }
+  prove every entry in entries { @is_fair_top_up(entry) }
 
   entries
 }
@@ -31,17 +46,19 @@ fn Account.candidates(self, releases: [Release]) -> List<Entry> {
   proved require @all_stand(releases)
   claim every entry in result { @supports(entry) }
   claim every later in 0..result.size {
-    every earlier in 0..later { rank(result[earlier].use) <= rank(result[later].use) }
+    every earlier in 0..later { @priority(result[earlier]) <= @priority(result[later]) }
   }
 
-  claim @has_call_outs_in_order(result)
   claim every _, call_out in @call_outs {
     any entry in result { entry.span == call_out.work and entry.use is :worked }
   }
 
-  claim every _, call_out in @call_outs {
+  claim every session, call_out in @call_outs {
     any entry in result {
-      entry.span == call_out.paid and entry.use is :call_out | :rounded_up
+      entry.span == call_out.paid
+        and entry.session == session
+        and entry.use
+          == if @terms.bills_in_blocks(call_out.work) { Use.rounded_up } else { Use.call_out }
     }
   }
 
@@ -73,26 +90,25 @@ fn Account.candidates(self, releases: [Release]) -> List<Entry> {
   )
 }
 
-// A minute counts as the use with the lowest rank. If it was released more than once, the shortest
-// notice counts, so booking it again and canceling can't shrink a fee.
-fn rank(use: Use) -> Int {
-  match use {
-    :worked => -4
-    :rounded_up => -3
-    :call_out => -2
-    :filled => -1
-    :released(notice) => notice
-    :pulled_out => last_minute + 1
+// The uses of a minute, strongest first.
+type Rank = worked | rounded_up | call_out | filled | released | pulled_out
+
+// A minute goes to the entry whose priority is lowest. Between two call-outs of one rank, that's
+// the one whose work starts first. Between two releases it's the one with less notice, so that
+// booking the time again and canceling can't shrink a fee.
+fn Account.priority(self, entry: Entry) -> (Int, Int) {
+  match entry.use {
+    :worked => (Int(Rank.worked), 0)
+    :rounded_up => (Int(Rank.rounded_up), @work_start(entry.session))
+    :call_out => (Int(Rank.call_out), @work_start(entry.session))
+    :filled => (Int(Rank.filled), 0)
+    :released(notice) => (Int(Rank.released), notice)
+    :pulled_out => (Int(Rank.pulled_out), 0)
   }
 }
 
-// Between call-outs of the same rank, a minute goes to the one whose work starts first.
-fn Account.priority(self, entry: Entry) -> (Int, Minute) {
-  if entry.use is :call_out | :rounded_up and @work(entry.session) is some(work) {
-    return (rank(entry.use), work.start)
-  }
-
-  (rank(entry.use), 0)
+fn Account.work_start(self, session: Str) -> Minute {
+  @work(session)?.start else panic("a call-out's entry names a session that's booked")
 }
 
 // Returns the releases without the minutes that are lost to pull-outs. That's left until now, since
@@ -149,31 +165,4 @@ spec fn Account.has_filled_time(self, releases: [Release], entries: [Entry]) -> 
       }
     }
   }
-}
-
-// Whether every call-out is among the candidates under its own session, and they're in order of
-// priority.
-spec fn Account.has_call_outs_in_order(self, candidates: [Entry]) -> Bool {
-  opaque
-
-  (every later in 0..candidates.size {
-    every earlier in 0..later {
-      @priority(candidates[earlier]) <= @priority(candidates[later])
-    }
-  })
-    and every session, call_out in @call_outs {
-      any entry in candidates {
-        entry.span == call_out.paid
-          and entry.session == session
-          and entry.use
-            == if @terms.bills_in_blocks(call_out.work) { Use.rounded_up } else { Use.call_out }
-      }
-    }
-}
-
-proof fn the_first_call_out_wins(account: Account, candidates: [Entry], entry: Entry) {
-  require account.has_call_outs_in_order(candidates),
-    is_won(candidates, entry),
-    account.supports(entry)
-  claim account.is_fair_top_up(entry)
 }
