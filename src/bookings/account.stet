@@ -2,8 +2,9 @@
 // its parts read the record.
 part account_clashes, account_statement, account_statement_rules, account_cost, account_comparison
 
-import ./call_out { CallOut, Release, keeps_the_past, notice_given }
+import ./call_out { CallOut, Release, keeps_the_past }
 import ./commitment { Commitment, clashing_spans }
+import ./news { News }
 import ./problem { Problem }
 import ./pull_out { PullOut, is_part_of, standing_parts, stands_at, stands_for }
 import ./span { Minute, Span, last_minute }
@@ -46,16 +47,14 @@ pub fn Account.new(take terms: Terms) -> Account {
 // Returns when the interpreter works in this session, if they do.
 pub fn Account.work(self, session: Str) -> Span? { @call_outs.get(session)?.work }
 
-// Whether this is what `before` becomes when the interpreter hears, at `told`, that their part in a
-// session is now `work`, or that they have none. With `is_held`, that's how the session went, and
-// they had no notice.
+// Whether this is what `before` becomes when the interpreter learns that their part in a session
+// is now `work`, or that they have none.
 pub spec fn Account.follows_news(
   self,
   before: Account,
   session: Str,
   work: Span?,
-  told: Minute,
-  is_held: Bool,
+  news: News,
 ) -> Bool {
   if not @differs_only_in(before, session) or @pull_outs != before.pull_outs { return false }
   if work is some(span) and not before.terms.can_bill(span) { return false }
@@ -67,12 +66,12 @@ pub spec fn Account.follows_news(
       and @wasted_trips == before.wasted_trips
 
   // Earlier releases and wasted trips stand as they were, and each release keeps its notice.
-  notice = if is_held { 0 } else { was.work.start - told }
+  notice = if news is :told(told) { was.work.start - told } else { 0 }
   is_wasted = was.is_called_off(now) and notice < before.terms.travel_notice
   trip = Trip { session, due: was.work.start, is_wasted }
   now == work.map(span => was.moved_to(span, before.terms))
     and before.releases.is_prefix_of(@releases)
-    and was.gives_up(@releases[before.releases.size..], session, now, told, is_held)
+    and was.gives_up(@releases[before.releases.size..], session, now, news)
     and @wasted_trips == if is_wasted { before.wasted_trips + [trip] } else { before.wasted_trips }
 }
 
@@ -89,25 +88,23 @@ spec fn Account.differs_only_in(self, before: Account, session: Str) -> Bool {
 
 pub fn Account.book(edit self, session: Str, work: Span) {
   require not @call_outs.has(session)
-  claim every told: Minute {
-    every is_held: Bool { @follows_news(old self, session, work, told, is_held) }
-  }
+  claim every news: News { @follows_news(old self, session, work, news) }
 
   @call_outs[session] = CallOut.new(work, @terms)
 }
 
 // Gives the interpreter new times for a session that they're booked for, or none to call them off.
-// With `is_held`, that's how the session really went, so it may alter time that has passed.
-pub fn Account.change(edit self, session: Str, work: Span?, told: Minute, is_held: Bool = false) {
-  require @work(session) is some(span) and (is_held or keeps_the_past(span, work, told))
-  claim @follows_news(old self, session, work, told, is_held)
+pub fn Account.change(edit self, session: Str, work: Span?, news: News) {
+  require @work(session) is some(span)
+    and (news is not :told(told) or keeps_the_past(span, work, told))
+  claim @follows_news(old self, session, work, news)
 
   before = @call_outs.get(session) else panic("the interpreter is booked for the session")
   after = work.map(span => before.moved_to(span, @terms))
-  @releases.append(before.releases(session, after, told, is_held))
+  @releases.append(before.releases(session, after, news))
   if after is some(next) { @call_outs[session] = next } else { _ = @call_outs.swap_remove(session) }
 
-  notice = notice_given(before.work.start, told, is_held)
+  notice = news.notice_of(before.work.start)
   if not before.goes_on_as(after) and notice < @terms.travel_notice {
     @wasted_trips.push(Trip { session, due: before.work.start, is_wasted: true })
   }

@@ -68,9 +68,9 @@ pub proof fn a_move_past_the_call_out_is_a_new_booking(
   told: Minute,
 ) {
   require before.call_outs.get(session) is some(was) and was.paid.end <= work.start
-  require moved.follows_news(before, session, work, told, is_held: false)
-  require canceled.follows_news(before, session, none, told, is_held: false)
-  require rebooked.follows_news(canceled, session, work, told, is_held: false)
+  require moved.follows_news(before, session, work, :told(told))
+  require canceled.follows_news(before, session, none, :told(told))
+  require rebooked.follows_news(canceled, session, work, :told(told))
   claim moved.call_outs.get(session) == rebooked.call_outs.get(session)
   claim moved.wasted_trips == rebooked.wasted_trips
   claim moved.pence_owed() == rebooked.pence_owed()
@@ -85,14 +85,13 @@ pub proof fn each_late_trip_is_paid_once(
   after: Account,
   session: Str,
   work: Span?,
-  told: Minute,
-  is_held: Bool,
+  news: News,
 ) {
-  require after.follows_news(before, session, work, told, is_held)
+  require after.follows_news(before, session, work, news)
   claim every trip: Trip {
     is_new = before.call_outs.get(session) is some(was)
       and was.is_called_off(after.call_outs.get(session))
-      and (if is_held { 0 } else { was.work.start - told }) < before.terms.travel_notice
+      and (if news is :told(told) { was.work.start - told } else { 0 }) < before.terms.travel_notice
       and trip == Trip { session, due: was.work.start, is_wasted: true }
     if trip.is_wasted {
       after.statement().trips.count_of(trip)

@@ -1,5 +1,6 @@
 // Tests the statement of an interpreter who bills in blocks.
 import ./account { Account }
+import ./news { News }
 import ./samples { at, day, hour, trips_wasted, uses_of_time, usual_terms }
 import ./span { Span }
 import ./terms { Terms }
@@ -45,7 +46,7 @@ test "extra minutes that are in another call-out are paid once" {
 
 test "an earlier end releases just the work, and its fee isn't rounded" {
   var account = booked_in_blocks(60, clock(1000, 1410))
-  account.change("AGM", clock(1000, 1220), at(12))
+  account.change("AGM", clock(1000, 1220), :told(at(12)))
   expect uses_of_time(account) == [
     (clock(1000, 1220), :worked),
     (clock(1220, 1300), :rounded_up),
@@ -55,7 +56,7 @@ test "an earlier end releases just the work, and its fee isn't rounded" {
 
 test "after a move, the blocks run on from the new start" {
   var account = booked_in_blocks(60, clock(1000, 1300))
-  account.change("AGM", clock(1030, 1301), at(9))
+  account.change("AGM", clock(1030, 1301), :told(at(9)))
   expect uses_of_time(account) == [
     (clock(1000, 1030), :released(hour)),
     (clock(1030, 1301), :worked),
@@ -65,8 +66,8 @@ test "after a move, the blocks run on from the new start" {
 
 test "a move into the extra minutes keeps the call-out, and one past them calls all of it off" {
   var kept = booked_in_blocks(60, clock(1000, 1210)), called_off = copy kept
-  kept.change("AGM", clock(1259, 1559), at(9))
-  called_off.change("AGM", clock(1300, 1600), at(9))
+  kept.change("AGM", clock(1259, 1559), :told(at(9)))
+  called_off.change("AGM", clock(1300, 1600), :told(at(9)))
   expect uses_of_time(kept)[0] == (clock(1000, 1210), :released(hour))
     and trips_wasted(kept) == [false]
   expect uses_of_time(called_off)[0] == (clock(1000, 1300), :released(hour))
@@ -75,7 +76,7 @@ test "a move into the extra minutes keeps the call-out, and one past them calls 
 
 test "pulling out pays nothing for the extra minutes, but an earlier fee for them stands" {
   var account = booked_in_blocks(60, clock(1000, 1230))
-  account.change("AGM", clock(1000, 1210), at(8))
+  account.change("AGM", clock(1000, 1210), :told(at(8)))
   account.pull_out("AGM", at(9))
   expect uses_of_time(account)
     == [(clock(1000, 1210), :pulled_out), (clock(1210, 1230), :released(4 * hour + 10))]
@@ -84,14 +85,14 @@ test "pulling out pays nothing for the extra minutes, but an earlier fee for the
 test "a later start can't push the last block past the old call-out, and so cost more" {
   var account = booked_in_blocks(60, clock(1000, 1300))
   before = account.statement().owed
-  account.change("AGM", clock(1010, 1300), at(9), is_held: each(false, true))
+  account.change("AGM", clock(1010, 1300), each(News.told(at(9)), :held(at(13))))
   expect account.statement().owed <= before
   expect uses_of_time(account) == [(clock(1000, 1010), :rounded_up), (clock(1010, 1300), :worked)]
 }
 
 test "only the extra minutes that don't fit after the work go before it" {
   var account = booked_in_blocks(60, clock(1000, 1250))
-  account.change("AGM", clock(1020, 1240), at(9))
+  account.change("AGM", clock(1020, 1240), :told(at(9)))
   expect uses_of_time(account) == [
     (clock(1000, 1020), :rounded_up),
     (clock(1020, 1240), :worked),
@@ -99,7 +100,7 @@ test "only the extra minutes that don't fit after the work go before it" {
   ]
 
   account = booked_in_blocks(60, clock(1000, 1410))
-  account.change("AGM", clock(1020, 1410), at(9))
+  account.change("AGM", clock(1020, 1410), :told(at(9)))
   expect uses_of_time(account) == [
     (clock(1000, 1020), :released(hour)),
     (clock(1020, 1410), :worked),
@@ -112,6 +113,6 @@ test "a later start could cost more even with no fee, so notice makes no differe
   var account = booked_in_blocks(60, clock(1000, 1300))
   account.book("Class", clock(900, 1000))
   before = account.statement().owed
-  account.change("AGM", clock(1010, 1300), at(10) - 30 * day)
+  account.change("AGM", clock(1010, 1300), :told(at(10) - 30 * day))
   expect account.statement().owed == before
 }

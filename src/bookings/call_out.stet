@@ -1,4 +1,5 @@
 // One interpreter's part in one session, and the time that's released when it changes.
+import ./news { News }
 import ./span { Minute, Minutes, Span, last_minute }
 import ./terms { Terms }
 
@@ -99,8 +100,7 @@ pub spec fn CallOut.gives_up(
   releases: [Release],
   session: Str,
   after: CallOut?,
-  told: Minute,
-  is_held: Bool,
+  news: News,
 ) -> Bool {
   // The time that's given up is released, and no other.
   has_the_time = every minute: Int {
@@ -116,29 +116,17 @@ pub spec fn CallOut.gives_up(
   // passed, or if it's found out only as the session is held.
   has_the_time and every release in releases {
     release.session == session
-      and release.told == told
+      and release.told == news.when_told()
       and not releases.any(other => other.span.has(release.span.start - 1))
-      and release.notice == if is_held { 0 } else { max(0, release.span.start - told) }
+      and release.notice == if news is :told(told) { max(0, release.span.start - told) } else { 0 }
   }
-}
-
-// There's no notice of a time that has passed, and the record of how a session was held gives none
-// of anything.
-pub fn notice_given(due: Minute, told: Minute, is_held: Bool) -> Minutes {
-  if is_held { 0 } else { max(0, due - told) }
 }
 
 // Returns what's released when the interpreter is told that this call-out is now `after`. If the
 // visit is called off, that's all of its paid time, so the fee is a share of the minimum call-out.
-pub fn CallOut.releases(
-  self,
-  session: Str,
-  after: CallOut?,
-  told: Minute,
-  is_held: Bool = false,
-) -> List<Release> {
-  require is_held or keeps_the_past(@work, after?.work, told)
-  claim @gives_up(result, session, after, told, is_held)
+pub fn CallOut.releases(self, session: Str, after: CallOut?, news: News) -> List<Release> {
+  require news is not :told(told) or keeps_the_past(@work, after?.work, told)
+  claim @gives_up(result, session, after, news)
 
   stretches: List<Span> = if after is some(next) and @goes_on_as(after) {
     @work.without(next.work)
@@ -149,7 +137,7 @@ pub fn CallOut.releases(
   stretches.map(span => Release {
     session,
     span,
-    notice: notice_given(span.start, told, is_held),
-    told,
+    notice: news.notice_of(span.start),
+    told: news.when_told(),
   })
 }

@@ -8,7 +8,7 @@ fn booked(from: Int, to: Int) -> CallOut { CallOut.new(hours(from, to), usual) }
 // Returns each released span with its notice in hours, for a change that's made at midnight.
 fn released(before: CallOut, work: Span?) -> List<(Span, Int)> {
   after = work.map(span => before.moved_to(span, usual))
-  before.releases("AGM", after, at(0)).map(release => (release.span, release.notice / hour))
+  before.releases("AGM", after, :told(at(0))).map(release => (release.span, release.notice / hour))
 }
 
 test "a short session is made up to the minimum" {

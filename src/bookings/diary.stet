@@ -4,6 +4,7 @@ part diary_rules
 
 import unicode
 import ./account { Account }
+import ./news { News }
 import ./problem { Problem }
 import ./session { Session, has_no_repeats, interpreters_needed }
 import ./span { Minute, Minutes, Span }
@@ -136,7 +137,7 @@ fn Diary.record(edit self, event: Event) fails Problem {
       @check_team(booking.session, session)
 
       // Nothing is released, so no notice is needed.
-      @put(booking.session, session, told: 0, pulled_out: [])
+      @put(booking.session, session, :told(0), pulled_out: [])
     }
     :change(change) => {
       Change { session: name, told, span, team, pulled_out } = change
@@ -156,14 +157,14 @@ fn Diary.record(edit self, event: Event) fails Problem {
       }
 
       @check_team(name, after)
-      @put(name, after, told, pulled_out)
+      @put(name, after, :told(told), pulled_out)
     }
     :cancel(cancellation) => {
       Cancellation { session: name, told, pulled_out } = cancellation
       before = @open_session(name)
       before.check_pull_outs(name, pulled_out, none)
       before.check_timing(name, none, told)
-      @put(name, none, told, pulled_out)
+      @put(name, none, :told(told), pulled_out)
     }
     :held(held) => {
       Held { session: name, span, team, pulled_out } = held
@@ -172,7 +173,7 @@ fn Diary.record(edit self, event: Event) fails Problem {
       before.check_pull_outs(name, pulled_out, after)
       if not span.overlaps(before.span) { fail :no_overlap(name) }
       @check_team(name, after)
-      @put(name, after, told: span.end, pulled_out)
+      @put(name, after, :held(span.end), pulled_out)
     }
     :other_work(job) => {
       edit account = @accounts.get(job.interpreter) else fail :unknown_interpreter(job.interpreter)
@@ -217,7 +218,7 @@ fn Diary.only_changes_team_partway(
 }
 
 // Adds, replaces or removes a session, and tells each interpreter what that means for them.
-fn Diary.put(edit self, name: Str, session: Session?, told: Minute, pulled_out: [Text]) {
+fn Diary.put(edit self, name: Str, session: Session?, news: News, pulled_out: [Text]) {
   proved require if session is some(next) {
     next.may_be_recorded(@solo_limit) and every member in next.team { @accounts.has(member) }
   }
@@ -227,18 +228,17 @@ fn Diary.put(edit self, name: Str, session: Session?, told: Minute, pulled_out: 
   }
 
   claim @solo_limit == old @solo_limit and @accounts.keys() == (old @accounts).keys()
-  claim @follows_news(old self, name, session, told, pulled_out)
+  claim @follows_news(old self, name, session, news, pulled_out)
 
-  is_held = session is some(next) and next.is_held
   for interpreter, edit account in @accounts {
     invariant every other, kept in @accounts {
       (old @accounts).get(other) is some(was)
         and if _rest.has(other) {
           identical(kept, was)
         } else if pulled_out.has(other) {
-          kept.follows_pull_out(was, name, told)
+          kept.follows_pull_out(was, name, news.when_told())
         } else {
-          kept.follows_news(was, name, work_for(other, session), told, is_held)
+          kept.follows_news(was, name, work_for(other, session), news)
         }
     }
 
@@ -252,9 +252,9 @@ fn Diary.put(edit self, name: Str, session: Session?, told: Minute, pulled_out: 
 
     work = work_for(interpreter, session)
     if pulled_out.has(interpreter) {
-      account.pull_out(name, told)
+      account.pull_out(name, news.when_told())
     } else if account.call_outs.has(name) {
-      account.change(name, work, told, is_held)
+      account.change(name, work, news)
     } else if work is some(span) {
       account.book(name, span)
     }

@@ -78,34 +78,39 @@ spec fn as_held(was: Session, held: Held) -> Session {
 pub spec fn Diary.follows_event(self, before: Diary, event: Event) -> Bool {
   @solo_limit == before.solo_limit and @accounts.keys() == before.accounts.keys() and match event {
     :book(Booking { session, span, team }) =>
-      @follows_news(before, session, Session { span, team }, 0, [])
+      @follows_news(before, session, Session { span, team }, :told(0), [])
     :change(change) => before.sessions.get(change.session) is some(was)
       and @follows_news(
         before,
         change.session,
         before.changed(was, change),
-        change.told,
+        :told(change.told),
         change.pulled_out,
       )
     :cancel(Cancellation { session, told, pulled_out }) =>
-      @follows_news(before, session, none, told, pulled_out)
+      @follows_news(before, session, none, :told(told), pulled_out)
     :held(held) => before.sessions.get(held.session) is some(was)
-      and @follows_news(before, held.session, as_held(was, held), held.span.end, held.pulled_out)
+      and @follows_news(
+        before,
+        held.session,
+        as_held(was, held),
+        :held(held.span.end),
+        held.pulled_out,
+      )
     :other_work(job) => @follows_other_work(before, job)
   }
 }
 
-// Whether only the named session differs, and at `told` each interpreter either pulled out or heard
-// of their part in it.
+// Whether only the named session differs, and each interpreter either pulled out or learned of
+// their part in it.
 spec fn Diary.follows_news(
   self,
   before: Diary,
   name: Str,
   session: Session?,
-  told: Minute,
+  news: News,
   pulled_out: [Text],
 ) -> Bool {
-  is_held = session is some(next) and next.is_held
   @sessions.get(name) == session
     and (every other: Text {
       other == name or @sessions.get(other) == before.sessions.get(other)
@@ -113,9 +118,9 @@ spec fn Diary.follows_news(
     and every interpreter, account in @accounts {
       before.accounts.get(interpreter) is some(was)
         and if pulled_out.has(interpreter) {
-          account.follows_pull_out(was, name, told)
+          account.follows_pull_out(was, name, news.when_told())
         } else {
-          account.follows_news(was, name, work_for(interpreter, session), told, is_held)
+          account.follows_news(was, name, work_for(interpreter, session), news)
         }
     }
 }
@@ -151,12 +156,12 @@ pub spec fn Event.pulled_out(self) -> [Text] {
   }
 }
 
-// When the event counts as told. That doesn't matter for one that releases nothing.
-pub spec fn Event.told(self) -> Minute {
+// How the interpreters learn of the event. That doesn't matter for one that releases nothing.
+pub spec fn Event.news(self) -> News {
   match self {
-    :change(change) => change.told
-    :cancel(cancellation) => cancellation.told
-    :held(held) => held.span.end
-    :book(_) | :other_work(_) => 0
+    :change(change) => :told(change.told)
+    :cancel(cancellation) => :told(cancellation.told)
+    :held(held) => :held(held.span.end)
+    :book(_) | :other_work(_) => :told(0)
   }
 }

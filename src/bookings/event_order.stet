@@ -4,6 +4,7 @@
 import ./account { Account, the_same_time_costs_the_same }
 import ./call_out { CallOut, Release }
 import ./diary { Diary, Event, OtherWork }
+import ./news { News }
 import ./pull_out { PullOut }
 import ./span { Minute, Span }
 import ./statement { Trip }
@@ -213,21 +214,12 @@ proof fn its_own_event_does_the_same(
       and other_before.accounts.get(name) is some(twin)
       and after.accounts.get(name) is some(next)
       and other_after.accounts.get(name) is some(next_twin) {
-    told = event.told()
+    news = event.news()
     if event.pulled_out().has(name) {
-      the_same_pull_out_does_the_same(account, twin, next, next_twin, session, told)
+      the_same_pull_out_does_the_same(account, twin, next, next_twin, session, news.when_told())
     } else {
       work = next.work(session)
-      the_same_news_does_the_same(
-        account,
-        twin,
-        next,
-        next_twin,
-        session,
-        work,
-        told,
-        event is :held(_),
-      )
+      the_same_news_does_the_same(account, twin, next, next_twin, session, work, news)
     }
   }
 }
@@ -253,35 +245,18 @@ proof fn the_same_news_does_the_same(
   next_twin: Account,
   session: Str,
   work: Span?,
-  told: Minute,
-  is_held: Bool,
+  news: News,
 ) {
-  require next.follows_news(account, session, work, told, is_held)
-  require next_twin.follows_news(twin, session, work, told, is_held)
+  require next.follows_news(account, session, work, news)
+  require next_twin.follows_news(twin, session, work, news)
   require accounts_agree(account, twin, session)
   claim accounts_agree(next, next_twin, session)
 
   if account.call_outs.get(session) is some(was) {
     added = next.releases[account.releases.size..]
     twin_added = next_twin.releases[twin.releases.size..]
-    a_minute_has_one_notice(
-      was,
-      added,
-      twin_added,
-      session,
-      next.call_outs.get(session),
-      told,
-      is_held,
-    )
-    a_minute_has_one_notice(
-      was,
-      twin_added,
-      added,
-      session,
-      next.call_outs.get(session),
-      told,
-      is_held,
-    )
+    a_minute_has_one_notice(was, added, twin_added, session, next.call_outs.get(session), news)
+    a_minute_has_one_notice(was, twin_added, added, session, next.call_outs.get(session), news)
     prove next.releases == account.releases + added
     prove next_twin.releases == twin.releases + twin_added
   }
@@ -294,11 +269,9 @@ proof fn a_minute_has_one_notice(
   others: [Release],
   session: Str,
   now: CallOut?,
-  told: Minute,
-  is_held: Bool,
+  news: News,
 ) {
-  require was.gives_up(releases, session, now, told, is_held),
-    was.gives_up(others, session, now, told, is_held)
+  require was.gives_up(releases, session, now, news), was.gives_up(others, session, now, news)
   claim every release in releases {
     every minute in release.span.start..release.span.end {
       any other in others { other.span.has(minute) and other.notice == release.notice }

@@ -32,7 +32,7 @@ test "pulling out pays no fee, minimum, fare or wasted fare" {
 
 test "pulling out loses an earlier fee for the same work, but no other fee or wasted trip" {
   var account = agm_account(10, 14)
-  account.change("AGM", none, at(8))
+  account.change("AGM", none, :told(at(8)))
   account.book("Class", hours(11, 12))
   account.pull_out("Class", at(9))
   expect uses_of_time(account) == [
@@ -47,7 +47,7 @@ test "pulling out loses an earlier fee for the same work, but no other fee or wa
 
 test "a fee from the same session stands, though the lost minimum had covered it" {
   var account = agm_account(10, 13)
-  account.change("AGM", hours(10, 11), yesterday)
+  account.change("AGM", hours(10, 11), :told(yesterday))
   account.pull_out("AGM", at(9))
   expect uses_of_time(account)
     == [(hours(10, 11), :pulled_out), (hours(11, 13), :released(35 * hour))]
@@ -55,11 +55,11 @@ test "a fee from the same session stands, though the lost minimum had covered it
 
 test "a release that's told after a pull-out counts, even if a lost one had less notice" {
   var account = agm_account(10, 16)
-  account.change("AGM", none, at(0))
+  account.change("AGM", none, :told(at(0)))
   account.book("Class", hours(14, 16))
   account.pull_out("Class", at(1))
   account.book("Quiz", hours(14, 16))
-  account.change("Quiz", none, at(2))
+  account.change("Quiz", none, :told(at(2)))
   expect uses_of_time(account)
     == [(hours(10, 14), :released(10 * hour)), (hours(14, 16), :released(12 * hour))]
 }
@@ -78,7 +78,7 @@ test "time that's pulled out of is paid if it's booked again" {
 
 test "a lost release isn't listed as filled" {
   var account = agm_account(10, 14)
-  account.change("AGM", none, yesterday)
+  account.change("AGM", none, :told(yesterday))
   account.book("Class", hours(10, 12))
   account.pull_out("Class", at(0))
   account.add_other_work(hours(10, 14))

@@ -3,6 +3,7 @@
 // of this is ever run.
 import ./account { Account }
 import ./diary { Diary, Event }
+import ./news { News }
 import ./span { Minute, Span, last_minute }
 
 // Whether the event cancels a session, or changes or holds it within its old times and adds nobody
@@ -58,10 +59,10 @@ proof fn nobody_is_owed_more(diary: Diary, cut: Diary, event: Event, interpreter
       and cut.accounts.get(interpreter) is some(after)
       and event.session() is some(session) {
     if event.pulled_out().has(interpreter) {
-      a_pull_out_costs_no_more(before, after, session, event.told())
+      a_pull_out_costs_no_more(before, after, session, event.news().when_told())
     } else {
       work = after.work(session)
-      no_more_time_costs_no_more(before, after, session, work, event.told(), event is :held(_))
+      no_more_time_costs_no_more(before, after, session, work, event.news())
     }
   }
 }
@@ -86,8 +87,8 @@ pub proof fn work_that_fits_never_costs_more(diary: Diary, event: Event, interpr
       and changed.accounts.get(interpreter) is some(after) {
     prove changed.follows_event(diary, event)
     work = after.work(session)
-    if needs_no_more_time(before, after, session, work, event.told(), event is :held(_)) {
-      no_more_time_costs_no_more(before, after, session, work, event.told(), event is :held(_))
+    if needs_no_more_time(before, after, session, work, event.news()) {
+      no_more_time_costs_no_more(before, after, session, work, event.news())
     }
   }
 }
@@ -112,7 +113,7 @@ pub proof fn pulling_out_never_pays_more(diary: Diary, event: Event, interpreter
     if diary.accounts.get(interpreter) is some(before)
         and left.accounts.get(interpreter) is some(after)
         and event.session() is some(session) {
-      a_pull_out_costs_no_more(before, after, session, event.told())
+      a_pull_out_costs_no_more(before, after, session, event.news().when_told())
     }
   }
 }
@@ -123,11 +124,10 @@ pub proof fn pulling_out_never_beats_a_release(
   left: Account,
   released: Account,
   session: Str,
-  told: Minute,
-  is_held: Bool,
+  news: News,
 ) {
-  require left.follows_pull_out(before, session, told)
-  require released.follows_news(before, session, none, told, is_held)
+  require left.follows_pull_out(before, session, news.when_told())
+  require released.follows_news(before, session, none, news)
   claim left.pence_owed() <= released.pence_owed()
 
   prove every minute in range_list(0, last_minute) {
@@ -152,10 +152,9 @@ spec fn needs_no_more_time(
   after: Account,
   session: Str,
   work: Span?,
-  told: Minute,
-  is_held: Bool,
+  news: News,
 ) -> Bool {
-  after.follows_news(before, session, work, told, is_held)
+  after.follows_news(before, session, work, news)
     and if work is some(span) {
       before.call_outs.get(session) is some(was)
         and was.paid.contains(span)
@@ -168,17 +167,16 @@ proof fn no_more_time_costs_no_more(
   after: Account,
   session: Str,
   work: Span?,
-  told: Minute,
-  is_held: Bool,
+  news: News,
 ) {
-  require needs_no_more_time(before, after, session, work, told, is_held)
+  require needs_no_more_time(before, after, session, work, news)
   claim after.pence_owed() <= before.pence_owed()
 
   prove every minute in range_list(0, last_minute) {
     after.percent_at(minute) <= before.percent_at(minute)
   } by {
     // The prover can do without this, but it's the reason that the rule holds.
-    no_minute_costs_more(before, after, session, work, told, is_held, minute)
+    no_minute_costs_more(before, after, session, work, news, minute)
   }
 
   // Calling off saves the call-out's own fare, and wastes one trip at most. Work that fits wastes
@@ -192,11 +190,10 @@ proof fn no_minute_costs_more(
   after: Account,
   session: Str,
   work: Span?,
-  told: Minute,
-  is_held: Bool,
+  news: News,
   minute: Minute,
 ) {
-  require needs_no_more_time(before, after, session, work, told, is_held)
+  require needs_no_more_time(before, after, session, work, news)
   claim after.percent_at(minute) <= before.percent_at(minute)
 
   if not any _, call_out in before.call_outs { call_out.paid.has(minute) } {

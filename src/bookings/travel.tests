@@ -13,38 +13,42 @@ const wasted_agm = Trip { session: "AGM", due: at(10), is_wasted: true }
 
 test "travel is still owed if the interpreter is called off too late" {
   var early = agm_account(10, 12), late = agm_account(10, 12)
-  early.change("AGM", none, at(7))
-  late.change("AGM", none, at(7) + 1)
+  early.change("AGM", none, :told(at(7)))
+  late.change("AGM", none, :told(at(7) + 1))
   expect trips_wasted(early).is_empty() and early.statement().owed == 120
   expect trips_wasted(late) == [true] and late.statement().owed == 130
 }
 
 test "a late move wastes the trip only if it's to a separate time" {
   var account = agm_account(10, 12)
-  account.change("AGM", hours(11, 13), at(9))
+  account.change("AGM", hours(11, 13), :told(at(9)))
   expect trips_wasted(account) == [false]
-  account.change("AGM", hours(34, 36), at(9))
+  account.change("AGM", hours(34, 36), :told(at(9)))
   expect trips_wasted(account) == [true, false]
 }
 
 test "a wasted trip is still paid if the club books that time again" {
   var account = agm_account(10, 12)
-  account.change("AGM", none, at(9))
+  account.change("AGM", none, :told(at(9)))
   account.book("Class", hours(11, 13))
   expect trips_wasted(account) == [true, false]
 }
 
 test "moving back and forth wastes a trip each time that it's too late" {
   var account = agm_account(10, 12)
-  for from in [34, 10, 34] { account.change("AGM", hours(from, from + 2), at(9)) }
+  for from in [34, 10, 34] { account.change("AGM", hours(from, from + 2), :told(at(9))) }
   expect trips_wasted(account) == [true, true, false]
 }
 
 test "booking the time again and canceling it doesn't take away a wasted trip" {
   var account = agm_account(10, 12)
-  account.change("AGM", none, half_past_seven)
+  account.change("AGM", none, :told(half_past_seven))
   account.book("Class", hours(11, 13))
-  account.change("Class", each(none, some(hours(12, 14)), some(hours(35, 37))), half_past_seven)
+  account.change(
+    "Class",
+    each(none, some(hours(12, 14)), some(hours(35, 37))),
+    :told(half_past_seven),
+  )
   expect account.statement().trips.filter(trip => trip.is_wasted) == [wasted_agm]
 }
 
@@ -52,7 +56,7 @@ test "a wasted trip doesn't depend on which of two cancellations is listed first
   var account = agm_account(10, 11)
   account.book("Class", hours(11, 12))
   for session in each(["AGM", "Class"], ["Class", "AGM"]) {
-    account.change(session, none, half_past_seven)
+    account.change(session, none, :told(half_past_seven))
   }
 
   expect account.statement().trips == [wasted_agm]
@@ -60,29 +64,29 @@ test "a wasted trip doesn't depend on which of two cancellations is listed first
 
 test "other work doesn't take away a wasted trip" {
   var account = agm_account(10, 12)
-  account.change("AGM", none, half_past_seven)
+  account.change("AGM", none, :told(half_past_seven))
   account.add_other_work(hours(10, 12))
   expect account.statement().trips == [wasted_agm] and account.statement().owed == 10
 }
 
 test "shortening the session that came next doesn't take away a wasted trip" {
   var account = agm_account(10, 12)
-  account.change("AGM", none, half_past_seven)
+  account.change("AGM", none, :told(half_past_seven))
   account.book("Class", hours(11, 17))
-  account.change("Class", hours(15, 17), half_past_seven)
+  account.change("Class", hours(15, 17), :told(half_past_seven))
   expect account.statement().trips
     == [wasted_agm, Trip { session: "Class", due: at(15), is_wasted: false }]
-  account.change("Class", none, half_past_seven)
+  account.change("Class", none, :told(half_past_seven))
   expect account.statement().trips == [wasted_agm]
 }
 
 test "trips at one time are listed with the one that's made first, and then as they were wasted" {
   var account = Account.new(usual_terms())
   for session in ["Quiz", "AGM", "Talk"] { account.book(session, hours(10, 12)) }
-  account.change("Talk", none, at(9))
-  account.change("Quiz", none, at(8))
+  account.change("Talk", none, :told(at(9)))
+  account.change("Quiz", none, :told(at(8)))
   account.book("Class", hours(9, 10))
-  account.change("Class", none, at(9))
+  account.change("Class", none, :told(at(9)))
   expect account.statement().trips.map(trip => trip.session) == ["Class", "AGM", "Talk", "Quiz"]
 }
 
