@@ -131,55 +131,65 @@ fn Diary.record(edit self, event: Event) fails Problem {
   claim if succeeds { @follows_event(old self, event) }
 
   match event {
-    :book(booking) => {
-      if @sessions.has(booking.session) { fail :same_session(booking.session) }
-      session = Session { span: booking.span, team: booking.team }
-      @check_team(booking.session, session)
-
-      // Nothing is released, so no notice is needed.
-      @put(booking.session, session, :told(0), pulled_out: [])
-    }
-    :change(change) => {
-      Change { session: name, told, span, team, pulled_out } = change
-      before = @open_session(name)
-      staying = if pulled_out.is_empty() {
-        before.team_for(span, told, @solo_limit)
-      } else {
-        before.team_without(pulled_out)
-      }
-
-      after = Session { span, team: team else staying, last_told: told }
-      before.check_pull_outs(name, pulled_out, after)
-      before.check_timing(name, after, told) catch problem {
-        needs_advice =
-          not pulled_out.is_empty() and @only_changes_team_partway(name, before, after, told)
-        fail if needs_advice { Problem.left_partway(name) } else { problem }
-      }
-
-      @check_team(name, after)
-      @put(name, after, :told(told), pulled_out)
-    }
-    :cancel(cancellation) => {
-      Cancellation { session: name, told, pulled_out } = cancellation
-      before = @open_session(name)
-      before.check_pull_outs(name, pulled_out, none)
-      before.check_timing(name, none, told)
-      @put(name, none, :told(told), pulled_out)
-    }
-    :held(held) => {
-      Held { session: name, span, team, pulled_out } = held
-      before = @open_session(name)
-      after = Session { span, team: team else before.team_without(pulled_out), is_held: true }
-      before.check_pull_outs(name, pulled_out, after)
-      if not span.overlaps(before.span) { fail :no_overlap(name) }
-      @check_team(name, after)
-      @put(name, after, :held(span.end), pulled_out)
-    }
-    :other_work(job) => {
-      edit account = @accounts.get(job.interpreter) else fail :unknown_interpreter(job.interpreter)
-      account.add_other_work(job.span)
-    }
+    :book(booking) => @book(booking)
+    :change(change) => @change(change)
+    :cancel(cancellation) => @cancel(cancellation)
+    :held(held) => @record_held(held)
+    :other_work(job) => @add_other_work(job)
   }
+}
+
+fn Diary.book(edit self, booking: Booking) fails Problem {
+  if @sessions.has(booking.session) { fail :same_session(booking.session) }
+  session = Session { span: booking.span, team: booking.team }
+  @check_team(booking.session, session)
+
+  // Nothing is released, so no notice is needed.
+  @put(booking.session, session, :told(0), pulled_out: [])
+}
+
+fn Diary.change(edit self, change: Change) fails Problem {
+  Change { session: name, told, span, team, pulled_out } = change
+  before = @open_session(name)
+  staying = if pulled_out.is_empty() {
+    before.team_for(span, told, @solo_limit)
+  } else {
+    before.team_without(pulled_out)
+  }
+
+  after = Session { span, team: team else staying, last_told: told }
+  before.check_pull_outs(name, pulled_out, after)
+  before.check_timing(name, after, told) catch problem {
+    needs_advice =
+      not pulled_out.is_empty() and @only_changes_team_partway(name, before, after, told)
+    fail if needs_advice { Problem.left_partway(name) } else { problem }
+  }
+
+  @check_team(name, after)
+  @put(name, after, :told(told), pulled_out)
+}
+
+fn Diary.cancel(edit self, cancellation: Cancellation) fails Problem {
+  Cancellation { session: name, told, pulled_out } = cancellation
+  before = @open_session(name)
+  before.check_pull_outs(name, pulled_out, none)
+  before.check_timing(name, none, told)
+  @put(name, none, :told(told), pulled_out)
+}
+
+fn Diary.record_held(edit self, held: Held) fails Problem {
+  Held { session: name, span, team, pulled_out } = held
+  before = @open_session(name)
+  after = Session { span, team: team else before.team_without(pulled_out), is_held: true }
+  before.check_pull_outs(name, pulled_out, after)
+  if not span.overlaps(before.span) { fail :no_overlap(name) }
+  @check_team(name, after)
+  @put(name, after, :held(span.end), pulled_out)
+}
+
+fn Diary.add_other_work(edit self, job: OtherWork) fails Problem {
+  edit account = @accounts.get(job.interpreter) else fail :unknown_interpreter(job.interpreter)
+  account.add_other_work(job.span)
 }
 
 // Returns a session that can still be changed, canceled or recorded as held.
