@@ -47,34 +47,6 @@ pub fn Account.new(take terms: Terms) -> Account {
 // Returns when the interpreter works in this session, if they do.
 pub fn Account.work(self, session: Str) -> Span? { @call_outs.get(session)?.work }
 
-// Whether this is what `before` becomes when the interpreter learns that their part in a session
-// is now `work`, or that they have none.
-pub spec fn Account.follows_news(
-  self,
-  before: Account,
-  session: Str,
-  work: Span?,
-  news: News,
-) -> Bool {
-  if not @differs_only_in(before, session) or @pull_outs != before.pull_outs { return false }
-  if work is some(span) and not before.terms.can_bill(span) { return false }
-
-  now = @call_outs.get(session)
-  was = before.call_outs.get(session)
-    else return now == work.map(span => CallOut.new(span, before.terms))
-      and @releases == before.releases
-      and @wasted_trips == before.wasted_trips
-
-  // Earlier releases and wasted trips stand as they were, and each release keeps its notice.
-  notice = if news is :told(told) { was.work.start - told } else { 0 }
-  is_wasted = was.is_called_off(now) and notice < before.terms.travel_notice
-  trip = Trip { session, due: was.work.start, is_wasted }
-  now == work.map(span => was.moved_to(span, before.terms))
-    and before.releases.is_prefix_of(@releases)
-    and was.gives_up(@releases[before.releases.size..], session, now, news)
-    and @wasted_trips == if is_wasted { before.wasted_trips + [trip] } else { before.wasted_trips }
-}
-
 // Whether the terms, the other work and every other session's call-out are as they were.
 spec fn Account.differs_only_in(self, before: Account, session: Str) -> Bool {
   @terms == before.terms
@@ -86,11 +58,47 @@ spec fn Account.differs_only_in(self, before: Account, session: Str) -> Bool {
     }
 }
 
+// Whether this is what `before` becomes when a session that the interpreter had no part in is
+// booked with `work` for them, or with none.
+pub spec fn Account.follows_booking(self, before: Account, session: Str, work: Span?) -> Bool {
+  if work is some(span) and not before.terms.can_bill(span) { return false }
+  @differs_only_in(before, session)
+    and not before.call_outs.has(session)
+    and @call_outs.get(session) == work.map(span => CallOut.new(span, before.terms))
+    and @releases == before.releases
+    and @pull_outs == before.pull_outs
+    and @wasted_trips == before.wasted_trips
+}
+
 pub fn Account.book(edit self, session: Str, work: Span) {
   require not @call_outs.has(session)
-  claim every news: News { @follows_news(old self, session, work, news) }
+  claim @follows_booking(old self, session, work)
 
   @call_outs[session] = CallOut.new(work, @terms)
+}
+
+// Whether this is what `before` becomes when the interpreter learns that their part in a session
+// is now `work`, or that they have none.
+pub spec fn Account.follows_news(
+  self,
+  before: Account,
+  session: Str,
+  work: Span?,
+  news: News,
+) -> Bool {
+  was = before.call_outs.get(session) else return @follows_booking(before, session, work)
+  if not @differs_only_in(before, session) or @pull_outs != before.pull_outs { return false }
+  if work is some(span) and not before.terms.can_bill(span) { return false }
+
+  // Earlier releases and wasted trips stand as they were, and each release keeps its notice.
+  now = @call_outs.get(session)
+  notice = if news is :told(told) { was.work.start - told } else { 0 }
+  is_wasted = was.is_called_off(now) and notice < before.terms.travel_notice
+  trip = Trip { session, due: was.work.start, is_wasted }
+  now == work.map(span => was.moved_to(span, before.terms))
+    and before.releases.is_prefix_of(@releases)
+    and was.gives_up(@releases[before.releases.size..], session, now, news)
+    and @wasted_trips == if is_wasted { before.wasted_trips + [trip] } else { before.wasted_trips }
 }
 
 // Gives the interpreter new times for a session that they're booked for, or none to call them off.

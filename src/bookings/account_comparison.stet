@@ -70,7 +70,7 @@ pub proof fn a_move_past_the_call_out_is_a_new_booking(
   require before.call_outs.get(session) is some(was) and was.paid.end <= work.start
   require moved.follows_news(before, session, work, :told(told))
   require canceled.follows_news(before, session, none, :told(told))
-  require rebooked.follows_news(canceled, session, work, :told(told))
+  require rebooked.follows_booking(canceled, session, work)
   claim moved.call_outs.get(session) == rebooked.call_outs.get(session)
   claim moved.wasted_trips == rebooked.wasted_trips
   claim moved.pence_owed() == rebooked.pence_owed()

@@ -140,12 +140,28 @@ fn Diary.record(edit self, event: Event) fails Problem {
 }
 
 fn Diary.book(edit self, booking: Booking) fails Problem {
-  if @sessions.has(booking.session) { fail :same_session(booking.session) }
-  session = Session { span: booking.span, team: booking.team }
-  @check_team(booking.session, session)
+  claim @solo_limit == old @solo_limit
+  claim succeeds == (old self).allows(:book(booking))
+  claim if succeeds { @follows_event(old self, :book(booking)) }
 
-  // Nothing is released, so no notice is needed.
-  @put(booking.session, session, :told(0), pulled_out: [])
+  Booking { session: name, span, team } = booking
+  if @sessions.has(name) { fail :same_session(name) }
+  session = Session { span, team }
+  @check_team(name, session)
+  for interpreter, edit account in @accounts {
+    invariant every other, kept in @accounts {
+      (old @accounts).get(other) is some(was)
+        and if _rest.has(other) {
+          identical(kept, was)
+        } else {
+          kept.follows_booking(was, name, work_for(other, session))
+        }
+    }
+
+    if team.has(interpreter) { account.book(name, span) }
+  }
+
+  @sessions[name] = session
 }
 
 fn Diary.change(edit self, change: Change) fails Problem {
@@ -227,7 +243,7 @@ fn Diary.only_changes_team_partway(
   before.span.start < told < before.span.end
 }
 
-// Adds, replaces or removes a session, and tells each interpreter what that means for them.
+// Replaces or removes a session, and tells each interpreter what that means for them.
 fn Diary.put(edit self, name: Str, session: Session?, news: News, pulled_out: [Text]) {
   proved require if session is some(next) {
     next.may_be_recorded(@solo_limit) and every member in next.team { @accounts.has(member) }

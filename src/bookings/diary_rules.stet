@@ -78,7 +78,7 @@ spec fn as_held(was: Session, held: Held) -> Session {
 pub spec fn Diary.follows_event(self, before: Diary, event: Event) -> Bool {
   @solo_limit == before.solo_limit and @accounts.keys() == before.accounts.keys() and match event {
     :book(Booking { session, span, team }) =>
-      @follows_news(before, session, Session { span, team }, :told(0), [])
+      @follows_booking(before, session, Session { span, team })
     :change(change) => before.sessions.get(change.session) is some(was)
       and @follows_news(
         before,
@@ -101,6 +101,21 @@ pub spec fn Diary.follows_event(self, before: Diary, event: Event) -> Bool {
   }
 }
 
+// Whether the named session is now as given, and all the others are as they were.
+spec fn Diary.sets_only(self, before: Diary, name: Str, session: Session?) -> Bool {
+  @sessions.get(name) == session and every other: Text {
+    other == name or @sessions.get(other) == before.sessions.get(other)
+  }
+}
+
+// Whether only the named session differs, and each of its team is booked for it.
+spec fn Diary.follows_booking(self, before: Diary, name: Str, session: Session) -> Bool {
+  @sets_only(before, name, session) and every interpreter, account in @accounts {
+    before.accounts.get(interpreter) is some(was)
+      and account.follows_booking(was, name, work_for(interpreter, session))
+  }
+}
+
 // Whether only the named session differs, and each interpreter either pulled out or learned of
 // their part in it.
 spec fn Diary.follows_news(
@@ -111,18 +126,14 @@ spec fn Diary.follows_news(
   news: News,
   pulled_out: [Text],
 ) -> Bool {
-  @sessions.get(name) == session
-    and (every other: Text {
-      other == name or @sessions.get(other) == before.sessions.get(other)
-    })
-    and every interpreter, account in @accounts {
-      before.accounts.get(interpreter) is some(was)
-        and if pulled_out.has(interpreter) {
-          account.follows_pull_out(was, name, news.when_told())
-        } else {
-          account.follows_news(was, name, work_for(interpreter, session), news)
-        }
-    }
+  @sets_only(before, name, session) and every interpreter, account in @accounts {
+    before.accounts.get(interpreter) is some(was)
+      and if pulled_out.has(interpreter) {
+        account.follows_pull_out(was, name, news.when_told())
+      } else {
+        account.follows_news(was, name, work_for(interpreter, session), news)
+      }
+  }
 }
 
 // Whether the job is in its interpreter's account, and nothing else differs.
@@ -156,12 +167,12 @@ pub spec fn Event.pulled_out(self) -> [Text] {
   }
 }
 
-// How the interpreters learn of the event. That doesn't matter for one that releases nothing.
-pub spec fn Event.news(self) -> News {
+// How the interpreters learn of an event that alters a booked session.
+pub spec fn Event.news(self) -> News? {
   match self {
     :change(change) => :told(change.told)
     :cancel(cancellation) => :told(cancellation.told)
     :held(held) => :held(held.span.end)
-    :book(_) | :other_work(_) => :told(0)
+    :book(_) | :other_work(_) => none
   }
 }

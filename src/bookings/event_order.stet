@@ -213,8 +213,8 @@ proof fn its_own_event_does_the_same(
   if before.accounts.get(name) is some(account)
       and other_before.accounts.get(name) is some(twin)
       and after.accounts.get(name) is some(next)
-      and other_after.accounts.get(name) is some(next_twin) {
-    news = event.news()
+      and other_after.accounts.get(name) is some(next_twin)
+      and event.news() is some(news) {
     if event.pulled_out().has(name) {
       the_same_pull_out_does_the_same(account, twin, next, next_twin, session, news.when_told())
     } else {

@@ -57,12 +57,13 @@ proof fn nobody_is_owed_more(diary: Diary, cut: Diary, event: Event, interpreter
 
   if diary.accounts.get(interpreter) is some(before)
       and cut.accounts.get(interpreter) is some(after)
-      and event.session() is some(session) {
+      and event.session() is some(session)
+      and event.news() is some(news) {
     if event.pulled_out().has(interpreter) {
-      a_pull_out_costs_no_more(before, after, session, event.news().when_told())
+      a_pull_out_costs_no_more(before, after, session, news.when_told())
     } else {
       work = after.work(session)
-      no_more_time_costs_no_more(before, after, session, work, event.news())
+      no_more_time_costs_no_more(before, after, session, work, news)
     }
   }
 }
@@ -87,8 +88,8 @@ pub proof fn work_that_fits_never_costs_more(diary: Diary, event: Event, interpr
       and changed.accounts.get(interpreter) is some(after) {
     prove changed.follows_event(diary, event)
     work = after.work(session)
-    if needs_no_more_time(before, after, session, work, event.news()) {
-      no_more_time_costs_no_more(before, after, session, work, event.news())
+    if event.news() is some(news) and needs_no_more_time(before, after, session, work, news) {
+      no_more_time_costs_no_more(before, after, session, work, news)
     }
   }
 }
@@ -112,8 +113,9 @@ pub proof fn pulling_out_never_pays_more(diary: Diary, event: Event, interpreter
     prove left.follows_event(diary, event)
     if diary.accounts.get(interpreter) is some(before)
         and left.accounts.get(interpreter) is some(after)
-        and event.session() is some(session) {
-      a_pull_out_costs_no_more(before, after, session, event.news().when_told())
+        and event.session() is some(session)
+        and event.news() is some(news) {
+      a_pull_out_costs_no_more(before, after, session, news.when_told())
     }
   }
 }
