@@ -147,7 +147,7 @@ fn Diary.book(edit self, booking: Booking) fails Problem {
   Booking { session: name, span, team } = booking
   if @sessions.has(name) { fail :same_session(name) }
   session = Session { span, team }
-  @check_team(name, session)
+  if @team_problem(name, session) is some(problem) { fail problem }
   for interpreter, edit account in @accounts {
     invariant every other, kept in @accounts {
       (old @accounts).get(other) is some(was)
@@ -175,13 +175,17 @@ fn Diary.change(edit self, change: Change) fails Problem {
 
   after = Session { span, team: team else staying, last_told: told }
   before.check_pull_outs(name, pulled_out, after)
-  before.check_timing(name, after, told) catch problem {
-    needs_advice =
-      not pulled_out.is_empty() and @only_changes_team_partway(name, before, after, told)
-    fail if needs_advice { Problem.left_partway(name) } else { problem }
+  before.check_timing(name, span, told)
+  team_problem = @team_problem(name, after)
+  if before.changes_team_after_start(after, told) {
+    // This refusal comes before any other about the team. It has the advice to split the session
+    // only if someone left partway, and the change has no other mistake.
+    has_left_partway = not pulled_out.is_empty() and told < before.span.end
+    if has_left_partway and team_problem is none { fail :left_partway(name) }
+    fail :in_the_past(name)
   }
 
-  @check_team(name, after)
+  if team_problem is some(problem) { fail problem }
   @put(name, after, :told(told), pulled_out)
 }
 
@@ -199,7 +203,7 @@ fn Diary.record_held(edit self, held: Held) fails Problem {
   after = Session { span, team: team else before.team_without(pulled_out), is_held: true }
   before.check_pull_outs(name, pulled_out, after)
   if not span.overlaps(before.span) { fail :no_overlap(name) }
-  @check_team(name, after)
+  if @team_problem(name, after) is some(problem) { fail problem }
   @put(name, after, :held(span.end), pulled_out)
 }
 
@@ -218,29 +222,16 @@ fn Diary.open_session(self, name: Str) -> Session fails Problem {
   session
 }
 
-fn Diary.check_team(self, name: Str, session: Session) fails Problem {
-  claim succeeds == @can_staff(session)
+// Returns the first reason why the session's team can't do it, if there is one.
+fn Diary.team_problem(self, name: Str, session: Session) -> Problem? {
+  claim (result is none) == @can_staff(session)
 
   for member in session.team {
-    account = @accounts.get(member) else fail :unknown_interpreter(member)
-    if not account.terms.can_bill(session.span) { fail :too_long(name, member) }
+    account = @accounts.get(member) else return :unknown_interpreter(member)
+    if not account.terms.can_bill(session.span) { return :too_long(name, member) }
   }
 
-  session.check_team(name, @solo_limit)
-}
-
-// Whether the session is under way at `told`, and the change has no mistake unless it's that the
-// team is different.
-fn Diary.only_changes_team_partway(
-  self,
-  name: Str,
-  before: Session,
-  after: Session,
-  told: Minute,
-) -> Bool {
-  before.check_timing(name, Session { ..after, team: before.team }, told) catch _ { return false }
-  @check_team(name, after) catch _ { return false }
-  before.span.start < told < before.span.end
+  session.team_problem(name, @solo_limit)
 }
 
 // Replaces or removes a session, and tells each interpreter what that means for them.

@@ -50,6 +50,11 @@ test "a meeting that ends early pays both interpreters for the rest" {
   expect agm().after([cancel("AGM", at(11))]) fails :in_the_past("AGM")
 }
 
+test "a new team after the start is refused as altering the past, whatever else is wrong with it" {
+  team: List<Text> = each(["Ailsa"], ["Ailsa", "Cara"], ["Ailsa", "Dan"], ["Ailsa", "Ailsa"], [])
+  expect agm().after([change("AGM", hours(10, 12), at(11), team)]) fails :in_the_past("AGM")
+}
+
 test "one session's changes have to be in the order that they were told" {
   shortened = agm().after([change("AGM", hours(10, 13), yesterday)])
   too_early = each(cancel("AGM", yesterday - 1), change("AGM", hours(10, 12), yesterday - 1))

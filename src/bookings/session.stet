@@ -26,15 +26,15 @@ pub spec fn Session.may_be_recorded(self, solo_limit: Int) -> Bool {
   @is_staffed(solo_limit) or (@is_held and @team.size == 1)
 }
 
-pub fn Session.check_team(self, name: Str, solo_limit: Minutes) fails Problem {
-  claim succeeds == (@may_be_recorded(solo_limit) and has_no_repeats(@team))
+pub fn Session.team_problem(self, name: Str, solo_limit: Minutes) -> Problem? {
+  claim (result is none) == (@may_be_recorded(solo_limit) and has_no_repeats(@team))
 
   for index, member in @team {
-    if @team[..index].has(member) { fail :twice_in_team(name, member) }
+    if @team[..index].has(member) { return :twice_in_team(name, member) }
   }
 
   needed = if @is_held { 1 } else { interpreters_needed(@span, solo_limit) }
-  if @team.size < needed { fail :too_few(name, needed) }
+  if @team.size < needed { :too_few(name, needed) } else { none }
 }
 
 pub spec fn has_no_repeats(team: [Text]) -> Bool {
@@ -84,25 +84,32 @@ pub fn Session.check_pull_outs(self, name: Str, pulled_out: [Text], after: Sessi
   }
 }
 
-// Whether the session can become `after`, or be canceled if that's none. Its changes have to come
-// in order. Once it has begun only its end can change, and once it's over nothing can.
+// Whether the session can become `after`, or be canceled if that's none. Once it has begun, it
+// keeps its team.
 pub spec fn Session.can_become(self, after: Session?, told: Minute) -> Bool {
-  if told < @last_told { return false }
-  next = after else return told <= @span.start
-  if told <= @span.start { return told <= next.span.start }
-  next.span.start == @span.start
-    and told <= @span.end
-    and told <= next.span.end
-    and is_permutation(next.team, @team)
+  @can_move_to(after?.span, told)
+    and if after is some(next) and told > @span.start { is_permutation(next.team, @team) }
 }
 
-pub fn Session.check_timing(self, name: Str, after: Session?, told: Minute) fails Problem {
-  claim succeeds == @can_become(after, told)
-  claim if succeeds { keeps_the_past(@span, after?.span, told) }
+// Its changes have to come in order. Once it has begun only its end can move, and once it's over
+// nothing can.
+pub spec fn Session.can_move_to(self, span: Span?, told: Minute) -> Bool {
+  if told < @last_told { return false }
+  next = span else return told <= @span.start
+  if told <= @span.start { return told <= next.start }
+  next.start == @span.start and told <= @span.end and told <= next.end
+}
+
+pub fn Session.check_timing(self, name: Str, span: Span?, told: Minute) fails Problem {
+  claim succeeds == @can_move_to(span, told)
+  claim if succeeds { keeps_the_past(@span, span, told) }
 
   if told < @last_told { fail :out_of_order(name) }
-  if not keeps_the_past(@span, after?.span, told) { fail :in_the_past(name) }
-  if told > @span.start and after is some(next) and next.team.sorted() != @team.sorted() {
-    fail :in_the_past(name)
-  }
+  if not keeps_the_past(@span, span, told) { fail :in_the_past(name) }
+}
+
+pub fn Session.changes_team_after_start(self, after: Session, told: Minute) -> Bool {
+  claim result == (told > @span.start and not is_permutation(after.team, @team))
+
+  told > @span.start and after.team.sorted() != @team.sorted()
 }

@@ -6,16 +6,16 @@ fn pair(from: Int, to: Int) -> Session { Session { span: hours(from, to), team: 
 
 test "a session needs two people once it's a minute over the limit" {
   alone = Session { span: hours(10, 12), team: ["Ailsa"] }
-  alone.check_team("AGM", solo_limit)
+  expect alone.team_problem("AGM", solo_limit) is none
 
   longer = Session { ..alone, span: Span { start: at(10), end: at(12) + 1 } }
-  expect longer.check_team("AGM", solo_limit) fails :too_few("AGM", 2)
-  expect Session { ..alone, team: [] }.check_team("AGM", solo_limit) fails :too_few("AGM", 1)
+  expect longer.team_problem("AGM", solo_limit) == :too_few("AGM", 2)
+  expect Session { ..alone, team: [] }.team_problem("AGM", solo_limit) == :too_few("AGM", 1)
 }
 
 test "one person can't be both of a pair" {
   session = Session { span: hours(10, 14), team: ["Ailsa", "Ailsa"] }
-  expect session.check_team("AGM", solo_limit) fails :twice_in_team("AGM", "Ailsa")
+  expect session.team_problem("AGM", solo_limit) == :twice_in_team("AGM", "Ailsa")
 }
 
 test "the second interpreter is released when the session stops needing two" {
@@ -29,10 +29,12 @@ test "a pair stays if the session was already short, or has begun" {
 }
 
 test "a session that has begun can end early, but keeps its team" {
-  pair(10, 14).check_timing("AGM", pair(10, 12), at(11))
+  pair(10, 14).check_timing("AGM", hours(10, 12), at(11))
+  expect pair(10, 14).check_timing("AGM", none, at(11)) fails :in_the_past("AGM")
 
   alone = Session { span: hours(10, 12), team: ["Ailsa"] }
-  expect pair(10, 14).check_timing("AGM", each(none, some(alone)), at(11)) fails :in_the_past("AGM")
+  expect pair(10, 14).changes_team_after_start(alone, at(11))
+  expect not pair(10, 14).changes_team_after_start(pair(10, 12), at(11))
 }
 
 test "a change can't be told before the last one was" {
