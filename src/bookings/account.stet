@@ -1,6 +1,8 @@
 // All of one interpreter's dealings with the club, across its sessions. This file records them, and
 // its parts read the record.
-part account_clashes, account_statement, account_statement_rules, account_cost, account_comparison
+part account_clashes
+part account_statement, account_statement_rules, account_statement_proof
+part account_cost, account_comparison
 
 import ./call_out { CallOut, Release, keeps_the_past }
 import ./commitment { Commitment, clashing_spans }

@@ -12,28 +12,31 @@ pub fn Account.statement(self) -> Statement {
 fn Account.timesheet(self) -> List<Entry> {
   claim @is_timesheet(result)
 
-  candidates = @candidates(@standing_releases())
+  releases = @standing_releases()
+  candidates = @candidates(releases)
   entries = resolve(candidates)
 
   // No candidate for an entry's minutes is stronger than it, and the rest follows from that.
+  prove every entry in entries { @beats_all(entry, candidates) }
   prove every entry in entries { @supports(entry) }
-  prove every entry in entries {
-    every candidate in candidates {
-      if candidate.span.overlaps(entry.span) { @priority(entry) <= @priority(candidate) }
-    }
-  }
-
   prove every _, call_out in @call_outs {
     every minute in call_out.paid.start..call_out.paid.end { covers(candidates, minute) }
   }
 
-  // A released minute either stands, or was pulled out of.
   prove every release in @releases {
     every minute in release.span.start..release.span.end { covers(candidates, minute) }
   }
 
   prove @is_all_in(entries)
   prove every entry in entries { @shows_work(entry) }
+  prove every entry in entries {
+    if entry.use is :released(_) {
+      every job in @other_work { not job.overlaps(entry.span) }
+    }
+  } by {
+    filled_time_has_no_fee(self, releases, candidates, entry)
+  }
+
   prove every entry in entries { @is_fair_fee(entry) }
   prove every entry in entries { @is_fair_pull_out(entry) }
   prove every entry in entries { @is_fair_top_up(entry) }
@@ -107,21 +110,14 @@ fn Account.priority(self, entry: Entry) -> (Int, Int) {
   }
 }
 
-fn Account.work_start(self, session: Str) -> Minute {
-  @work(session)?.start else panic("a call-out's entry names a session that's booked")
-}
+// A session that isn't booked has no claim to a minute, so it counts as starting last.
+fn Account.work_start(self, session: Str) -> Minute { @work(session)?.start else last_minute }
 
 // Returns the releases without the minutes that are lost to pull-outs. That's left until now, since
 // the two may be recorded in either order.
 fn Account.standing_releases(self) -> List<Release> {
   claim @all_stand(result)
-  claim every release in @releases {
-    every minute: Int {
-      if stands_at(release, minute, @pull_outs) {
-        any part in result { part.span.has(minute) and part.notice == release.notice }
-      }
-    }
-  }
+  claim @has_every_standing_minute(result)
 
   @releases.flat_map(release => standing_parts(release, @pull_outs))
 }
@@ -149,20 +145,4 @@ fn Account.trips(self) -> List<Trip> {
 
   // The sort is stable, so a trip that's made comes before those that were wasted at that time.
   (made + @wasted_trips).sorted_by(trip => trip.due)
-}
-
-spec fn Account.all_stand(self, parts: [Release]) -> Bool {
-  every part in parts {
-    any release in @releases { is_part_of(part, release, @pull_outs) }
-  }
-}
-
-spec fn Account.has_filled_time(self, releases: [Release], entries: [Entry]) -> Bool {
-  every release in releases {
-    every job in @other_work {
-      if release.span.shared_with(job) is some(both) {
-        any entry in entries { entry.span == both and entry.use is :filled }
-      }
-    }
-  }
 }
