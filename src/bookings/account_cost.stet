@@ -86,6 +86,5 @@ proof fn prices_the_minute(account: Account, statement: Statement, minute: Minut
     // The prover can do without these two, but then it has a long search.
     prove every _, call_out in account.call_outs { not call_out.paid.has(minute) }
     prove every release in account.releases { not release.span.has(minute) }
-    prove account.percent_at(minute) == 0
   }
 }

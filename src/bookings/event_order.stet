@@ -155,7 +155,6 @@ proof fn the_same_story_ends_the_same(
       another_event_leaves_it_alone(previous, other, last, name, session)
     }
   } else if first.last() is some(last) {
-    prove second.last() == last
     rest = first[..first.size - 1]
     other_rest = second[..second.size - 1]
     prove every previous: Diary {
