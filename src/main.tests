@@ -4,6 +4,7 @@ import server/scenarios { CommandResult, run_command }
 
 const demo: [u8] = embed "../demo/club.json"
 const demo_report: [u8] = embed "../demo/club.txt"
+const readme: [u8] = embed "../README.md"
 
 // Runs the command on a file that's given as its standard input.
 pub fn run_on(file: Str) -> CommandResult {
@@ -25,6 +26,17 @@ fn run_edited(piece: Str, replacement: Str) -> CommandResult {
 }
 
 fn demo_result() -> CommandResult { CommandResult { stdout: demo_report.utf8_lossy() } }
+
+// Returns the README's first block of code in this language.
+fn readme_block(language: Str) -> Text {
+  text = readme.utf8_lossy()
+  rest = text.cut_text("```{language}\n").1 else panic("the README has such a block")
+  rest.cut_text("```").0
+}
+
+test "the README's file prints the README's report" with scenarios {
+  expect run_on(readme_block("json")) == CommandResult { stdout: readme_block("text") }
+}
 
 test "the demo is priced from a file or from standard input" with scenarios {
   scenarios.run(main, autostart: false, files: [("club.json", demo)], () => {
