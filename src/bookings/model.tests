@@ -1,6 +1,6 @@
 // Runs generated histories through the library and through a model that looks at one slot of time
-// after another, which is written from NOTES.md and calls nothing of the library's. A slot is an
-// hour in one club, and a minute in the generated ones.
+// after another, which is written from README.md and NOTES.md and calls nothing of the library's.
+// A slot is an hour in the fixed clubs, and a minute in the generated ones.
 import ./diary { Bill, Diary, Event, Interpreter, Warning }
 import ./samples { at, book, cancel, change, held, hour, other_work }
 import ./span { Minute, Span }
